@@ -1,0 +1,18 @@
+import keys
+import server/scenarios { anonymous }
+import ./helpers { add_researcher, manager, with_server }
+
+with scenarios
+with Keys, keys.KeyChecks = helpers.test_keys()
+
+test "only a manager hands out tokens, and a new token ends the last one" {
+  with_server(() => {
+    ann = add_researcher("ann")
+    expect anonymous().post("/accounts/2/token", "").status() == 401
+    expect ann.post("/accounts/2/token", "").status() == 403
+    expect ann.post("/accounts", `{"name":"Ann again","role":"manager"}`).status() == 403
+    expect manager().post("/accounts/3/token", "").status() == 404
+    expect manager().post("/accounts/2/token", "").status() == 201
+    expect ann.post("/accounts/2/token", "").status() == 401
+  })
+}

@@ -1,0 +1,10 @@
+// What the requests and replies of several routes have in common.
+import json { Json }
+import sql { Row }
+import unicode
+
+pub type Name = Text
+  where it.char_count() <= 100 and not unicode.trim(it).is_empty(),
+    "must have 1 to 100 characters, and not be blank"
+
+pub data Added is Json, Row { id: Int }
