@@ -1,0 +1,50 @@
+const faces = 1
+const houses = 2
+
+// A booking for a memory test on these sets. Its id is also its hour.
+fn booked(id: Int, sets: [Int]) -> Visit {
+  Visit { id, starts_at: Moment.epoch() + 1h * id, shows: copy sets, needs_unfamiliar: copy sets }
+}
+
+fn attended(id: Int, sets: [Int]) -> Visit { Visit { ..booked(id, sets), attended: true } }
+
+// A rating task shows its pictures, but doesn't mind if they're familiar.
+fn rated(id: Int, sets: [Int]) -> Visit { Visit { ..attended(id, sets), needs_unfamiliar: [] } }
+
+fn excluded(take visit: Visit) -> Visit { Visit { ..visit, excluded: true } }
+
+expect spoiled([]) == []
+
+test "every session after the first exposure is spoiled" {
+  expect spoiled([
+    attended(1, [faces]),
+    attended(2, [houses]),
+    attended(3, [faces]),
+    booked(4, [faces]),
+  ]) == [3, 4]
+}
+
+test "a rating task is an exposure, but can't be spoiled" {
+  expect spoiled([rated(1, [faces]), attended(2, [faces]), rated(3, [faces])]) == [2]
+}
+
+test "an excluded session that took place still showed its pictures" {
+  both = attended(2, [faces, houses])
+  expect spoiled([attended(1, [faces]), both, attended(3, [houses])]) == [2, 3]
+  expect spoiled([attended(1, [faces]), excluded(both), attended(3, [houses])]) == [3]
+}
+
+test "an excluded booking shows nothing" {
+  both = booked(2, [faces, houses])
+  expect spoiled([attended(1, [faces]), both, booked(3, [houses])]) == [2]
+  expect spoiled([excluded(both), booked(3, [houses])]) == []
+}
+
+test "a booking spoils a later booking, but not a session that took place" {
+  expect spoiled([booked(1, [faces]), booked(2, [faces]), attended(3, [faces])]) == [2]
+}
+
+test "of two sessions at one moment, the one that was booked first is kept" {
+  first = attended(1, [faces])
+  expect spoiled([first, Visit { ..copy first, id: 2 }]) == [2]
+}
