@@ -50,3 +50,17 @@ Accounts is tables.OfMember {
 pub fn accounts(manager: Staff<Text>) -> sql.Writable<Accounts, sql.Everyone> {
   Accounts.whole().for_staff(manager)
 }
+
+pub type PictureSets {}
+pub data PictureSet is Json, Row { id: Int, name: Text }
+
+PictureSets is tables.Unowned {
+  name = "picture_set"
+  Public = PictureSet
+}
+
+pub fn picture_sets() -> sql.Rows<PictureSet> { PictureSets.readable() }
+
+pub fn picture_sets_to_edit(manager: Staff<Text>) -> sql.Writable<PictureSets, sql.Everyone> {
+  PictureSets.whole().for_staff(manager)
+}

@@ -23,5 +23,14 @@ pub Migrations is db.Schema {
         insert into account (name, role) values ('Lab manager', 'manager')
         """,
     ),
+    db.step(
+      "create_picture_set",
+      """
+        create table picture_set (
+          id bigserial primary key,
+          name text not null,
+          name_key text not null unique)
+        """,
+    ),
   ]
 }

@@ -2,9 +2,13 @@
 import json { Json }
 import sql { Row }
 import unicode
+import server/owned
 
 pub type Name = Text
   where it.char_count() <= 100 and not unicode.trim(it).is_empty(),
     "must have 1 to 100 characters, and not be blank"
 
 pub data Added is Json, Row { id: Int }
+
+// Reads a list's `after` and `limit` from the query string.
+pub type Paging = owned.Wanted<100>

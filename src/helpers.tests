@@ -28,3 +28,7 @@ pub fn add_researcher(name: Str) -> TestClient {
   id = manager().post("/accounts", body).int_at("id")
   with_token(name, manager().post("/accounts/{id}/token", "").text_at("token"))
 }
+
+pub fn add_set(name: Str) -> Int {
+  manager().post("/picture-sets", json.object().put("name", name).finish()).int_at("id")
+}

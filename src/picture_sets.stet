@@ -1,0 +1,30 @@
+// The lab's catalog of picture sets. Exposure is tracked by set, so only a manager adds one: the
+// same pictures under two names would hide a repeat.
+import error
+import json { Json }
+import unicode
+import server/db { Page, Tx }
+import server/http { Created, SignedIn, Staff }
+import server/verbs { Verbs }
+import ./access { PictureSet }
+import ./fields { Added, Name, Paging }
+
+pub fn add_routes(edit router: http.Router<Text>) {
+  router.read("GET /picture-sets", list_sets)
+  router.change("POST /picture-sets", create_set)
+}
+
+fn list_sets(_: SignedIn<Text>, paging: Paging) -> Page<PictureSet> {
+  db.page<PictureSet>(access.picture_sets(), "id", paging.page())
+}
+
+data NewSet is Json { name: Name }
+
+fn create_set(manager: Staff<Text>, edit tx: Tx, new: NewSet) -> Created<Added> {
+  added = tx.execute_one<Added>("""
+    insert into {access.picture_sets_to_edit(manager)} (name, name_key)
+    values ({new.name}, {unicode.name_key(new.name)})
+    on conflict (name_key) do nothing returning id
+    """)
+  Created(added else fail error.conflict("A picture set has that name.", code: "name_taken"))
+}
