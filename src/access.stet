@@ -1,12 +1,14 @@
 // Who is calling, and which rows they may reach. A statement takes each table from one of these
 // functions, and the library adds the owner's condition, so a handler can't forget it.
 
+import error
 import json { Json }
 import keys
 import sql { Row }
 import server/auth
-import server/http { Staff }
+import server/http { MaybeStaff, Staff }
 import server/tables
+import server/verbs
 
 // ## Callers
 // The library's `Staff` is a lab manager.
@@ -37,6 +39,17 @@ pub fn sign_in(request: http.SignInRequest, manager_token: keys.Key) -> auth.Sig
   })
 }
 
+// Someone who may have studies. A manager may not, since they see the codes in all of them.
+pub check Researcher { owner: auth.Owner }
+
+pub Researcher is verbs.Caller<Text> {
+  checks = ["researcher"]
+  fn admit(take by: MaybeStaff<Text>, _given: (), edit _tx: verbs.NoDatabase) -> Researcher {
+    if by.staff is not none { fail error.forbidden() }
+    Researcher { owner: by.caller.owner() }
+  }
+}
+
 // ## Tables
 // Each has a line that says whose its rows are.
 
@@ -63,4 +76,56 @@ pub fn picture_sets() -> sql.Rows<PictureSet> { PictureSets.readable() }
 
 pub fn picture_sets_to_edit(manager: Staff<Text>) -> sql.Writable<PictureSets, sql.Everyone> {
   PictureSets.whole().for_staff(manager)
+}
+
+pub type Studies {}
+
+Studies is tables.OfMember {
+  name = "study"
+  member_column = "researcher_id"
+}
+
+pub type StudySets {}
+
+StudySets is tables.OfParent {
+  Parent = Studies
+  name = "study_set"
+  parent_column = "study_id"
+}
+
+pub type TaskOrders {}
+
+TaskOrders is tables.OfParent {
+  Parent = Studies
+  name = "task_order"
+  parent_column = "study_id"
+}
+
+pub fn Researcher.studies(self) -> sql.Writable<Studies> { Studies.writable(@owner) }
+
+pub fn Researcher.study_sets(self, study_id: Int) -> sql.Writable<StudySets> {
+  StudySets.under(@studies().as_parents()).writable().under_parent(study_id)
+}
+
+pub fn Researcher.task_orders(self, study_id: Int) -> sql.Writable<TaskOrders> {
+  TaskOrders.under(@studies().as_parents()).writable().under_parent(study_id)
+}
+
+// A manager sees every study, and a researcher only their own.
+pub fn visible_studies(user: MaybeStaff<Text>) -> sql.Rows<Studies> {
+  if user.staff is some(manager) { return Studies.whole().for_staff(manager).read_only() }
+  Studies.readable(user.caller.owner())
+}
+
+fn visible_parents(user: MaybeStaff<Text>) -> sql.Parents<Studies> {
+  if user.staff is some(manager) { return Studies.whole().for_staff(manager).as_parents() }
+  Studies.as_parents(user.caller.owner())
+}
+
+pub fn visible_study_sets(user: MaybeStaff<Text>) -> sql.Rows<StudySets> {
+  StudySets.under(visible_parents(user)).readable()
+}
+
+pub fn visible_task_orders(user: MaybeStaff<Text>) -> sql.Rows<TaskOrders> {
+  TaskOrders.under(visible_parents(user)).readable()
 }

@@ -32,5 +32,26 @@ pub Migrations is db.Schema {
           name_key text not null unique)
         """,
     ),
+    db.step(
+      "create_study",
+      """
+        create table study (
+          id bigserial primary key,
+          researcher_id bigint not null references account,
+          name text not null,
+          places_per_order bigint not null check (places_per_order > 0));
+        create index study_by_researcher on study (researcher_id, id);
+        create table study_set (
+          study_id bigint not null references study,
+          picture_set_id bigint not null references picture_set,
+          must_be_unfamiliar boolean not null,
+          primary key (study_id, picture_set_id));
+        create table task_order (
+          study_id bigint not null references study,
+          name text not null,
+          position bigint not null,
+          primary key (study_id, name))
+        """,
+    ),
   ]
 }

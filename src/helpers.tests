@@ -1,6 +1,6 @@
 // What the scenes share. Each runs the real server beside an empty database, on a simulated network
 // and a clock that starts on 2027-03-01.
-import json
+import json { Json }
 import keys { FakeKeys }
 import server/db { Schema }
 import server/scenarios { TestClient, as_user }
@@ -31,4 +31,33 @@ pub fn add_researcher(name: Str) -> TestClient {
 
 pub fn add_set(name: Str) -> Int {
   manager().post("/picture-sets", json.object().put("name", name).finish()).int_at("id")
+}
+
+data SetUse is Json { picture_set_id: Int, must_be_unfamiliar: Bool }
+
+pub fn study_json(
+  unfamiliar: [Int] = [],
+  also_shows: [Int] = [],
+  orders: [Str] = ["AB", "BA"],
+  places: Int = 2,
+  name: Str = "Recall",
+) -> Text {
+  sets = unfamiliar.map(id => SetUse { picture_set_id: id, must_be_unfamiliar: true })
+    + also_shows.map(id => SetUse { picture_set_id: id, must_be_unfamiliar: false })
+  json.object()
+    .put("name", name)
+    .put("picture_sets", sets)
+    .put("task_orders", orders)
+    .put("places_per_order", places)
+    .finish()
+}
+
+pub fn add_study(
+  researcher: TestClient,
+  unfamiliar: [Int] = [],
+  also_shows: [Int] = [],
+  orders: [Str] = ["AB", "BA"],
+  places: Int = 2,
+) -> Int {
+  researcher.post("/studies", study_json(unfamiliar, also_shows, orders, places)).int_at("id")
 }

@@ -13,10 +13,12 @@ import ./access { Role }
 import ./accounts
 import ./database
 import ./picture_sets
+import ./studies
 
 fn add_routes(edit router: http.Router<Text>) {
   accounts.add_routes(edit router)
   picture_sets.add_routes(edit router)
+  studies.add_routes(edit router)
   router.health("/healthz", () => true)
 }
 
