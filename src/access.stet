@@ -129,3 +129,17 @@ pub fn visible_study_sets(user: MaybeStaff<Text>) -> sql.Rows<StudySets> {
 pub fn visible_task_orders(user: MaybeStaff<Text>) -> sql.Rows<TaskOrders> {
   TaskOrders.under(visible_parents(user)).readable()
 }
+
+pub type Volunteers {}
+Volunteers is tables.Unowned { name = "volunteer" }
+
+pub type SignUps {}
+SignUps is tables.Unowned { name = "sign_up" }
+
+pub fn volunteers(manager: Staff<Text>) -> sql.Writable<Volunteers, sql.Everyone> {
+  Volunteers.whole().for_staff(manager)
+}
+
+pub fn sign_ups(manager: Staff<Text>) -> sql.Writable<SignUps, sql.Everyone> {
+  SignUps.whole().for_staff(manager)
+}

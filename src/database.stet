@@ -53,5 +53,19 @@ pub Migrations is db.Schema {
           primary key (study_id, name))
         """,
     ),
+    // A volunteer is one person, who has several sign-ups once their repeats have been merged.
+    db.step(
+      "create_volunteer",
+      """
+        create table volunteer (id bigserial primary key);
+        create table sign_up (
+          id bigserial primary key,
+          volunteer_id bigint not null references volunteer,
+          name text not null,
+          address text not null,
+          address_key text not null unique);
+        create index sign_up_by_volunteer on sign_up (volunteer_id)
+        """,
+    ),
   ]
 }

@@ -61,3 +61,8 @@ pub fn add_study(
 ) -> Int {
   researcher.post("/studies", study_json(unfamiliar, also_shows, orders, places)).int_at("id")
 }
+
+pub fn sign_up(name: Str) -> Int {
+  body = json.object().put("name", "{name} Park").put("address", "{name}@uni.example").finish()
+  manager().post("/volunteers", body).int_at("id")
+}

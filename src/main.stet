@@ -14,11 +14,13 @@ import ./accounts
 import ./database
 import ./picture_sets
 import ./studies
+import ./volunteers
 
 fn add_routes(edit router: http.Router<Text>) {
   accounts.add_routes(edit router)
   picture_sets.add_routes(edit router)
   studies.add_routes(edit router)
+  volunteers.add_routes(edit router)
   router.health("/healthz", () => true)
 }
 

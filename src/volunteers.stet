@@ -1,0 +1,73 @@
+// The register of volunteers, which only a manager sees.
+import error
+import json { Json }
+import sql { Row }
+import unicode
+import server/account
+import server/db { Page, Tx }
+import server/http { Created, Staff }
+import server/row
+import server/verbs { Verbs }
+import ./access
+import ./fields { Added, Name, Paging }
+
+pub fn add_routes(edit router: http.Router<Text>) {
+  claim before http.Router.adds(_, route, _) { route.entry is :staff }
+
+  // An idempotency key is stored with a hash of its request, which would outlast an erasure. This
+  // needs none, since an address can only sign up once.
+  router.change("POST /volunteers", register, key: :ignored)
+  router.read("GET /sign-ups", list_sign_ups)
+  router.query("GET /volunteers/:id", show_volunteer)
+}
+
+type Address = Text where account.is_email(it), "must be an email address"
+
+data NewSignUp is Json { name: Name, address: Address }
+
+fn register(manager: Staff<Text>, edit tx: Tx, new: NewSignUp) -> Created<Added> {
+  added = row.required(
+    tx.execute_one<Added>(
+      "insert into {access.volunteers(manager)} (id) values (default) returning id"
+    )
+  )
+
+  // A rejected insert would put the address in the database's log, so this one gives way instead.
+  count = tx.execute_and_count("""
+    insert into {access.sign_ups(manager)} (volunteer_id, name, address, address_key)
+    values ({added.id}, {new.name}, {new.address}, {unicode.name_key(new.address)})
+    on conflict (address_key) do nothing
+    """)
+  if count == 0 {
+    fail error.conflict("That address has signed up.", code: "address_taken")
+  }
+
+  Created(added)
+}
+
+data SignUp is Json, Row { id: Int, volunteer_id: Int, name: Text, address: Text }
+data Filter is http.Query { search: Text? = none }
+
+fn list_sign_ups(manager: Staff<Text>, filter: Filter, paging: Paging) -> Page<SignUp> {
+  var rows = access.sign_ups(manager).read_only()
+  if filter.search is some(part) {
+    pattern: Text = "%{db.escape_like(part)}%"
+    rows = rows.where("name ilike {pattern} or address ilike {pattern}")
+  }
+
+  db.page<SignUp>(rows, "id", paging.page())
+}
+
+// Fails with 404 unless the volunteer is in the register.
+pub fn check_exists(manager: Staff<Text>, edit tx: Tx, id: Int) {
+  _ = error.found(tx.one<Int>("select id from {access.volunteers(manager)} where id = {id}"))
+}
+
+data Volunteer is Json { id: Int, sign_ups: List<SignUp> }
+
+fn show_volunteer(manager: Staff<Text>, edit tx: Tx, id: Int) -> Volunteer {
+  check_exists(manager, edit tx, id)
+  sign_ups =
+    tx.all<SignUp>("select * from {access.sign_ups(manager)} where volunteer_id = {id} order by id")
+  Volunteer { id, sign_ups }
+}
