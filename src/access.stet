@@ -7,6 +7,7 @@ import keys
 import sql { Row }
 import server/auth
 import server/http { MaybeStaff, Staff }
+import server/row_ids
 import server/tables
 import server/verbs
 
@@ -111,9 +112,17 @@ pub fn Researcher.task_orders(self, study_id: Int) -> sql.Writable<TaskOrders> {
   TaskOrders.under(@studies().as_parents()).writable().under_parent(study_id)
 }
 
+pub fn studies(manager: Staff<Text>) -> sql.Rows<Studies> {
+  Studies.whole().for_staff(manager).read_only()
+}
+
+pub fn task_orders(manager: Staff<Text>) -> sql.Rows<TaskOrders> {
+  TaskOrders.whole(Studies.whole()).for_staff(manager).read_only()
+}
+
 // A manager sees every study, and a researcher only their own.
 pub fn visible_studies(user: MaybeStaff<Text>) -> sql.Rows<Studies> {
-  if user.staff is some(manager) { return Studies.whole().for_staff(manager).read_only() }
+  if user.staff is some(manager) { return studies(manager) }
   Studies.readable(user.caller.owner())
 }
 
@@ -142,4 +151,23 @@ pub fn volunteers(manager: Staff<Text>) -> sql.Writable<Volunteers, sql.Everyone
 
 pub fn sign_ups(manager: Staff<Text>) -> sql.Writable<SignUps, sql.Everyone> {
   SignUps.whole().for_staff(manager)
+}
+
+pub type Sessions {}
+
+Sessions is tables.OfParent {
+  Parent = Studies
+  name = "session"
+  parent_column = "study_id"
+  fixed = ["study_id", "task_order", "code"]
+}
+
+// A reply that has a session's `Id` isn't repeated to a retry once that session has been deleted.
+pub Sessions is row_ids.Table {
+  Key = Int
+  fn column() -> row_ids.Column { Sessions.whole(Studies.whole()).ids_in("id") }
+}
+
+pub fn sessions(manager: Staff<Text>) -> sql.Writable<Sessions, sql.Everyone> {
+  Sessions.whole(Studies.whole()).for_staff(manager)
 }

@@ -1,5 +1,6 @@
 // The tables, and the rules that the database itself checks before each commit.
 import server/db
+import server/db_rules
 import server/idempotency_sql
 
 pub type Migrations {}
@@ -65,6 +66,33 @@ pub Migrations is db.Schema {
           address text not null,
           address_key text not null unique);
         create index sign_up_by_volunteer on sign_up (volunteer_id)
+        """,
+    ),
+    db.step(
+      "create_session",
+      """
+        create table session (
+          id bigserial primary key,
+          volunteer_id bigint not null references volunteer,
+          study_id bigint not null references study,
+          task_order text not null,
+          code text not null unique,
+          starts_at timestamptz not null,
+          attended boolean not null default false,
+          excluded boolean not null default false,
+          foreign key (study_id, task_order) references task_order (study_id, name));
+        create index session_by_volunteer on session (volunteer_id);
+        create index session_by_task_order on session (study_id, task_order)
+        """,
+    ),
+    db_rules.always(
+      "task_order_is_not_overfull",
+      "task_order",
+      """
+        (select count(*) from session
+          where session.study_id = task_order.study_id and session.task_order = task_order.name
+            and not session.excluded)
+        <= (select places_per_order from study where study.id = task_order.study_id)
         """,
     ),
   ]

@@ -2,8 +2,9 @@
 // and a clock that starts on 2027-03-01.
 import json { Json }
 import keys { FakeKeys }
+import sql
 import server/db { Schema }
-import server/scenarios { TestClient, as_user }
+import server/scenarios { Reply, TestClient, as_user }
 import server/test_db
 import ./database
 import ./main
@@ -65,4 +66,20 @@ pub fn add_study(
 pub fn sign_up(name: Str) -> Int {
   body = json.object().put("name", "{name} Park").put("address", "{name}@uni.example").finish()
   manager().post("/volunteers", body).int_at("id")
+}
+
+// Days count from 2027-01-01, so the first 59 are over when a scene starts.
+pub fn start_of(day: Int) -> Moment { Moment.from_seconds(1_798_761_600) + 24h * (day - 1) }
+
+pub fn book(volunteer: Int, study: Int, day: Int) -> Reply {
+  body = json.object()
+    .put("volunteer_id", volunteer)
+    .put("study_id", study)
+    .put("starts_at", start_of(day))
+  manager().post("/sessions", body.finish())
+}
+
+// Goes around the server, to try what the database itself refuses. Returns how many rows changed.
+pub fn write_directly(statement: sql.Statement) -> Int {
+  with db.Pool = db.new_pool(), db.Db = test_db.of_scene() { db.execute(statement) }
 }

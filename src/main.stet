@@ -15,12 +15,14 @@ import ./database
 import ./picture_sets
 import ./studies
 import ./volunteers
+import ./sessions
 
 fn add_routes(edit router: http.Router<Text>) {
   accounts.add_routes(edit router)
   picture_sets.add_routes(edit router)
   studies.add_routes(edit router)
   volunteers.add_routes(edit router)
+  sessions.add_routes(edit router)
   router.health("/healthz", () => true)
 }
 

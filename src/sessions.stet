@@ -1,0 +1,75 @@
+// A manager books volunteers into studies.
+import codec
+import error
+import json { Json }
+import sql { Row }
+import server/db { Page, Tx }
+import server/http { Created, Staff }
+import server/row
+import server/row_ids { Id }
+import server/verbs { Verbs }
+import ./access { Sessions }
+import ./fields { Paging }
+import ./places
+import ./studies { Study }
+import ./volunteers
+
+pub fn add_routes(edit router: http.Router<Text>) {
+  claim before http.Router.adds(_, route, _) { route.entry is :staff }
+
+  router.change("POST /sessions", book_session)
+  router.read("GET /sessions", list_sessions)
+}
+
+// This ties a code to a person, so it's only for managers.
+pub data Session is Json, Row {
+  id: Id<Sessions>,
+  volunteer_id: Int,
+  study_id: Int,
+  task_order: Text,
+  code: Text,
+  starts_at: Moment,
+  attended: Bool,
+  excluded: Bool,
+}
+
+// A code is 80 random bits, so it says nothing about its volunteer or their other codes.
+fn new_code() -> Text { codec.base32(Random.bytes(10)) }
+
+data Booking is Json { volunteer_id: Int, study_id: Int, starts_at: Moment }
+
+fn book_session(manager: Staff<Text>, edit tx: Tx, booking: Booking) -> Created<Session> {
+  Booking { volunteer_id, study_id, starts_at } = booking
+  sessions = access.sessions(manager)
+  volunteers.check_exists(manager, edit tx, volunteer_id)
+  study = error.found(tx.find<Study>(access.studies(manager), study_id))
+
+  earlier = tx.one<Int>("""
+    select id from {sessions}
+    where volunteer_id = {volunteer_id} and study_id = {study_id} and (attended or not excluded)
+    limit 1
+    """)
+  if earlier is not none {
+    fail error.conflict("The volunteer is in that study already.", code: "already_in_study")
+  }
+
+  needs = places.count(edit tx, study, access.task_orders(manager), sessions.read_only())
+  need = places.neediest(needs) else fail error.conflict("The study is full.", code: "study_full")
+  session = row.required(tx.execute_one<Session>("""
+    insert into {sessions} (volunteer_id, study_id, task_order, code, starts_at)
+    values ({volunteer_id}, {study_id}, {need.task_order}, {new_code()}, {starts_at})
+    returning *
+    """))
+
+  Created(session)
+}
+
+data Filter is http.Query { volunteer_id: Int? = none, study_id: Int? = none, code: Text? = none }
+
+fn list_sessions(manager: Staff<Text>, filter: Filter, paging: Paging) -> Page<Session> {
+  var rows = access.sessions(manager).read_only()
+  if filter.volunteer_id is some(id) { rows = rows.where("volunteer_id = {id}") }
+  if filter.study_id is some(id) { rows = rows.where("study_id = {id}") }
+  if filter.code is some(code) { rows = rows.where("code = {code}") }
+  db.page<Session>(rows, "id", paging.page())
+}

@@ -1,0 +1,65 @@
+import keys
+import tasks
+import server/scenarios
+import ./helpers { add_researcher, add_study, book, manager, sign_up, with_server, write_directly }
+
+with scenarios
+with Keys, keys.KeyChecks = helpers.test_keys()
+
+test "volunteers are spread evenly over the task orders, until the study is full" {
+  with_server(() => {
+    study = add_study(add_researcher("ann"), orders: ["BA", "AB"], places: 2)
+    for index, order in ["BA", "AB", "BA", "AB"] {
+      expect book(sign_up("v{index}"), study, day: 1).text_at("task_order") == order
+    }
+
+    expect book(sign_up("late"), study, day: 1).text_at("code") == "study_full"
+  })
+}
+
+test "a booking needs a volunteer, and a study that they aren't in yet" {
+  with_server(() => {
+    (kim, study) = (sign_up("kim"), add_study(add_researcher("ann")))
+    expect book(kim + 1, study, day: 1).status() == 404
+    expect book(kim, study + 1, day: 1).status() == 404
+    expect book(kim, study, day: 1).status() == 201
+    expect book(kim, study, day: 2).text_at("code") == "already_in_study"
+  })
+}
+
+test "only a manager can look up whose a code is" {
+  with_server(() => {
+    (ann, kim, lee) = (add_researcher("ann"), sign_up("kim"), sign_up("lee"))
+    (first, second) = (add_study(ann), add_study(ann))
+    _ = (book(kim, first, day: 1), book(kim, second, day: 2))
+    code = book(lee, first, day: 1).text_at("code")
+
+    expect manager().get("/sessions?volunteer_id={kim}").int_at("items.size") == 2
+    expect manager().get("/sessions?study_id={second}").int_at("items.size") == 1
+    expect manager().get("/sessions?code={code}").int_at("items.0.volunteer_id") == lee
+    expect ann.get("/sessions?code={code}").status() == 403
+  })
+}
+
+test "when three are booked at once for two places, each order gets one" {
+  with_server(() => {
+    study = add_study(add_researcher("ann"), places: 1)
+    people = ["kim", "lee", "max"].map(name => sign_up(name))
+    replies = tasks.map_index(3, i => book(people[i], study, day: 1))
+    expect replies.map(reply => reply.status()).sorted() == [201, 201, 409]
+    booked = replies.filter(reply => reply.status() == 201)
+    expect booked.map(reply => reply.text_at("task_order")).sorted() == ["AB", "BA"]
+  })
+}
+
+test "the database refuses to overfill a task order" {
+  with_server(() => {
+    study = add_study(add_researcher("ann"), places: 1)
+    for name in ["kim", "lee"] { _ = book(sign_up(name), study, day: 1) }
+    expect write_directly("update session set task_order = 'AB' where id = 1") == 1
+    expect write_directly("update session set task_order = 'AB' where id = 2") fails error.Error {
+      status: 500,
+      ..,
+    }
+  })
+}
