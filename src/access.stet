@@ -116,6 +116,10 @@ pub fn studies(manager: Staff<Text>) -> sql.Rows<Studies> {
   Studies.whole().for_staff(manager).read_only()
 }
 
+pub fn study_sets(manager: Staff<Text>) -> sql.Rows<StudySets> {
+  StudySets.whole(Studies.whole()).for_staff(manager).read_only()
+}
+
 pub fn task_orders(manager: Staff<Text>) -> sql.Rows<TaskOrders> {
   TaskOrders.whole(Studies.whole()).for_staff(manager).read_only()
 }

@@ -1,7 +1,8 @@
 // Decides which of one volunteer's sessions are spoiled by earlier exposure.
+import sql { Row }
 
 // A session, as far as exposure goes. Picture sets go by their ids.
-pub data Visit {
+pub data Visit is Row {
   id: Int,
   starts_at: Moment,
   shows: List<Int>,

@@ -10,6 +10,7 @@ import server/row_ids { Id }
 import server/verbs { Verbs }
 import ./access { Sessions }
 import ./fields { Paging }
+import ./history
 import ./places
 import ./studies { Study }
 import ./volunteers
@@ -60,6 +61,16 @@ fn book_session(manager: Staff<Text>, edit tx: Tx, booking: Booking) -> Created<
     values ({volunteer_id}, {study_id}, {need.task_order}, {new_code()}, {starts_at})
     returning *
     """))
+
+  // Nothing was spoiled before this booking. Failing takes it back.
+  spoiled = history.find_spoiled(manager, edit tx, volunteer_id)
+  if spoiled.has(session.id.value) {
+    fail error.conflict("An earlier session shows its test pictures.", code: "already_exposed")
+  }
+
+  if not spoiled.is_empty() {
+    fail error.conflict("It would show a later booking's test pictures.", code: "would_spoil")
+  }
 
   Created(session)
 }
