@@ -83,3 +83,20 @@ pub fn book(volunteer: Int, study: Int, day: Int) -> Reply {
 pub fn write_directly(statement: sql.Statement) -> Int {
   with db.Pool = db.new_pool(), db.Db = test_db.of_scene() { db.execute(statement) }
 }
+
+pub fn attend(session: Int, day: Int) -> Reply {
+  body = json.object().put("started_at", start_of(day)).finish()
+  manager().post("/sessions/{session}/attendance", body)
+}
+
+// Books a session and records that it took place. Returns its id.
+pub fn take_part(volunteer: Int, study: Int, day: Int) -> Int {
+  id = book(volunteer, study, day).int_at("id")
+  expect attend(id, day).status() == 200
+  id
+}
+
+// The ids of the sessions that a recheck has excluded.
+pub fn excluded_by(reply: Reply) -> List<Int> {
+  List.filled_by(reply.int_at("excluded.size"), i => reply.int_at("excluded.{i}.id"))
+}

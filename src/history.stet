@@ -1,8 +1,10 @@
 // Applies the exposure rule to a volunteer's stored sessions, across all studies.
+import json { Json }
 import server/db { Tx }
 import server/http { Staff }
 import ./access
 import ./exposure { Visit }
+import ./sessions { Session }
 
 // Returns the ids of the volunteer's sessions that still count, but are spoiled.
 pub fn find_spoiled(manager: Staff<Text>, edit tx: Tx, volunteer_id: Int) -> List<Int> {
@@ -17,4 +19,16 @@ pub fn find_spoiled(manager: Staff<Text>, edit tx: Tx, volunteer_id: Int) -> Lis
     order by starts_at, id
     """)
   exposure.spoiled(visits)
+}
+
+// The sessions that a change has just excluded. Each has reopened one place in its task order.
+pub data Recheck is Json { excluded: List<Session> }
+
+// Call this after any change that adds to what a volunteer has seen.
+pub fn recheck(manager: Staff<Text>, edit tx: Tx, volunteer_id: Int) -> Recheck {
+  ids = find_spoiled(manager, edit tx, volunteer_id)
+  excluded = tx.execute_all<Session>(
+    "update {access.sessions(manager)} set excluded = true where id = any({ids}) returning *"
+  )
+  Recheck { excluded: excluded.sorted_by(session => session.id.value) }
 }

@@ -1,7 +1,11 @@
+import error
 import keys
 import tasks
 import server/scenarios
-import ./helpers { add_researcher, add_set, add_study, book, manager, sign_up, with_server }
+import ./helpers {
+  add_researcher, add_set, add_study, attend, book, excluded_by, manager, sign_up, take_part,
+  with_server, write_directly,
+}
 
 with scenarios
 with Keys, keys.KeyChecks = helpers.test_keys()
@@ -29,5 +33,34 @@ test "of two bookings at once for the same test pictures, only one is taken" {
     studies = [add_study(ann, unfamiliar: [faces]), add_study(ann, unfamiliar: [faces])]
     expect tasks.map_index(2, i => book(kim, studies[i], day: i + 1).status()).sorted()
       == [201, 409]
+  })
+}
+
+test "a session that took place early spoils the one that it overtook" {
+  with_server(() => {
+    (ann, kim, faces) = (add_researcher("ann"), sign_up("kim"), add_set("Faces"))
+    recall = take_part(kim, add_study(ann, unfamiliar: [faces]), day: 2)
+    rating = book(kim, add_study(ann, also_shows: [faces]), day: 3).int_at("id")
+    expect excluded_by(attend(rating, day: 1)) == [recall]
+  })
+}
+
+test "the database refuses to count a spoiled session, or to undo an exclusion" {
+  with_server(() => {
+    study = add_study(add_researcher("ann"), unfamiliar: [add_set("Faces")])
+    for index, name in ["kim", "kimmy"] { _ = take_part(sign_up(name), study, day: index + 1) }
+
+    expect write_directly("update session set volunteer_id = 1") fails error.Error {
+      status: 500,
+      ..,
+    }
+
+    expect write_directly("update session set excluded = true where id = 2") == 1
+    expect write_directly("update session set excluded = false") fails error.Error {
+      status: 500,
+      ..,
+    }
+
+    expect write_directly("update session set volunteer_id = 1") == 2
   })
 }

@@ -1,4 +1,4 @@
-// A manager books volunteers into studies.
+// A manager books volunteers into studies, and records whether they came.
 import codec
 import error
 import json { Json }
@@ -10,7 +10,7 @@ import server/row_ids { Id }
 import server/verbs { Verbs }
 import ./access { Sessions }
 import ./fields { Paging }
-import ./history
+import ./history { Recheck }
 import ./places
 import ./studies { Study }
 import ./volunteers
@@ -20,6 +20,8 @@ pub fn add_routes(edit router: http.Router<Text>) {
 
   router.change("POST /sessions", book_session)
   router.read("GET /sessions", list_sessions)
+  router.change("POST /sessions/:id/attendance", record_attendance)
+  router.change("DELETE /sessions/:id", cancel_booking)
 }
 
 // This ties a code to a person, so it's only for managers.
@@ -83,4 +85,40 @@ fn list_sessions(manager: Staff<Text>, filter: Filter, paging: Paging) -> Page<S
   if filter.study_id is some(id) { rows = rows.where("study_id = {id}") }
   if filter.code is some(code) { rows = rows.where("code = {code}") }
   db.page<Session>(rows, "id", paging.page())
+}
+
+// A session that took place is never changed or canceled, since its pictures can't be unseen.
+fn find_booking(manager: Staff<Text>, edit tx: Tx, id: Int) -> Session {
+  session = error.found(tx.find<Session>(access.sessions(manager), id))
+  if session.attended {
+    fail error.conflict("That session has taken place.", code: "already_attended")
+  }
+
+  session
+}
+
+// When the session really started, which needn't be when it was booked for.
+data Attendance is Json { started_at: Moment }
+
+fn record_attendance(
+  manager: Staff<Text>,
+  edit tx: Tx,
+  id: Int,
+  attendance: Attendance,
+) -> Recheck {
+  booking = find_booking(manager, edit tx, id)
+  if attendance.started_at > Clock.now() {
+    fail error.bad_request("That time hasn't come yet.", code: "in_the_future")
+  }
+
+  tx.must_change("""
+    update {access.sessions(manager)} set attended = true, starts_at = {attendance.started_at}
+    where id = {id}
+    """)
+  history.recheck(manager, edit tx, booking.volunteer_id)
+}
+
+fn cancel_booking(manager: Staff<Text>, edit tx: Tx, id: Int) {
+  booking = find_booking(manager, edit tx, id)
+  tx.delete(access.sessions(manager), booking)
 }

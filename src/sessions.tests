@@ -1,7 +1,9 @@
 import keys
 import tasks
 import server/scenarios
-import ./helpers { add_researcher, add_study, book, manager, sign_up, with_server, write_directly }
+import ./helpers {
+  add_researcher, add_study, attend, book, manager, sign_up, with_server, write_directly,
+}
 
 with scenarios
 with Keys, keys.KeyChecks = helpers.test_keys()
@@ -61,5 +63,26 @@ test "the database refuses to overfill a task order" {
       status: 500,
       ..,
     }
+  })
+}
+
+test "canceling a booking reopens its place" {
+  with_server(() => {
+    study = add_study(add_researcher("ann"), places: 1)
+    ids = ["kim", "lee"].map(name => book(sign_up(name), study, day: 1).int_at("id"))
+    expect manager().delete("/sessions/{ids[1]}").status() == 204
+    expect manager().delete("/sessions/{ids[1]}").status() == 404
+    expect book(sign_up("max"), study, day: 1).text_at("task_order") == "BA"
+  })
+}
+
+test "attendance is recorded once, after the fact, and can't be canceled" {
+  with_server(() => {
+    id = book(sign_up("kim"), add_study(add_researcher("ann")), day: 90).int_at("id")
+    expect attend(id, day: 90).text_at("code") == "in_the_future"
+    expect attend(id, day: 2).status() == 200
+    expect attend(id, day: 1).text_at("code") == "already_attended"
+    expect manager().delete("/sessions/{id}").text_at("code") == "already_attended"
+    expect manager().get("/sessions").text_at("items.0.starts_at").starts_with("2027-01-02T")
   })
 }
