@@ -175,3 +175,24 @@ pub Sessions is row_ids.Table {
 pub fn sessions(manager: Staff<Text>) -> sql.Writable<Sessions, sql.Everyone> {
   Sessions.whole(Studies.whole()).for_staff(manager)
 }
+
+// These have volunteers' ids, so only count them. To show them, use `coded_sessions`.
+pub fn visible_sessions(user: MaybeStaff<Text>) -> sql.Rows<Sessions> {
+  Sessions.under(visible_parents(user)).readable()
+}
+
+pub type Status = booked | attended | excluded
+pub Status is Json
+pub Status is Row
+
+// All that a researcher learns of a session. Its id or its time could be matched with another
+// study's, or with who was seen in the lab.
+pub data CodedSession is Json, Row { code: Text, task_order: Text, status: Status }
+
+pub fn coded_sessions(user: MaybeStaff<Text>, study_id: Int) -> sql.Rows<CodedSession> {
+  """
+    select code, task_order,
+      case when excluded then 'excluded' when attended then 'attended' else 'booked' end as status
+    from {visible_sessions(user)} where study_id = {study_id}
+    """
+}

@@ -111,5 +111,6 @@ pub Migrations is db.Schema {
         """,
     ),
     db_rules.on_update("exclusion_is_final", "session", "new.excluded or not old.excluded"),
+    db.step("page_by_code", "create index session_by_code on session (study_id, code)"),
   ]
 }

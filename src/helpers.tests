@@ -100,3 +100,15 @@ pub fn take_part(volunteer: Int, study: Int, day: Int) -> Int {
 pub fn excluded_by(reply: Reply) -> List<Int> {
   List.filled_by(reply.int_at("excluded.size"), i => reply.int_at("excluded.{i}.id"))
 }
+
+// How many places are open in each of the study's task orders.
+pub fn open_places(researcher: TestClient, study: Int) -> List<Int> {
+  needs = researcher.get("/studies/{study}/needs")
+  List.filled_by(needs.int_at("task_orders.size"), i => needs.int_at("task_orders.{i}.open"))
+}
+
+// The statuses of the study's sessions, sorted.
+pub fn statuses(researcher: TestClient, study: Int) -> List<Text> {
+  page = researcher.get("/studies/{study}/sessions")
+  List.filled_by(page.int_at("items.size"), i => page.text_at("items.{i}.status")).sorted()
+}

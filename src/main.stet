@@ -16,6 +16,7 @@ import ./picture_sets
 import ./studies
 import ./volunteers
 import ./sessions
+import ./progress
 
 fn add_routes(edit router: http.Router<Text>) {
   accounts.add_routes(edit router)
@@ -23,6 +24,7 @@ fn add_routes(edit router: http.Router<Text>) {
   studies.add_routes(edit router)
   volunteers.add_routes(edit router)
   sessions.add_routes(edit router)
+  progress.add_routes(edit router)
   router.health("/healthz", () => true)
 }
 

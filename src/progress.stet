@@ -1,0 +1,34 @@
+// What a researcher sees of their study's volunteers: the places left to fill, and the codes.
+import json { Json }
+import server/db { Page, Tx }
+import server/http { MaybeStaff }
+import server/verbs { Verbs }
+import ./access { CodedSession }
+import ./fields { Paging }
+import ./places { Need }
+import ./studies
+
+pub fn add_routes(edit router: http.Router<Text>) {
+  router.query("GET /studies/:id/needs", show_needs)
+  router.query("GET /studies/:id/sessions", list_coded_sessions)
+}
+
+data Needs is Json { open: Int, task_orders: List<Need> }
+
+fn show_needs(user: MaybeStaff<Text>, edit tx: Tx, id: Int) -> Needs {
+  study = studies.find(user, edit tx, id)
+  needs =
+    places.count(edit tx, study, access.visible_task_orders(user), access.visible_sessions(user))
+  Needs { open: needs.sum(need => need.open), task_orders: needs }
+}
+
+// Codes are random, so their order doesn't say who came when.
+fn list_coded_sessions(
+  user: MaybeStaff<Text>,
+  edit tx: Tx,
+  id: Int,
+  paging: Paging,
+) -> Page<CodedSession> {
+  study = studies.find(user, edit tx, id)
+  tx.page<CodedSession>(access.coded_sessions(user, study.id), "code", paging.page())
+}
