@@ -112,3 +112,8 @@ pub fn statuses(researcher: TestClient, study: Int) -> List<Text> {
   page = researcher.get("/studies/{study}/sessions")
   List.filled_by(page.int_at("items.size"), i => page.text_at("items.{i}.status")).sorted()
 }
+
+pub fn merge(kept: Int, duplicate: Int, client: TestClient? = none) -> Reply {
+  body = json.object().put("duplicate_id", duplicate).finish()
+  (client else manager()).post("/volunteers/{kept}/merge", body)
+}

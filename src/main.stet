@@ -17,6 +17,7 @@ import ./studies
 import ./volunteers
 import ./sessions
 import ./progress
+import ./merging
 
 fn add_routes(edit router: http.Router<Text>) {
   accounts.add_routes(edit router)
@@ -25,6 +26,7 @@ fn add_routes(edit router: http.Router<Text>) {
   volunteers.add_routes(edit router)
   sessions.add_routes(edit router)
   progress.add_routes(edit router)
+  merging.add_routes(edit router)
   router.health("/healthz", () => true)
 }
 

@@ -1,0 +1,35 @@
+// A manager merges two volunteers who turn out to be one person.
+import error
+import json { Json }
+import server/db { Tx }
+import server/http { Staff }
+import server/verbs { Verbs }
+import ./access
+import ./history { Recheck }
+import ./volunteers
+
+pub fn add_routes(edit router: http.Router<Text>) {
+  claim before http.Router.adds(_, route, _) { route.entry is :staff }
+
+  router.change("POST /volunteers/:id/merge", merge_duplicate)
+}
+
+data Merge is Json { duplicate_id: Int }
+
+// The volunteer `id` takes over the duplicate's sign-ups and sessions. Each session keeps its code,
+// since a researcher's data is filed under that.
+fn merge_duplicate(manager: Staff<Text>, edit tx: Tx, id: Int, request: Merge) -> Recheck {
+  Merge { duplicate_id } = request
+  if duplicate_id == id {
+    fail error.bad_request("A merge needs two volunteers.", code: "same_volunteer")
+  }
+
+  volunteers.check_exists(manager, edit tx, id)
+  volunteers.check_exists(manager, edit tx, duplicate_id)
+
+  (sign_ups, sessions) = (access.sign_ups(manager), access.sessions(manager))
+  tx.execute("update {sign_ups} set volunteer_id = {id} where volunteer_id = {duplicate_id}")
+  tx.execute("update {sessions} set volunteer_id = {id} where volunteer_id = {duplicate_id}")
+  tx.execute("delete from {access.volunteers(manager)} where id = {duplicate_id}")
+  history.recheck(manager, edit tx, id)
+}

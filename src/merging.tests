@@ -1,0 +1,123 @@
+import keys
+import tasks
+import server/scenarios
+import ./helpers {
+  add_researcher, add_set, add_study, attend, book, excluded_by, manager, merge, open_places,
+  sign_up, statuses, take_part, with_server,
+}
+
+with scenarios
+with Keys, keys.KeyChecks = helpers.test_keys()
+
+test "whichever sign-up is kept, the later session is excluded and its own place reopens" {
+  keeps_first = each(true, false)
+  with_server(() => {
+    (ann, bo, faces) = (add_researcher("ann"), add_researcher("bo"), add_set("Faces"))
+    (anns, bos) =
+      (add_study(ann, unfamiliar: [faces]), add_study(bo, unfamiliar: [faces], places: 1))
+    (kim, kimmy) = (sign_up("kim"), sign_up("kimmy"))
+    _ = take_part(sign_up("lee"), bos, day: 2)
+    repeat = take_part(kimmy, bos, day: 2)
+    _ = take_part(kim, anns, day: 1)  // It's entered last, but took place first.
+    expect open_places(bo, bos) == [0, 0]
+
+    expect excluded_by(if keeps_first { merge(kim, kimmy) } else { merge(kimmy, kim) }) == [repeat]
+    expect open_places(ann, anns) == [1, 2] and statuses(ann, anns) == ["attended"]
+    expect open_places(bo, bos) == [0, 1] and statuses(bo, bos) == ["attended", "excluded"]
+    expect book(sign_up("max"), bos, day: 3).text_at("task_order") == "BA"
+  })
+}
+
+test "a second merge reopens no place twice, and loses no address or code" {
+  with_server(() => {
+    ann = add_researcher("ann")
+    study = add_study(ann, unfamiliar: [add_set("Faces"), add_set("Houses")])
+    people = ["kim", "kimmy", "kimberly"].map(name => sign_up(name))
+    ids = List.filled_by(3, i => take_part(people[i], study, day: i + 1))
+    before = manager().get("/sessions")
+
+    expect excluded_by(merge(people[1], people[2])) == [ids[2]]
+    expect open_places(ann, study) == [1, 1]
+    expect excluded_by(merge(people[0], people[1])) == [ids[1]]
+    expect open_places(ann, study) == [1, 2]
+
+    expect manager().get("/volunteers/{people[0]}").int_at("sign_ups.size") == 3
+    expect manager().get("/volunteers/{people[1]}").status() == 404
+    after = manager().get("/sessions?volunteer_id={people[0]}")
+    for i in 0..3 {
+      expect after.text_at("items.{i}.code") == before.text_at("items.{i}.code")
+    }
+  })
+}
+
+test "a session that took place waits to see whether an earlier booking did" {
+  came = each(true, false)
+  with_server(() => {
+    (ann, kim, kimmy) = (add_researcher("ann"), sign_up("kim"), sign_up("kimmy"))
+    study = add_study(ann, unfamiliar: [add_set("Faces")])
+    booking = book(kim, study, day: 1).int_at("id")
+    later = take_part(kimmy, study, day: 2)
+    expect excluded_by(merge(kim, kimmy)) == []
+
+    if came {
+      expect excluded_by(attend(booking, day: 1)) == [later]
+    } else {
+      expect manager().delete("/sessions/{booking}").status() == 204
+      expect statuses(ann, study) == ["attended"]
+    }
+  })
+}
+
+test "a merge needs two volunteers who are in the register" {
+  with_server(() => {
+    kim = sign_up("kim")
+    expect merge(kim, kim).text_at("code") == "same_volunteer"
+    expect merge(kim, kim + 1).status() == 404 and merge(kim + 1, kim).status() == 404
+    expect manager().get("/volunteers/{kim}").int_at("sign_ups.size") == 1
+  })
+}
+
+test "when a pair is merged both ways at once, one volunteer is left with everything" {
+  with_server(() => {
+    ann = add_researcher("ann")
+    study = add_study(ann, unfamiliar: [add_set("Faces")])
+    pair = [sign_up("kim"), sign_up("kimmy")]
+    for i, volunteer in pair { _ = take_part(volunteer, study, day: i + 1) }
+
+    results = tasks.map_index(2, i => merge(pair[i], pair[1 - i]).status())
+    expect results.sorted() == [200, 404]
+    kept = if results[0] == 200 { pair[0] } else { pair[1] }
+    expect manager().get("/sessions?volunteer_id={kept}").int_at("items.size") == 2
+    expect open_places(ann, study) == [1, 2]
+  })
+}
+
+test "a booking that races a merge never counts a repeat" {
+  with_server(() => {
+    (ann, kim, kimmy, faces) =
+      (add_researcher("ann"), sign_up("kim"), sign_up("kimmy"), add_set("Faces"))
+    _ = take_part(kimmy, add_study(ann, also_shows: [faces]), day: 1)
+    study = add_study(ann, unfamiliar: [faces])
+
+    replies =
+      tasks.map_index(2, i => if i == 0 { merge(kim, kimmy) } else { book(kim, study, day: 2) })
+    expect replies[0].status() == 200
+    expect replies[1].status() == if excluded_by(replies[0]).is_empty() { 409 } else { 201 }
+    expect open_places(ann, study) == [2, 2]
+  })
+}
+
+test "whatever fails during a merge, a retry leaves one place reopened" {
+  set_time_limit(5m)
+  with_server(() => {
+    (ann, kim, kimmy) = (add_researcher("ann"), sign_up("kim"), sign_up("kimmy"))
+    study = add_study(ann, unfamiliar: [add_set("Faces")])
+    _ = take_part(kim, study, day: 1)
+    repeat = take_part(kimmy, study, day: 2)
+
+    client = manager().with_header("idempotency-key", "merge-kim")
+    _ = simulate(() => merge(kim, kimmy, client))
+    expect excluded_by(merge(kim, kimmy, client)) == [repeat]
+    expect open_places(ann, study) == [1, 2]
+  })
+}
