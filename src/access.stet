@@ -181,7 +181,19 @@ pub fn visible_sessions(user: MaybeStaff<Text>) -> sql.Rows<Sessions> {
   Sessions.under(visible_parents(user)).readable()
 }
 
-pub type Status = booked | attended | excluded
+pub type WithdrawnCodes {}
+
+WithdrawnCodes is tables.OfParent {
+  Parent = Studies
+  name = "withdrawn_code"
+  parent_column = "study_id"
+}
+
+pub fn withdrawn_codes(manager: Staff<Text>) -> sql.Writable<WithdrawnCodes, sql.Everyone> {
+  WithdrawnCodes.whole(Studies.whole()).for_staff(manager)
+}
+
+pub type Status = booked | attended | excluded | withdrawn
 pub Status is Json
 pub Status is Row
 
@@ -190,9 +202,12 @@ pub Status is Row
 pub data CodedSession is Json, Row { code: Text, task_order: Text, status: Status }
 
 pub fn coded_sessions(user: MaybeStaff<Text>, study_id: Int) -> sql.Rows<CodedSession> {
+  withdrawn = WithdrawnCodes.under(visible_parents(user)).readable()
   """
     select code, task_order,
       case when excluded then 'excluded' when attended then 'attended' else 'booked' end as status
     from {visible_sessions(user)} where study_id = {study_id}
+    union all
+    select code, task_order, 'withdrawn' from {withdrawn} where study_id = {study_id}
     """
 }

@@ -112,5 +112,17 @@ pub Migrations is db.Schema {
     ),
     db_rules.on_update("exclusion_is_final", "session", "new.excluded or not old.excluded"),
     db.step("page_by_code", "create index session_by_code on session (study_id, code)"),
+    // All that's left of an erased volunteer's session. It has no serial id or time, since either
+    // would tie one person's codes together.
+    db.step(
+      "create_withdrawn_code",
+      """
+        create table withdrawn_code (
+          study_id bigint not null references study,
+          code text not null,
+          task_order text not null,
+          primary key (study_id, code))
+        """,
+    ),
   ]
 }

@@ -71,12 +71,12 @@ pub fn sign_up(name: Str) -> Int {
 // Days count from 2027-01-01, so the first 59 are over when a scene starts.
 pub fn start_of(day: Int) -> Moment { Moment.from_seconds(1_798_761_600) + 24h * (day - 1) }
 
-pub fn book(volunteer: Int, study: Int, day: Int) -> Reply {
+pub fn book(volunteer: Int, study: Int, day: Int, client: TestClient? = none) -> Reply {
   body = json.object()
     .put("volunteer_id", volunteer)
     .put("study_id", study)
     .put("starts_at", start_of(day))
-  manager().post("/sessions", body.finish())
+  (client else manager()).post("/sessions", body.finish())
 }
 
 // Goes around the server, to try what the database itself refuses. Returns how many rows changed.
@@ -117,3 +117,5 @@ pub fn merge(kept: Int, duplicate: Int, client: TestClient? = none) -> Reply {
   body = json.object().put("duplicate_id", duplicate).finish()
   (client else manager()).post("/volunteers/{kept}/merge", body)
 }
+
+pub fn erase(volunteer: Int) -> Reply { manager().delete("/volunteers/{volunteer}") }

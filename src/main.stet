@@ -18,6 +18,7 @@ import ./volunteers
 import ./sessions
 import ./progress
 import ./merging
+import ./erasure
 
 fn add_routes(edit router: http.Router<Text>) {
   accounts.add_routes(edit router)
@@ -27,6 +28,7 @@ fn add_routes(edit router: http.Router<Text>) {
   sessions.add_routes(edit router)
   progress.add_routes(edit router)
   merging.add_routes(edit router)
+  erasure.add_routes(edit router)
   router.health("/healthz", () => true)
 }
 

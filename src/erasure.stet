@@ -1,0 +1,40 @@
+// A manager erases a volunteer who has withdrawn.
+import json { Json }
+import sql { Row }
+import server/db { Tx }
+import server/http { Staff }
+import server/row_ids
+import server/verbs { Verbs }
+import ./access
+import ./volunteers
+
+pub fn add_routes(edit router: http.Router<Text>) {
+  claim before http.Router.adds(_, route, _) { route.entry is :staff }
+
+  // The reply lists one person's studies, so it mustn't be stored for a retry.
+  router.change("DELETE /volunteers/:id", erase_volunteer, key: :ignored)
+}
+
+data Place is Json, Row { study_id: Int, task_order: Text }
+Place is row_ids.Searchable { skip task_order }
+
+data Erased is Json { reopened: List<Place> }
+
+// None of their sessions counts any more, whether or not it was spoiled. One that was already
+// excluded has no place left to reopen.
+fn erase_volunteer(manager: Staff<Text>, edit tx: Tx, id: Int) -> Erased {
+  volunteers.check_exists(manager, edit tx, id)
+  sessions = access.sessions(manager).where("volunteer_id = {id}")
+  reopened = tx.all<Place>(
+    "select study_id, task_order from {sessions} where not excluded order by study_id, task_order"
+  )
+
+  tx.execute("""
+    insert into {access.withdrawn_codes(manager)} (study_id, code, task_order)
+    select study_id, code, task_order from {sessions}
+    """)
+  tx.execute("delete from {sessions}")
+  tx.execute("delete from {access.sign_ups(manager)} where volunteer_id = {id}")
+  tx.execute("delete from {access.volunteers(manager)} where id = {id}")
+  Erased { reopened }
+}

@@ -1,0 +1,72 @@
+import keys
+import tasks
+import server/scenarios { checkpoint }
+import server/test_db
+import ./helpers {
+  add_researcher, add_set, add_study, book, erase, manager, merge, open_places, sign_up, statuses,
+  take_part, with_server,
+}
+
+with scenarios
+with Keys, keys.KeyChecks = helpers.test_keys()
+
+test "erasure reopens the places that a volunteer still held, and no others" {
+  with_server(() => {
+    (ann, kim, kimmy) = (add_researcher("ann"), sign_up("kim"), sign_up("kimmy"))
+    study = add_study(ann, unfamiliar: [add_set("Faces")])
+    for i, volunteer in [kim, kimmy, sign_up("lee")] { _ = take_part(volunteer, study, day: i + 1) }
+    _ = merge(kim, kimmy)
+    expect open_places(ann, study) == [0, 2]
+
+    expect erase(kim).json_at("reopened") == `[{"study_id":1,"task_order":"AB"}]`
+    expect erase(kim).status() == 404
+    expect open_places(ann, study) == [1, 2]
+    expect statuses(ann, study) == ["attended", "withdrawn", "withdrawn"]
+  })
+}
+
+// This searches every table, including any that's added later.
+fn is_stored(text: Str) -> Bool {
+  dump = test_db.rows("select schema_to_xml('public', false, false, '')::text")[0][0]
+  (dump else panic("the dump is never null")).contains(text)
+}
+
+test "nothing is left of any of their sign-ups but a code in each study" {
+  with_server(() => {
+    since = checkpoint()
+    (ann, kim, kimmy) = (add_researcher("ann"), sign_up("kimberly"), sign_up("kimberly2"))
+    study = add_study(ann)
+    code = book(kimmy, study, day: 17).text_at("code")
+    _ = merge(kim, kimmy)
+    traces = ["kimberly", "Park", "2027-01-17", "<volunteer_id>"]
+    expect traces.all(text => is_stored(text))
+
+    expect erase(kim).status() == 200
+    expect not traces.any(text => is_stored(text) or since.was_logged(text))
+    expect test_db.rows("select * from volunteer").is_empty()
+    expect ann.get("/studies/{study}/sessions").text_at("items.0.code") == code
+  })
+}
+
+test "retrying an old booking doesn't bring back an erased volunteer's code" {
+  with_server(() => {
+    (kim, study) = (sign_up("kim"), add_study(add_researcher("ann")))
+    client = manager().with_header("idempotency-key", "book-kim")
+    code = book(kim, study, day: 1, client: client).text_at("code")
+    expect book(kim, study, day: 1, client: client).text_at("code") == code
+
+    _ = erase(kim)
+    retry = book(kim, study, day: 1, client: client)
+    expect retry.status() == 409 and not retry.contains(code)
+  })
+}
+
+test "a booking that races an erasure holds no place afterward" {
+  with_server(() => {
+    (ann, kim) = (add_researcher("ann"), sign_up("kim"))
+    study = add_study(ann)
+    replies = tasks.map_index(2, i => if i == 0 { erase(kim) } else { book(kim, study, day: 1) })
+    expect replies[1].status() == if replies[0].int_at("reopened.size") == 0 { 404 } else { 201 }
+    expect open_places(ann, study) == [2, 2]
+  })
+}
