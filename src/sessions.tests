@@ -79,6 +79,8 @@ test "canceling a booking reopens its place" {
 test "attendance is recorded once, after the fact, and can't be canceled" {
   with_server(() => {
     id = book(sign_up("kim"), add_study(add_researcher("ann")), day: 90).int_at("id")
+    body = `{"started_at":"2027-01-02T00:00:00Z"}`
+    expect add_researcher("bo").post("/sessions/{id}/attendance", body).status() == 403
     expect attend(id, day: 90).text_at("code") == "in_the_future"
     expect attend(id, day: 2).status() == 200
     expect attend(id, day: 1).text_at("code") == "already_attended"
