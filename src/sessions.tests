@@ -70,6 +70,7 @@ test "canceling a booking reopens its place" {
   with_server(() => {
     study = add_study(add_researcher("ann"), places: 1)
     ids = ["kim", "lee"].map(name => book(sign_up(name), study, day: 1).int_at("id"))
+    expect add_researcher("bo").delete("/sessions/{ids[1]}").status() == 403
     expect manager().delete("/sessions/{ids[1]}").status() == 204
     expect manager().delete("/sessions/{ids[1]}").status() == 404
     expect book(sign_up("max"), study, day: 1).text_at("task_order") == "BA"
