@@ -1,0 +1,153 @@
+#!/usr/bin/env python3
+"""Runs two copies of the built server on one database, with races, odd input and the largest study.
+
+PROGRAM is the server, PORT is the first of some free ports, and DATABASE_URL is an empty database.
+"""
+import http.client
+import json
+import os
+import subprocess
+import time
+from collections import Counter
+from concurrent.futures import ThreadPoolExecutor
+
+PORT = int(os.environ["PORT"])
+MANAGER = "the-manager-token-for-tests"
+servers = []
+
+
+def start_servers():
+    for copy in range(2):
+        settings = {**os.environ, "PORT": str(PORT + copy), "MANAGER_TOKEN": MANAGER}
+        with open(f"server-{copy}.log", "a") as log:
+            servers.append(subprocess.Popen(
+                [os.environ["PROGRAM"]], env=settings, stdout=subprocess.PIPE, stderr=log))
+    for server in servers:
+        assert server.stdout.readline().startswith(b"ready"), "a server didn't start"
+
+
+def kill_servers():
+    while servers:
+        server = servers.pop()
+        server.kill()
+        server.wait()
+
+
+def send(method, path, body=None, token=MANAGER, copy=0):
+    """Returns the reply's status and JSON."""
+    connection = http.client.HTTPConnection("127.0.0.1", PORT + copy, timeout=60)
+    headers = {"Content-Type": "application/json", "Authorization": f"Bearer {token}"}
+    connection.request(method, path, None if body is None else json.dumps(body), headers)
+    reply = connection.getresponse()
+    text = reply.read()
+    connection.close()
+    return reply.status, json.loads(text or "null")
+
+
+def call(method, path, body=None, **options):
+    status, reply = send(method, path, body, **options)
+    assert status < 300, (method, path, status, reply)
+    return reply
+
+
+def add_set(name):
+    return call("POST", "/picture-sets", {"name": name})["id"]
+
+
+def sign_up(name):
+    return call("POST", "/volunteers", {"name": name, "address": f"{name}@uni.example"})["id"]
+
+
+def design(sets, orders, places):
+    uses = [{"picture_set_id": each, "must_be_unfamiliar": True} for each in sets]
+    return {"name": "Recall", "picture_sets": uses, "task_orders": orders, "places_per_order": places}
+
+
+def add_study(researcher, sets, orders, places):
+    return call("POST", "/studies", design(sets, orders, places), token=researcher)["id"]
+
+
+def booking(volunteer, study, starts_at="2020-01-01T09:00:00Z"):
+    return {"volunteer_id": volunteer, "study_id": study, "starts_at": starts_at}
+
+
+def take_part(volunteer, study):
+    session = call("POST", "/sessions", booking(volunteer, study))
+    call("POST", f"/sessions/{session['id']}/attendance", {"started_at": session["starts_at"]})
+
+
+def merge(kept, duplicate, copy=0):
+    reply = call("POST", f"/volunteers/{kept}/merge", {"duplicate_id": duplicate}, copy=copy)
+    return reply["excluded"]
+
+
+def open_places(study):
+    needs = call("GET", f"/studies/{study}/needs")["task_orders"]
+    return Counter({need["task_order"]: need["open"] for need in needs if need["open"]})
+
+
+def test_a_rush_on_both_copies(researcher):
+    study = add_study(researcher, [add_set("Faces")], ["ABC", "BCA", "CAB"], 20)
+    people = [sign_up(f"rush{i}") for i in range(80)]
+    with ThreadPoolExecutor(16) as pool:
+        replies = list(pool.map(
+            lambda person: send("POST", "/sessions", booking(person, study), copy=person % 2), people))
+        statuses = Counter(status for status, _ in replies)
+        assert statuses == {201: 60, 409: 20}, statuses
+        assert open_places(study) == {}
+
+        booked = [reply["volunteer_id"] for status, reply in replies if status == 201]
+        merges = list(pool.map(lambda i: merge(booked[i], booked[30 + i], copy=i % 2), range(30)))
+
+    kill_servers()
+    start_servers()
+    assert open_places(study) == Counter(excluded["task_order"] for [excluded] in merges)
+
+
+def test_the_largest_study(researcher):
+    sets = [add_set(f"Large {i}") for i in range(101)]
+    orders = [chr(0x20000 + i) * 100 for i in range(721)]
+    for too_large in [design(sets, ["AB"], 1), design([], orders, 1), design([], ["AB"], 100_001)]:
+        assert send("POST", "/studies", too_large, token=researcher)[0] == 400
+
+    study = add_study(researcher, sets[:100], orders[:720], 100_000)
+    assert call("GET", f"/studies/{study}")["task_orders"] == orders[:720]
+    pair = [sign_up("large1"), sign_up("large2")]
+    for person in pair:
+        take_part(person, study)
+    assert [session["task_order"] for session in merge(*pair)] == [orders[1]]
+    assert call("GET", f"/studies/{study}/needs", token=researcher)["open"] == 720 * 100_000 - 1
+
+
+def test_a_long_history(researcher, length=100):
+    pair = [sign_up("keen1"), sign_up("keen2")]
+    for i in range(length):
+        study = add_study(researcher, [add_set(f"Long {i}")], ["AB", "BA"], 1)
+        for person in pair:
+            take_part(person, study)
+    assert [session["task_order"] for session in merge(*pair)] == ["BA"] * length
+    reopened = call("DELETE", f"/volunteers/{pair[0]}")["reopened"]
+    assert [place["task_order"] for place in reopened] == ["AB"] * length
+
+
+def test_odd_input(researcher):
+    study = add_study(researcher, [], ["AB"], 9)
+    for i, moment in enumerate(["0000-01-01T00:00:00Z", "9999-12-31T23:59:59.999999Z"]):
+        session = call("POST", "/sessions", booking(sign_up(f"odd{i}"), study, moment))
+        assert session["starts_at"][:19] == moment[:19], session
+    assert send("POST", "/sessions", booking(sign_up("odd"), study, "tomorrow"))[0] == 400
+    assert send("POST", "/sessions", booking(2**63 - 1, study))[0] == 404
+    assert send("POST", "/volunteers", {"name": "a\0b", "address": "nul@uni.example"})[0] == 400
+    assert send("POST", "/studies", design([], ["a\0b"], 1), token=researcher)[0] == 400
+
+
+try:
+    start_servers()
+    account = call("POST", "/accounts", {"name": "Ann", "role": "researcher"})["id"]
+    ann = call("POST", f"/accounts/{account}/token")["token"]
+    for test in [test_a_rush_on_both_copies, test_the_largest_study, test_a_long_history, test_odd_input]:
+        began = time.monotonic()
+        test(ann)
+        print(f"{test.__name__}: {time.monotonic() - began:.1f} s")
+finally:
+    kill_servers()
