@@ -95,19 +95,21 @@ pub Migrations is db.Schema {
         <= (select places_per_order from study where study.id = task_order.study_id)
         """,
     ),
-    // This stops any route that forgets to recheck a volunteer.
+    // This stops any route that forgets to recheck a volunteer. Don't join two studies by their
+    // picture sets here, or adding a study would recheck everyone who has seen its pictures.
     db_rules.always(
       "no_spoiled_session_counts",
       "volunteer",
       """
         not exists (
-          select 1 from session later
-          join study_set tested on tested.study_id = later.study_id
-          join session earlier on earlier.volunteer_id = later.volunteer_id
-          join study_set shown on shown.study_id = earlier.study_id
-          where later.volunteer_id = volunteer.id and not later.excluded and earlier.attended
-            and tested.must_be_unfamiliar and shown.picture_set_id = tested.picture_set_id
-            and (earlier.starts_at, earlier.id) < (later.starts_at, later.id))
+          select 1 from (
+            select session.excluded, study_set.must_be_unfamiliar,
+              bool_or(session.attended) over (
+                partition by study_set.picture_set_id order by session.starts_at, session.id
+                rows between unbounded preceding and 1 preceding) as was_seen
+            from session join study_set on study_set.study_id = session.study_id
+            where session.volunteer_id = volunteer.id) showing
+          where showing.was_seen and showing.must_be_unfamiliar and not showing.excluded)
         """,
     ),
     db_rules.on_update("exclusion_is_final", "session", "new.excluded or not old.excluded"),

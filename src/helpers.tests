@@ -1,5 +1,6 @@
 // What the scenes share. Each runs the real server beside an empty database, on a simulated network
 // and a clock that starts on 2027-03-01.
+import error
 import json { Json }
 import keys { FakeKeys }
 import sql
@@ -82,6 +83,12 @@ pub fn book(volunteer: Int, study: Int, day: Int, client: TestClient? = none) ->
 // Goes around the server, to try what the database itself refuses. Returns how many rows changed.
 pub fn write_directly(statement: sql.Statement) -> Int {
   with db.Pool = db.new_pool(), db.Db = test_db.of_scene() { db.execute(statement) }
+}
+
+// Whether the statement breaks one of the database's rules.
+pub fn is_refused(statement: sql.Statement) -> Bool {
+  _ = write_directly(statement) catch error.Error { status: 500, .. } { return true }
+  false
 }
 
 pub fn attend(session: Int, day: Int) -> Reply {

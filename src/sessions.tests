@@ -3,6 +3,7 @@ import tasks
 import server/scenarios
 import ./helpers {
   add_researcher, add_study, attend, book, manager, sign_up, with_server, write_directly,
+  is_refused,
 }
 
 with scenarios
@@ -59,10 +60,7 @@ test "the database refuses to overfill a task order" {
     study = add_study(add_researcher("ann"), places: 1)
     for name in ["kim", "lee"] { _ = book(sign_up(name), study, day: 1) }
     expect write_directly("update session set task_order = 'AB' where id = 1") == 1
-    expect write_directly("update session set task_order = 'AB' where id = 2") fails error.Error {
-      status: 500,
-      ..,
-    }
+    expect is_refused("update session set task_order = 'AB' where id = 2")
   })
 }
 
