@@ -16,3 +16,11 @@ test "only a manager hands out tokens, and a new token ends the last one" {
     expect ann.post("/accounts/2/token", "").status() == 401
   })
 }
+
+test "a manager can find the account whose token they need to end" {
+  with_server(() => {
+    expect add_researcher("ann").get("/accounts").status() == 403
+    expect manager().get("/accounts").json_at("items.1")
+      == `{"id":2,"name":"ann","role":"researcher"}`
+  })
+}
