@@ -1,3 +1,85 @@
 # The Returning Volunteer
 
-A research lab's volunteer register, as an HTTP service on Postgres. SPEC.md says what it's for, and NOTES.md lists its rules.
+A research lab's volunteer register, as an HTTP service on Postgres, written in Stet.
+
+Researchers describe their studies: the picture sets shown, which of those must be unfamiliar, and the task orders to fill. The lab manager books volunteers into them. When two sign-ups turn out to be one person, the manager merges them, and the service excludes the sessions spoiled by earlier exposure and reopens their places. Erasing a volunteer reopens every place that they held. Researchers know volunteers only by random codes, which differ from study to study.
+
+NOTES.md has the rules, and the questions that SPEC.md leaves open.
+
+## Running it
+
+It needs Postgres 14 or later.
+
+```sh
+stet build
+export MANAGER_TOKEN=$(openssl rand -hex 16)
+kit/bin/with-database tmp/main &
+```
+
+That starts a development database. To use your own, set `DATABASE_URL`; the service creates its tables, and several copies can share them. It listens on `HOST` and `PORT`, which are 127.0.0.1 and 8080 by default. If it's called by a domain name, list that in `HOSTS`.
+
+Once it prints `ready`, try a student who takes part under two addresses:
+
+```sh
+api() { curl -s -w '\n' -H "Authorization: Bearer $1" "127.0.0.1:8080$3" -X "$2" ${4:+--json "$4"}; }
+M=$MANAGER_TOKEN
+
+api $M POST /accounts '{"name": "Ann", "role": "researcher"}'
+ANN=$(api $M POST /accounts/2/token | cut -d'"' -f4)
+api $M POST /picture-sets '{"name": "Faces"}'
+api $ANN POST /studies '{"name": "Recall", "task_orders": ["AB", "BA"], "places_per_order": 1,
+  "picture_sets": [{"picture_set_id": 1, "must_be_unfamiliar": true}]}'
+
+api $M POST /volunteers '{"name": "Kim Park", "address": "kim@uni.example"}'
+api $M POST /volunteers '{"name": "K. Park", "address": "kpark@mail.example"}'
+api $M POST /sessions '{"volunteer_id": 1, "study_id": 1, "starts_at": "2026-11-02T09:00:00Z"}'
+api $M POST /sessions '{"volunteer_id": 2, "study_id": 1, "starts_at": "2026-11-09T09:00:00Z"}'
+api $M POST /sessions/1/attendance '{"started_at": "2026-11-02T09:05:00Z"}'
+api $M POST /sessions/2/attendance '{"started_at": "2026-11-09T09:00:00Z"}'
+
+api $M POST /volunteers/1/merge '{"duplicate_id": 2}'  # Session 2 is excluded.
+api $ANN GET /studies/1/needs                          # BA has a place open again.
+api $ANN GET /studies/1/sessions                       # One code is attended, and one excluded.
+api $M DELETE /volunteers/1                            # AB's place reopens too.
+```
+
+## Routes
+
+| Route | Who | What it does |
+|-|-|-|
+| `POST /accounts`, `GET /accounts` | manager | Adds a `researcher` or a `manager`, or lists them |
+| `POST /accounts/:id/token` | manager | Issues a bearer token, which ends the last one issued |
+| `POST /picture-sets` | manager | Adds a set to the lab's catalog |
+| `GET /picture-sets` | any account | Lists the catalog |
+| `POST /studies` | researcher | Adds a study of their own |
+| `GET /studies`, `GET /studies/:id` | its researcher, manager | Lists studies, or shows one's design |
+| `GET /studies/:id/needs` | its researcher, manager | Counts each task order's `filled` and `open` places |
+| `GET /studies/:id/sessions` | its researcher, manager | Lists codes, each `booked`, `attended`, `excluded` or `withdrawn` |
+| `POST /volunteers`, `GET /volunteers/:id` | manager | Registers a sign-up, or shows all of a volunteer's |
+| `GET /sign-ups?search=` | manager | Searches names and addresses |
+| `POST /volunteers/:id/merge` | manager | Merges `duplicate_id` into `:id`, and lists the sessions newly `excluded` |
+| `DELETE /volunteers/:id` | manager | Erases a volunteer, and lists the places `reopened` |
+| `POST /sessions` | manager | Books a volunteer, and assigns a task order and a code |
+| `GET /sessions?volunteer_id=&study_id=&code=` | manager | Lists sessions, with whose they are |
+| `POST /sessions/:id/attendance` | manager | Records when it took place, and lists the sessions newly `excluded` |
+| `DELETE /sessions/:id` | manager | Cancels a booking |
+| `GET /healthz` | anyone | Says that the server is up |
+
+A list has up to 100 `items`; pass its `next` as `?after=` for more. A refusal is `{"error": …}`, often with a `code`. A booking's are `already_in_study`, `study_full`, `already_exposed` and `would_spoil`, each with status 409.
+
+A write that's sent again with the same `Idempotency-Key` header gets its first reply. Three ignore that header: a repeated sign-up gets 409, a repeated erasure gets 404, and a repeated request for a token gets a new one.
+
+## What's proved, and what isn't
+
+Proved, for every input:
+- Given a volunteer's sessions, the recheck picks exactly those that the exposure rule in NOTES.md spoils. It misses none whose test pictures had been seen, picks an attended one only if they had been, and never picks one that's already excluded. Loading the sessions and saving the exclusions are only tested.
+- Given a study's open places, a booking is offered a task order with the most, and is offered none only if all are full. Counting the places is only tested.
+- The routes for accounts, `/volunteers`, `/sign-ups` and `/sessions` are declared as being for managers only. Signing in is only tested.
+
+Checked by the database before each commit: no session counts after its volunteer attended one that showed its test pictures, no task order is overfull, and no exclusion is undone.
+
+Only tested:
+- Each excluded session reopens exactly one place in its own task order. Open places are counted from the sessions, and random runs compare that with a model that keeps a tally.
+- Researchers see no identity and no code from someone else's study. One test tries the routes for that, and another compares two labs that differ only in who took part.
+- A merge loses nothing, and an erasure leaves only unlinked codes, apart from what NOTES.md lists.
+- Bookings, merges and erasures that race, and a merge that's cut off by a crash or a lost reply.
