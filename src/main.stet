@@ -7,18 +7,18 @@ import keys
 import settings
 import system
 import server/config
-import server/db { Db, Tx }
+import server/db { Db }
 import server/http
 import ./access { Role }
 import ./accounts
 import ./database
+import ./erasure
+import ./merging
 import ./picture_sets
+import ./progress
+import ./sessions
 import ./studies
 import ./volunteers
-import ./sessions
-import ./progress
-import ./merging
-import ./erasure
 
 fn add_routes(edit router: http.Router<Text>) {
   accounts.add_routes(edit router)
@@ -54,8 +54,7 @@ pub fn main() {
   opened.migrate<database.Migrations>()
 
   // Up to four cores serve requests. They share what's created above, and the database's
-  // connections. Each has its own copy of anything that's created inside this call
-  // (`stet doc SERVICE.cores`).
+  // connections. Each has its own copy of anything that's created inside this call.
   cores.each(config.core_count(port), _ => {
     with Db = opened {
       http.serve(
