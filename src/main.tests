@@ -11,14 +11,23 @@ import ./helpers {
 with scenarios
 with Keys, keys.KeyChecks = helpers.test_keys()
 
-const order_names: List<Text> = ["AB", "BA"]
-
 data ModelStudy {
   id: Int,
   unfamiliar: List<Int>,
   shows: List<Int>,
+  orders: List<Text>,
   open: List<Int>,
   withdrawn: Int = 0,
+}
+
+// The index of the first task order that has the most open places.
+fn ModelStudy.next_order(self) -> Int {
+  var best = 0
+  for order, open in @open {
+    if open > @open[best] { best = order }
+  }
+
+  best
 }
 
 // `study` and `order` are indexes.
@@ -69,7 +78,7 @@ fn Lab.recheck(edit self) -> List<Int> {
 
 fn Lab.book(edit self, person: Int, study: Int, day: Int) {
   reply = helpers.book(person, @studies[study].id, day)
-  order = if @studies[study].open[1] > @studies[study].open[0] { 1 } else { 0 }
+  order = @studies[study].next_order()
   booking = ModelSession { id: Int.max_value(), person, study, order, day }
   if_booked = Lab { ..copy self, sessions: @sessions + [booking] }
   is_in_study = @sessions.any(
@@ -87,7 +96,7 @@ fn Lab.book(edit self, person: Int, study: Int, day: Int) {
   } else if @sessions.any(other => if_booked.is_spoiled(other)) {
     expect reply.text_at("code") == "would_spoil"
   } else {
-    expect reply.text_at("task_order") == order_names[order]
+    expect reply.text_at("task_order") == @studies[study].orders[order]
     @sessions.push(ModelSession { ..booking, id: reply.int_at("id") })
     @studies[study].open[order] -= 1
   }
@@ -165,14 +174,16 @@ fn Lab.add_study(
   researcher: TestClient,
   unfamiliar: [Int],
   also_shows: [Int],
+  orders: [Str],
   places: Int,
 ) {
-  id = add_study(researcher, unfamiliar, also_shows, places: places)
+  id = add_study(researcher, unfamiliar, also_shows, orders, places)
   @studies.push(ModelStudy {
     id,
     unfamiliar: copy unfamiliar,
     shows: unfamiliar + also_shows,
-    open: [places, places],
+    orders: orders.map(name => copy name),
+    open: List.filled(orders.size, places),
   })
 }
 
@@ -181,10 +192,24 @@ test "the server agrees with a plain model of the lab" (seed: u64) {
   with_server(() => {
     (ann, faces, houses) = (add_researcher("ann"), add_set("Faces"), add_set("Houses"))
     var lab = Lab {}, rng = random.new(seed)
-    lab.add_study(ann, unfamiliar: [faces], also_shows: [], places: 1)
-    lab.add_study(ann, unfamiliar: [faces], also_shows: [houses], places: 3)
-    lab.add_study(ann, unfamiliar: [houses], also_shows: [], places: 3)
-    lab.add_study(ann, unfamiliar: [], also_shows: [faces], places: 3)
+
+    // Most task orders aren't listed by name, and studies have some of their names in common.
+    lab.add_study(ann, unfamiliar: [faces], also_shows: [], orders: ["AB", "BA"], places: 1)
+    lab.add_study(
+      ann,
+      unfamiliar: [faces],
+      also_shows: [houses],
+      orders: ["B", "C", "A"],
+      places: 2,
+    )
+    lab.add_study(
+      ann,
+      unfamiliar: [houses],
+      also_shows: [],
+      orders: ["C", "A", "D", "B"],
+      places: 2,
+    )
+    lab.add_study(ann, unfamiliar: [], also_shows: [faces], orders: ["BA", "AB"], places: 3)
 
     for step in 0..50 {
       while lab.people.size < 4 { lab.people.push(sign_up("v{step}-{lab.people.size}")) }

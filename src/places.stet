@@ -33,5 +33,12 @@ pub fn neediest(needs: [Need]) -> Need? {
     needs.has(chosen) and chosen.open > 0 and every need in needs { need.open <= chosen.open }
   }
 
+  // Every order that's listed before it has fewer open places.
+  claim if result is some(chosen) {
+    any at in 0..needs.size {
+      needs[at] == chosen and every i in 0..at { needs[i].open < chosen.open }
+    }
+  }
+
   needs.filter(need => need.open > 0).min_by(need => -need.open)
 }

@@ -20,6 +20,22 @@ test "volunteers are spread evenly over the task orders, until the study is full
   })
 }
 
+test "of the task orders that tie for the most open places, the one listed first is filled" {
+  with_server(() => {
+    study = add_study(add_researcher("ann"), orders: ["B", "D", "A", "C"], places: 2)
+    ids = List.filled_by(5, i => book(sign_up("v{i}"), study, day: 1).int_at("id"))
+
+    // This leaves 1, 2, 1 and 2 places open.
+    for i in [3, 1, 0] {
+      expect manager().delete("/sessions/{ids[i]}").status() == 204
+    }
+
+    for index, order in ["D", "C", "B", "D", "A", "C"] {
+      expect book(sign_up("w{index}"), study, day: 1).text_at("task_order") == order
+    }
+  })
+}
+
 test "a booking needs a volunteer, and a study that they aren't in yet" {
   with_server(() => {
     (kim, study) = (sign_up("kim"), add_study(add_researcher("ann")))
