@@ -1,23 +1,27 @@
 // Runs a small, busy lab on the server and on a plain model, and compares them after each step. The
 // model follows the words of SPEC.md and NOTES.md. Unlike the server, it compares every pair of
 // sessions, and keeps a tally of each task order's open places.
+import json { Json }
 import random { Rng }
 import server/scenarios { TestClient }
 import ./helpers {
-  add_researcher, add_set, add_study, excluded_by, manager, open_places, sign_up, statuses,
-  with_server,
+  add_researcher, add_set, add_study, excluded_by, manager, open_places, sign_up, with_server,
 }
 
 with scenarios
 with Keys, keys.KeyChecks = helpers.test_keys()
 
+// A session as its study's researcher sees it.
+data Coded is Json { code: Text, task_order: Text, status: Text }
+
 data ModelStudy {
   id: Int,
+  researcher: TestClient,
   unfamiliar: List<Int>,
   shows: List<Int>,
   orders: List<Text>,
   open: List<Int>,
-  withdrawn: Int = 0,
+  withdrawn: List<Coded> = [],
 }
 
 // The index of the first task order that has the most open places.
@@ -37,14 +41,30 @@ data ModelSession {
   study: Int,
   order: Int,
   day: Int,
+  code: Text = "",
   attended: Bool = false,
   excluded: Bool = false,
 }
 
+fn ModelSession.status(self) -> Text {
+  if @excluded { "excluded" } else if @attended { "attended" } else { "booked" }
+}
+
+data ModelSignUp { person: Int, address: Text }
+
 data Lab {
   studies: List<ModelStudy> = [],
   people: List<Int> = [],
+  sign_ups: List<ModelSignUp> = [],
   sessions: List<ModelSession> = [],
+}
+
+fn Lab.order_of(self, session: ModelSession) -> Text {
+  @studies[session.study].orders[session.order]
+}
+
+fn Lab.coded(self, session: ModelSession, status: Str) -> Coded {
+  Coded { code: session.code, task_order: @order_of(session), status }
 }
 
 fn Lab.is_spoiled(self, session: ModelSession) -> Bool {
@@ -76,6 +96,12 @@ fn Lab.recheck(edit self) -> List<Int> {
   }
 }
 
+fn Lab.sign_up(edit self, name: Str) {
+  person = sign_up(name)
+  @people.push(person)
+  @sign_ups.push(ModelSignUp { person, address: "{name}@uni.example" })
+}
+
 fn Lab.book(edit self, person: Int, study: Int, day: Int) {
   reply = helpers.book(person, @studies[study].id, day)
   order = @studies[study].next_order()
@@ -97,7 +123,7 @@ fn Lab.book(edit self, person: Int, study: Int, day: Int) {
     expect reply.text_at("code") == "would_spoil"
   } else {
     expect reply.text_at("task_order") == @studies[study].orders[order]
-    @sessions.push(ModelSession { ..booking, id: reply.int_at("id") })
+    @sessions.push(ModelSession { ..booking, id: reply.int_at("id"), code: reply.text_at("code") })
     @studies[study].open[order] -= 1
   }
 }
@@ -126,21 +152,33 @@ fn Lab.merge(edit self, kept: Int, duplicate: Int) {
     if session.person == duplicate { session.person = kept }
   }
 
+  for edit entry in @sign_ups {
+    if entry.person == duplicate { entry.person = kept }
+  }
+
   @people.retain(person => person != duplicate)
   expect excluded_by(helpers.merge(kept, duplicate)) == @recheck()
+  @compare_register()
 }
 
 fn Lab.erase(edit self, leaver: Int) {
   theirs = @sessions.filter(session => session.person == leaver)
-  expect helpers.erase(leaver).int_at("reopened.size")
-    == theirs.count(session => not session.excluded)
+  reply = helpers.erase(leaver)
+  reopened = List.filled_by(reply.int_at("reopened.size"), i => {
+    (reply.int_at("reopened.{i}.study_id"), reply.text_at("reopened.{i}.task_order"))
+  })
+
+  held = theirs.filter(session => not session.excluded)
+  expect reopened == held.map(session => (@studies[session.study].id, @order_of(session))).sorted()
   for session in theirs {
     @reopen(session)
-    @studies[session.study].withdrawn += 1
+    @studies[session.study].withdrawn.push(@coded(session, "withdrawn"))
   }
 
   @sessions.retain(session => session.person != leaver)
+  @sign_ups.retain(entry => entry.person != leaver)
   @people.retain(person => person != leaver)
+  @compare_register()
 }
 
 fn Lab.take_step(edit self, edit rng: Rng) {
@@ -155,18 +193,33 @@ fn Lab.take_step(edit self, edit rng: Rng) {
   }
 }
 
-fn Lab.compare(self, researcher: TestClient) {
+// Each researcher sees their study's open places and its own codes, in the order of the codes.
+fn Lab.compare_studies(self) {
   for index, study in @studies {
-    expect open_places(researcher, study.id) == study.open
-    var expected = List<Text>.filled(study.withdrawn, "withdrawn")
-    for session in @sessions.filter(each => each.study == index) {
-      expected.push(
-        if session.excluded { "excluded" } else if session.attended { "attended" } else { "booked" }
-      )
-    }
+    expect open_places(study.researcher, study.id) == study.open
 
-    expect statuses(researcher, study.id) == expected.sorted()
+    current = @sessions.filter(session => session.study == index)
+    expected = study.withdrawn + current.map(session => @coded(session, session.status()))
+    expect study.researcher.get("/studies/{study.id}/sessions").json_at("items")
+      == json.encode(expected.sorted_by(coded => coded.code[..]))
   }
+}
+
+// The manager sees whose each address and each code is.
+fn Lab.compare_register(self) {
+  expect owners("/sign-ups", "address") == @sign_ups.map(entry => (entry.person, entry.address))
+  expect owners("/sessions", "code") == @sessions.map(session => (session.person, session.code))
+}
+
+// For each item of a list, its volunteer and the value of `field`.
+fn owners(path: Str, field: Str) -> List<(Int, Text)> {
+  page = json.parse(manager().get(path).body)
+  var found = List<(Int, Text)>()
+  for item in page.at("items").items() {
+    found.push((item.at("volunteer_id").int(), item.at(field).text()))
+  }
+
+  found
 }
 
 fn Lab.add_study(
@@ -180,6 +233,7 @@ fn Lab.add_study(
   id = add_study(researcher, unfamiliar, also_shows, orders, places)
   @studies.push(ModelStudy {
     id,
+    researcher,
     unfamiliar: copy unfamiliar,
     shows: unfamiliar + also_shows,
     orders: orders.map(name => copy name),
@@ -190,31 +244,20 @@ fn Lab.add_study(
 test "the server agrees with a plain model of the lab" (seed: u64) {
   set_time_limit(5m)
   with_server(() => {
-    (ann, faces, houses) = (add_researcher("ann"), add_set("Faces"), add_set("Houses"))
+    (ann, bo) = (add_researcher("ann"), add_researcher("bo"))
+    (faces, houses) = (add_set("Faces"), add_set("Houses"))
     var lab = Lab {}, rng = random.new(seed)
 
     // Most task orders aren't listed by name, and studies have some of their names in common.
     lab.add_study(ann, unfamiliar: [faces], also_shows: [], orders: ["AB", "BA"], places: 1)
-    lab.add_study(
-      ann,
-      unfamiliar: [faces],
-      also_shows: [houses],
-      orders: ["B", "C", "A"],
-      places: 2,
-    )
-    lab.add_study(
-      ann,
-      unfamiliar: [houses],
-      also_shows: [],
-      orders: ["C", "A", "D", "B"],
-      places: 2,
-    )
+    lab.add_study(bo, unfamiliar: [faces], also_shows: [houses], orders: ["B", "C", "A"], places: 2)
+    lab.add_study(bo, unfamiliar: [houses], also_shows: [], orders: ["C", "A", "D", "B"], places: 2)
     lab.add_study(ann, unfamiliar: [], also_shows: [faces], orders: ["BA", "AB"], places: 3)
 
     for step in 0..50 {
-      while lab.people.size < 4 { lab.people.push(sign_up("v{step}-{lab.people.size}")) }
+      while lab.people.size < 4 { lab.sign_up("v{step}-{lab.people.size}") }
       lab.take_step(edit rng)
-      lab.compare(ann)
+      lab.compare_studies()
     }
   })
 }
