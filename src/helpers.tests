@@ -1,6 +1,5 @@
 // What the scenes share. Each runs the real server beside an empty database, on a simulated network
 // and a clock that starts on 2027-03-01.
-import error
 import json { Json }
 import keys { FakeKeys }
 import sql
@@ -85,10 +84,16 @@ pub fn write_directly(statement: sql.Statement) -> Int {
   with db.Pool = db.new_pool(), db.Db = test_db.of_scene() { db.execute(statement) }
 }
 
-// Whether the statement breaks one of the database's rules.
-pub fn is_refused(statement: sql.Statement) -> Bool {
-  _ = write_directly(statement) catch error.Error { status: 500, .. } { return true }
-  false
+// Sends the statements in one transaction, around the server. Returns the name of the rule that the
+// database says they break, or none if it commits them.
+pub fn broken_rule(statements: [sql.Statement]) -> Text? {
+  with db.Pool = db.new_pool(), db.Db = test_db.of_scene() {
+    db.transaction(tx => for statement in statements { tx.execute(statement) }) catch e {
+      return "{e}".strip_prefix("it broke the rule ") else fail e
+    }
+  }
+
+  none
 }
 
 pub fn attend(session: Int, day: Int) -> Reply {

@@ -1,9 +1,10 @@
 import keys
+import sql
 import tasks
 import server/scenarios
 import ./helpers {
   add_researcher, add_set, add_study, attend, book, excluded_by, manager, sign_up, take_part,
-  with_server, write_directly, is_refused,
+  with_server, write_directly, broken_rule,
 }
 
 with scenarios
@@ -49,15 +50,21 @@ test "the database refuses to count a spoiled session, or to undo an exclusion" 
     study = add_study(add_researcher("ann"), unfamiliar: [add_set("Faces")])
     for index, name in ["kim", "kimmy"] { _ = take_part(sign_up(name), study, day: index + 1) }
 
-    expect is_refused("update session set volunteer_id = 1")
-    expect is_refused("update session set volunteer_id = 1 where id = 2")
-    expect is_refused("update session set volunteer_id = 2 where id = 1")
-    expect is_refused("""
-      insert into session (volunteer_id, study_id, task_order, code, starts_at)
-      values (1, 1, 'AB', 'AGAIN', now())
-      """)
+    spoiling: List<sql.Statement> = [
+      "update session set volunteer_id = 1",
+      "update session set volunteer_id = 1 where id = 2",
+      "update session set volunteer_id = 2 where id = 1",
+      """
+        insert into session (volunteer_id, study_id, task_order, code, starts_at)
+        values (1, 1, 'AB', 'AGAIN', now())
+        """,
+    ]
+    for statement in spoiling {
+      expect broken_rule([statement]) == "no_spoiled_session_counts"
+    }
+
     expect write_directly("update session set excluded = true where id = 2") == 1
-    expect is_refused("update session set excluded = false")
+    expect broken_rule(["update session set excluded = false"]) == "exclusion_is_final"
     expect write_directly("update session set volunteer_id = 1") == 2
   })
 }

@@ -3,7 +3,7 @@ import tasks
 import server/scenarios
 import ./helpers {
   add_researcher, add_study, attend, book, manager, sign_up, with_server, write_directly,
-  is_refused,
+  broken_rule,
 }
 
 with scenarios
@@ -76,7 +76,8 @@ test "the database refuses to overfill a task order" {
     study = add_study(add_researcher("ann"), places: 1)
     for name in ["kim", "lee"] { _ = book(sign_up(name), study, day: 1) }
     expect write_directly("update session set task_order = 'AB' where id = 1") == 1
-    expect is_refused("update session set task_order = 'AB' where id = 2")
+    expect broken_rule(["update session set task_order = 'AB' where id = 2"])
+      == "task_order_is_not_overfull"
   })
 }
 
