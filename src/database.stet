@@ -126,5 +126,39 @@ pub Migrations is db.Schema {
           primary key (study_id, code))
         """,
     ),
+    // This is for the next rule. With a sorted index, Postgres would read all of it for each check
+    // of no_spoiled_session_counts.
+    db.step(
+      "find_studies_by_picture_set",
+      """
+        create index concurrently if not exists study_set_by_picture_set
+          on study_set using hash (picture_set_id)
+        """,
+    ),
+    // The other half of the exposure rule. It can't be an `always`, since an excluded booking stays
+    // excluded when the booking that spoiled it is canceled. Keep the two arrays: as a join, it
+    // takes 20 s to merge two very long histories.
+    db_rules.on_update(
+      "exclusion_has_a_cause",
+      "session",
+      """
+        old.excluded or not new.excluded or exists (
+          select 1 from study_set needed
+          where needed.study_id = new.study_id and needed.must_be_unfamiliar
+            and array(
+              select shown.study_id from study_set shown
+              where shown.picture_set_id = needed.picture_set_id
+            ) && array(
+              select earlier.study_id from session earlier
+              where earlier.volunteer_id = new.volunteer_id
+                and (earlier.starts_at, earlier.id) < (new.starts_at, new.id)
+                and (earlier.attended or not (new.attended or earlier.excluded))))
+        """,
+    ),
+    db_rules.on_update(
+      "attendance_is_final",
+      "session",
+      "not old.attended or (new.attended and new.starts_at = old.starts_at)",
+    ),
   ]
 }

@@ -1,10 +1,9 @@
 import keys
-import sql
 import tasks
 import server/scenarios
 import ./helpers {
   add_researcher, add_set, add_study, attend, book, excluded_by, manager, sign_up, take_part,
-  with_server, write_directly, broken_rule,
+  with_server,
 }
 
 with scenarios
@@ -42,29 +41,5 @@ test "a session that took place early spoils the one that it overtook" {
     recall = take_part(kim, add_study(ann, unfamiliar: [faces]), day: 2)
     rating = book(kim, add_study(ann, also_shows: [faces]), day: 3).int_at("id")
     expect excluded_by(attend(rating, day: 1)) == [recall]
-  })
-}
-
-test "the database refuses to count a spoiled session, or to undo an exclusion" {
-  with_server(() => {
-    study = add_study(add_researcher("ann"), unfamiliar: [add_set("Faces")])
-    for index, name in ["kim", "kimmy"] { _ = take_part(sign_up(name), study, day: index + 1) }
-
-    spoiling: List<sql.Statement> = [
-      "update session set volunteer_id = 1",
-      "update session set volunteer_id = 1 where id = 2",
-      "update session set volunteer_id = 2 where id = 1",
-      """
-        insert into session (volunteer_id, study_id, task_order, code, starts_at)
-        values (1, 1, 'AB', 'AGAIN', now())
-        """,
-    ]
-    for statement in spoiling {
-      expect broken_rule([statement]) == "no_spoiled_session_counts"
-    }
-
-    expect write_directly("update session set excluded = true where id = 2") == 1
-    expect broken_rule(["update session set excluded = false"]) == "exclusion_is_final"
-    expect write_directly("update session set volunteer_id = 1") == 2
   })
 }

@@ -1,0 +1,102 @@
+// Sends the writes that a faulty route might, and checks which of the database's rules stops each.
+import keys
+import sql
+import server/scenarios
+import ./helpers {
+  add_researcher, add_set, add_study, attend, book, broken_rule, sign_up, take_part, with_server,
+}
+
+with scenarios
+with Keys, keys.KeyChecks = helpers.test_keys()
+
+// A merge that doesn't recheck anything.
+fn bare_merge(kept: Int, duplicate: Int) -> List<sql.Statement> {
+  [
+    "update sign_up set volunteer_id = {kept} where volunteer_id = {duplicate}",
+    "update session set volunteer_id = {kept} where volunteer_id = {duplicate}",
+    "delete from volunteer where id = {duplicate}",
+  ]
+}
+
+fn exclude(session: Int) -> sql.Statement {
+  "update session set excluded = true where id = {session}"
+}
+
+test "the database refuses to count a spoiled session" {
+  with_server(() => {
+    study = add_study(add_researcher("ann"), unfamiliar: [add_set("Faces")])
+    for index, name in ["kim", "kimmy"] { _ = take_part(sign_up(name), study, day: index + 1) }
+
+    expect broken_rule(bare_merge(1, 2)) == "no_spoiled_session_counts"
+    expect broken_rule(bare_merge(2, 1)) == "no_spoiled_session_counts"
+    expect broken_rule(["update session set volunteer_id = 1"]) == "no_spoiled_session_counts"
+    again: sql.Statement = """
+      insert into session (volunteer_id, study_id, task_order, code, starts_at)
+      values (1, 1, 'AB', 'AGAIN', now())
+      """
+    expect broken_rule([again]) == "no_spoiled_session_counts"
+
+    expect broken_rule(bare_merge(1, 2) + [exclude(2)]) is none
+  })
+}
+
+test "the database refuses to undo an exclusion, even once its cause is canceled" {
+  with_server(() => {
+    study = add_study(add_researcher("ann"), unfamiliar: [add_set("Faces")])
+    for index, name in ["kim", "kimmy"] { _ = book(sign_up(name), study, day: index + 1) }
+    expect broken_rule(bare_merge(1, 2) + [exclude(2)]) is none
+
+    expect broken_rule(["delete from session where id = 1"]) is none
+    expect broken_rule(["update session set excluded = false"]) == "exclusion_is_final"
+  })
+}
+
+test "the database refuses to exclude a session whose test pictures hadn't been seen" {
+  with_server(() => {
+    (ann, faces, houses) = (add_researcher("ann"), add_set("Faces"), add_set("Houses"))
+    (kim, recall) = (sign_up("kim"), add_study(ann, unfamiliar: [faces]))
+
+    // Each of these falls short of spoiling `good`, or of being spoiled by it, in one way.
+    someone_elses = take_part(sign_up("lee"), recall, day: 1)
+    other_pictures = take_part(kim, add_study(ann, unfamiliar: [houses]), day: 1)
+    good = take_part(kim, recall, day: 2)
+    same_moment = take_part(kim, add_study(ann, also_shows: [faces]), day: 2)
+    afterward = take_part(kim, add_study(ann, also_shows: [faces]), day: 3)
+
+    for session in [someone_elses, other_pictures, good, same_moment, afterward] {
+      expect broken_rule([exclude(session)]) == "exclusion_has_a_cause"
+    }
+  })
+}
+
+test "the database lets a booking spoil only a later booking, and only while it counts" {
+  with_server(() => {
+    (ann, faces, houses) = (add_researcher("ann"), add_set("Faces"), add_set("Houses"))
+    (kim, kimmy) = (sign_up("kim"), sign_up("kimmy"))
+    _ = book(kim, add_study(ann, unfamiliar: [faces]), day: 1)
+    both =
+      book(kimmy, add_study(ann, unfamiliar: [faces], also_shows: [houses]), day: 2).int_at("id")
+    last = book(kim, add_study(ann, unfamiliar: [houses]), day: 3).int_at("id")
+    merged = bare_merge(kim, kimmy)
+
+    expect broken_rule(merged + [exclude(both), exclude(last)]) == "exclusion_has_a_cause"
+
+    // Once it has taken place, the booking before it no longer spoils it.
+    came: sql.Statement = "update session set attended = true where id = {both}"
+    expect broken_rule(merged + [came, exclude(both), exclude(last)]) == "exclusion_has_a_cause"
+
+    expect broken_rule(merged + [exclude(both)]) is none
+  })
+}
+
+test "the database refuses to change a recorded attendance" {
+  with_server(() => {
+    id = book(sign_up("kim"), add_study(add_researcher("ann")), day: 1).int_at("id")
+    moved: sql.Statement = "update session set starts_at = starts_at + interval '1 microsecond'"
+    expect broken_rule([moved]) is none
+
+    expect attend(id, day: 1).status() == 200
+    expect broken_rule([moved]) == "attendance_is_final"
+    expect broken_rule(["update session set attended = false"]) == "attendance_is_final"
+  })
+}
