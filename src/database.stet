@@ -160,5 +160,29 @@ pub Migrations is db.Schema {
       "session",
       "not old.attended or (new.attended and new.starts_at = old.starts_at)",
     ),
+    // A booking can be canceled. Any other session only goes along with its volunteer, and leaves
+    // its code, so that its researcher knows which data to destroy.
+    db_rules.on_delete(
+      "session_is_canceled_or_withdrawn",
+      "session",
+      """
+        case when exists (select 1 from volunteer where volunteer.id = old.volunteer_id)
+          then not old.attended
+          else exists (
+            select 1 from withdrawn_code withdrawn
+            where withdrawn.study_id = old.study_id and withdrawn.code = old.code
+              and withdrawn.task_order = old.task_order)
+        end
+        """,
+    ),
+    // Taking a session from a volunteer who stays would forget which pictures they've seen.
+    db_rules.on_update(
+      "session_moves_only_in_a_merge",
+      "session",
+      """
+        new.volunteer_id = old.volunteer_id
+          or not exists (select 1 from volunteer where volunteer.id = old.volunteer_id)
+        """,
+    ),
   ]
 }

@@ -29,7 +29,6 @@ test "the database refuses to count a spoiled session" {
 
     expect broken_rule(bare_merge(1, 2)) == "no_spoiled_session_counts"
     expect broken_rule(bare_merge(2, 1)) == "no_spoiled_session_counts"
-    expect broken_rule(["update session set volunteer_id = 1"]) == "no_spoiled_session_counts"
     again: sql.Statement = """
       insert into session (volunteer_id, study_id, task_order, code, starts_at)
       values (1, 1, 'AB', 'AGAIN', now())
@@ -98,5 +97,36 @@ test "the database refuses to change a recorded attendance" {
     expect attend(id, day: 1).status() == 200
     expect broken_rule([moved]) == "attendance_is_final"
     expect broken_rule(["update session set attended = false"]) == "attendance_is_final"
+  })
+}
+
+test "the database lets a session that took place go only in an erasure, which keeps its code" {
+  with_server(() => {
+    _ = take_part(sign_up("kim"), add_study(add_researcher("ann")), day: 1)
+    keep_code: sql.Statement =
+      "insert into withdrawn_code select study_id, code, task_order from session"
+    delete_all: List<sql.Statement> = [
+      "delete from session",
+      "delete from sign_up",
+      "delete from volunteer",
+    ]
+
+    expect broken_rule(["delete from session"]) == "session_is_canceled_or_withdrawn"
+    expect broken_rule([keep_code, "delete from session"]) == "session_is_canceled_or_withdrawn"
+    expect broken_rule(delete_all) == "session_is_canceled_or_withdrawn"
+    expect broken_rule([keep_code] + delete_all) is none
+  })
+}
+
+test "the database refuses a merge that drops a booking, or that leaves the duplicate behind" {
+  with_server(() => {
+    (kim, kimmy) = (sign_up("kim"), sign_up("kimmy"))
+    _ = book(kimmy, add_study(add_researcher("ann")), day: 1)
+    merged = bare_merge(kim, kimmy)
+
+    drop: List<sql.Statement> = ["delete from session"]
+    expect broken_rule(drop + merged) == "session_is_canceled_or_withdrawn"
+    expect broken_rule(merged[..2]) == "session_moves_only_in_a_merge"
+    expect broken_rule(merged) is none
   })
 }
