@@ -184,5 +184,19 @@ pub Migrations is db.Schema {
           or not exists (select 1 from volunteer where volunteer.id = old.volunteer_id)
         """,
     ),
+    // With these, and exclusion_is_final, an exclusion can only reopen the place that was booked.
+    // They also keep each code with the researcher who was given it.
+    db_rules.on_update(
+      "session_keeps_its_place_and_code",
+      "session",
+      """
+        new.id = old.id and new.study_id = old.study_id and new.task_order = old.task_order
+          and new.code = old.code
+        """,
+    ),
+    db_rules.on_update("study_is_final", "study", "false"),
+    // Otherwise, pictures that were seen could be forgotten.
+    db_rules.on_update("study_set_is_final", "study_set", "false"),
+    db_rules.on_delete("study_set_is_kept", "study_set", "false"),
   ]
 }

@@ -18,6 +18,14 @@ fn bare_merge(kept: Int, duplicate: Int) -> List<sql.Statement> {
   ]
 }
 
+// Books the volunteer into the first study, for today.
+fn add_booking(volunteer: Int, order: Str, code: Str) -> sql.Statement {
+  """
+    insert into session (volunteer_id, study_id, task_order, code, starts_at)
+    values ({volunteer}, 1, {order}, {code}, now())
+    """
+}
+
 fn exclude(session: Int) -> sql.Statement {
   "update session set excluded = true where id = {session}"
 }
@@ -29,11 +37,7 @@ test "the database refuses to count a spoiled session" {
 
     expect broken_rule(bare_merge(1, 2)) == "no_spoiled_session_counts"
     expect broken_rule(bare_merge(2, 1)) == "no_spoiled_session_counts"
-    again: sql.Statement = """
-      insert into session (volunteer_id, study_id, task_order, code, starts_at)
-      values (1, 1, 'AB', 'AGAIN', now())
-      """
-    expect broken_rule([again]) == "no_spoiled_session_counts"
+    expect broken_rule([add_booking(1, "AB", "AGAIN")]) == "no_spoiled_session_counts"
 
     expect broken_rule(bare_merge(1, 2) + [exclude(2)]) is none
   })
@@ -128,5 +132,35 @@ test "the database refuses a merge that drops a booking, or that leaves the dupl
     expect broken_rule(drop + merged) == "session_is_canceled_or_withdrawn"
     expect broken_rule(merged[..2]) == "session_moves_only_in_a_merge"
     expect broken_rule(merged) is none
+  })
+}
+
+test "the database refuses to overfill a task order" {
+  with_server(() => {
+    _ = (add_study(add_researcher("ann"), places: 1), sign_up("kim"), sign_up("lee"))
+    expect broken_rule([add_booking(volunteer: 1, order: "AB", code: "FIRST")]) is none
+    expect broken_rule([add_booking(2, "AB", "SECOND")]) == "task_order_is_not_overfull"
+    expect broken_rule([add_booking(2, "BA", "SECOND")]) is none
+  })
+}
+
+test "the database refuses to move a session's place, or to change a study's design" {
+  with_server(() => {
+    (ann, faces) = (add_researcher("ann"), add_set("Faces"))
+    _ = (add_study(ann, unfamiliar: [faces]), add_study(ann), add_set("Houses"))
+    _ = book(sign_up("kim"), study: 1, day: 1)
+
+    refused: List<(sql.Statement, Str)> = [
+      ("update session set task_order = 'BA'", "session_keeps_its_place_and_code"),
+      ("update session set study_id = 2", "session_keeps_its_place_and_code"),
+      ("update session set code = 'OTHER'", "session_keeps_its_place_and_code"),
+      ("update session set id = 2", "session_keeps_its_place_and_code"),
+      ("update study set places_per_order = 3", "study_is_final"),
+      ("update study set researcher_id = 1", "study_is_final"),
+      ("update study_set set must_be_unfamiliar = false", "study_set_is_final"),
+      ("update study_set set picture_set_id = 2", "study_set_is_final"),
+      ("delete from study_set", "study_set_is_kept"),
+    ]
+    for (statement, rule) in refused { expect broken_rule([statement]) == rule }
   })
 }

@@ -79,11 +79,6 @@ pub fn book(volunteer: Int, study: Int, day: Int, client: TestClient? = none) ->
   (client else manager()).post("/sessions", body.finish())
 }
 
-// Goes around the server, to try what the database itself refuses. Returns how many rows changed.
-pub fn write_directly(statement: sql.Statement) -> Int {
-  with db.Pool = db.new_pool(), db.Db = test_db.of_scene() { db.execute(statement) }
-}
-
 // Sends the statements in one transaction, around the server. Returns the name of the rule that the
 // database says they break, or none if it commits them.
 pub fn broken_rule(statements: [sql.Statement]) -> Text? {

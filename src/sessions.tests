@@ -1,10 +1,7 @@
 import keys
 import tasks
 import server/scenarios
-import ./helpers {
-  add_researcher, add_study, attend, book, manager, sign_up, with_server, write_directly,
-  broken_rule,
-}
+import ./helpers { add_researcher, add_study, attend, book, manager, sign_up, with_server }
 
 with scenarios
 with Keys, keys.KeyChecks = helpers.test_keys()
@@ -68,16 +65,6 @@ test "when three are booked at once for two places, each order gets one" {
     expect replies.map(reply => reply.status()).sorted() == [201, 201, 409]
     booked = replies.filter(reply => reply.status() == 201)
     expect booked.map(reply => reply.text_at("task_order")).sorted() == ["AB", "BA"]
-  })
-}
-
-test "the database refuses to overfill a task order" {
-  with_server(() => {
-    study = add_study(add_researcher("ann"), places: 1)
-    for name in ["kim", "lee"] { _ = book(sign_up(name), study, day: 1) }
-    expect write_directly("update session set task_order = 'AB' where id = 1") == 1
-    expect broken_rule(["update session set task_order = 'AB' where id = 2"])
-      == "task_order_is_not_overfull"
   })
 }
 
