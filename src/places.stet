@@ -8,6 +8,14 @@ import ./studies { Study }
 
 pub data Need is Json, Row { task_order: Text, filled: Int, open: Int }
 
+// How many sessions a task order has, and how many of those are excluded.
+pub data Tally is Row { task_order: Text, sessions: Size, excluded: Size }
+
+fn Tally.need(self, places: Int) -> Need {
+  filled = @sessions - @excluded
+  Need { task_order: @task_order, filled, open: places - filled }
+}
+
 // Returns a Need for each of the study's task orders, as its researcher listed them.
 pub fn count(
   edit tx: Tx,
@@ -15,15 +23,23 @@ pub fn count(
   orders: sql.Rows<TaskOrders>,
   sessions: sql.Rows<Sessions>,
 ) -> List<Need> {
-  tx.all<Need>("""
-    select task_order.name as task_order, filled, {study.places_per_order} - filled as open
+  claim if succeeds {
+    any Tx.all<Tally>(_, _) returned tallies {
+      result.size == tallies.size
+        and every i in 0..result.size { result[i] == tallies[i].need(study.places_per_order) }
+    }
+  }
+
+  tallies = tx.all<Tally>("""
+    select task_order.name as task_order, sessions, excluded
     from {orders}, lateral (
-      select count(*) as filled from {sessions}
-      where session.study_id = task_order.study_id and session.task_order = task_order.name
-        and not session.excluded) counted
+      select count(*) as sessions, count(*) filter (where session.excluded) as excluded
+      from {sessions}
+      where session.study_id = task_order.study_id and session.task_order = task_order.name) counted
     where task_order.study_id = {study.id}
     order by task_order.position
     """)
+  tallies.map(tally => tally.need(study.places_per_order))
 }
 
 // Chooses the next volunteer's task order: the first of those with the most open places.
@@ -41,4 +57,48 @@ pub fn neediest(needs: [Need]) -> Need? {
   }
 
   needs.filter(need => need.open > 0).min_by(need => -need.open)
+}
+
+// ## What an exclusion reopens
+
+// One of a study's sessions, as far as places go.
+pub data Seat { task_order: Text, excluded: Bool }
+
+// What the query in `count` is taken to return. A proof can't see that, so the model test checks
+// it.
+spec fn is_tally_of(tally: Tally, seats: [Seat]) -> Bool {
+  tally.sessions == seats.count(seat => seat.task_order == tally.task_order)
+    and tally.excluded == seats.count(seat => seat.task_order == tally.task_order and seat.excluded)
+}
+
+// Each session that's newly excluded reopens exactly one place in its own task order, and none in
+// any other. `was` and `now` are the tallies of any one order.
+pub proof fn each_exclusion_reopens_one_place(
+  places: Size,
+  before: [Seat],
+  after: [Seat],
+  was: Tally,
+  now: Tally,
+) {
+  require was.task_order == now.task_order, is_tally_of(was, before), is_tally_of(now, after)
+
+  // The database keeps these two, by session_keeps_its_place_and_code and exclusion_is_final.
+  require after.size == before.size
+  require every i in 0..before.size {
+    after[i].task_order == before[i].task_order and (after[i].excluded or not before[i].excluded)
+  }
+
+  claim now.need(places).open - was.need(places).open == range_list(0, before.size).count(i => {
+    before[i].task_order == was.task_order and after[i].excluded and not before[i].excluded
+  })
+}
+
+// A place is open unless a session that counts is in it.
+pub proof fn only_sessions_that_count_fill_places(places: Size, seats: [Seat], tally: Tally) {
+  require is_tally_of(tally, seats)
+
+  claim tally.need(places).task_order == tally.task_order
+  claim tally.need(places).filled
+    == seats.count(seat => seat.task_order == tally.task_order and not seat.excluded)
+  claim tally.need(places).filled + tally.need(places).open == places
 }
