@@ -120,10 +120,6 @@ pub fn study_sets(manager: Staff<Text>) -> sql.Rows<StudySets> {
   StudySets.whole(Studies.whole()).for_staff(manager).read_only()
 }
 
-pub fn task_orders(manager: Staff<Text>) -> sql.Rows<TaskOrders> {
-  TaskOrders.whole(Studies.whole()).for_staff(manager).read_only()
-}
-
 // A manager sees every study, and a researcher only their own.
 pub fn visible_studies(user: MaybeStaff<Text>) -> sql.Rows<Studies> {
   if user.staff is some(manager) { return studies(manager) }
@@ -176,9 +172,37 @@ pub fn sessions(manager: Staff<Text>) -> sql.Writable<Sessions, sql.Everyone> {
   Sessions.whole(Studies.whole()).for_staff(manager)
 }
 
-// These have volunteers' ids, so only count them. To show them, use `coded_sessions`.
-pub fn visible_sessions(user: MaybeStaff<Text>) -> sql.Rows<Sessions> {
+// These have volunteers' ids and times, so other modules only get tallies and codes made from them.
+fn visible_sessions(user: MaybeStaff<Text>) -> sql.Rows<Sessions> {
   Sessions.under(visible_parents(user)).readable()
+}
+
+// How many sessions a task order has, and how many of those are excluded.
+pub data Tally is Row {
+  study_id: Int,
+  task_order: Text,
+  position: Int,
+  sessions: Size,
+  excluded: Size,
+}
+
+fn tally(orders: sql.Rows<TaskOrders>, counted: sql.Rows<Sessions>) -> sql.Rows<Tally> {
+  """
+    select study_id, name as task_order, position, sessions, excluded
+    from {orders}, lateral (
+      select count(*) as sessions, count(*) filter (where session.excluded) as excluded
+      from {counted}
+      where session.study_id = task_order.study_id and session.task_order = task_order.name) counts
+    """
+}
+
+pub fn tallies(manager: Staff<Text>) -> sql.Rows<Tally> {
+  orders = TaskOrders.whole(Studies.whole()).for_staff(manager).read_only()
+  tally(orders, sessions(manager).read_only())
+}
+
+pub fn visible_tallies(user: MaybeStaff<Text>) -> sql.Rows<Tally> {
+  tally(visible_task_orders(user), visible_sessions(user))
 }
 
 pub type WithdrawnCodes {}

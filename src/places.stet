@@ -3,43 +3,27 @@
 import json { Json }
 import sql { Row }
 import server/db { Tx }
-import ./access { Sessions, TaskOrders }
+import ./access { Tally }
 import ./studies { Study }
 
 pub data Need is Json, Row { task_order: Text, filled: Int, open: Int }
 
-// How many sessions a task order has, and how many of those are excluded.
-pub data Tally is Row { task_order: Text, sessions: Size, excluded: Size }
-
-fn Tally.need(self, places: Int) -> Need {
-  filled = @sessions - @excluded
-  Need { task_order: @task_order, filled, open: places - filled }
+fn need_of(tally: Tally, places: Int) -> Need {
+  filled = tally.sessions - tally.excluded
+  Need { task_order: tally.task_order, filled, open: places - filled }
 }
 
 // Returns a Need for each of the study's task orders, as its researcher listed them.
-pub fn count(
-  edit tx: Tx,
-  study: Study,
-  orders: sql.Rows<TaskOrders>,
-  sessions: sql.Rows<Sessions>,
-) -> List<Need> {
+pub fn count(edit tx: Tx, study: Study, rows: sql.Rows<Tally>) -> List<Need> {
   claim if succeeds {
     any Tx.all<Tally>(_, _) returned tallies {
       result.size == tallies.size
-        and every i in 0..result.size { result[i] == tallies[i].need(study.places_per_order) }
+        and every i in 0..result.size { result[i] == need_of(tallies[i], study.places_per_order) }
     }
   }
 
-  tallies = tx.all<Tally>("""
-    select task_order.name as task_order, sessions, excluded
-    from {orders}, lateral (
-      select count(*) as sessions, count(*) filter (where session.excluded) as excluded
-      from {sessions}
-      where session.study_id = task_order.study_id and session.task_order = task_order.name) counted
-    where task_order.study_id = {study.id}
-    order by task_order.position
-    """)
-  tallies.map(tally => tally.need(study.places_per_order))
+  tallies = tx.all<Tally>("select * from {rows} where study_id = {study.id} order by position")
+  tallies.map(tally => need_of(tally, study.places_per_order))
 }
 
 // Chooses the next volunteer's task order: the first of those with the most open places.
@@ -64,8 +48,8 @@ pub fn neediest(needs: [Need]) -> Need? {
 // One of a study's sessions, as far as places go.
 pub data Seat { task_order: Text, excluded: Bool }
 
-// What the query in `count` is taken to return. A proof can't see that, so the model test checks
-// it.
+// What the query in `access.tally` is taken to return. A proof can't see that, so the model test
+// checks it.
 spec fn is_tally_of(tally: Tally, seats: [Seat]) -> Bool {
   tally.sessions == seats.count(seat => seat.task_order == tally.task_order)
     and tally.excluded == seats.count(seat => seat.task_order == tally.task_order and seat.excluded)
@@ -88,17 +72,18 @@ pub proof fn each_exclusion_reopens_one_place(
     after[i].task_order == before[i].task_order and (after[i].excluded or not before[i].excluded)
   }
 
-  claim now.need(places).open - was.need(places).open == range_list(0, before.size).count(i => {
-    before[i].task_order == was.task_order and after[i].excluded and not before[i].excluded
-  })
+  claim need_of(now, places).open - need_of(was, places).open
+    == range_list(0, before.size).count(i => {
+      before[i].task_order == was.task_order and after[i].excluded and not before[i].excluded
+    })
 }
 
 // A place is open unless a session that counts is in it.
 pub proof fn only_sessions_that_count_fill_places(places: Size, seats: [Seat], tally: Tally) {
   require is_tally_of(tally, seats)
 
-  claim tally.need(places).task_order == tally.task_order
-  claim tally.need(places).filled
+  claim need_of(tally, places).task_order == tally.task_order
+  claim need_of(tally, places).filled
     == seats.count(seat => seat.task_order == tally.task_order and not seat.excluded)
-  claim tally.need(places).filled + tally.need(places).open == places
+  claim need_of(tally, places).filled + need_of(tally, places).open == places
 }

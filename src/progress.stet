@@ -17,8 +17,7 @@ data Needs is Json { open: Int, task_orders: List<Need> }
 
 fn show_needs(user: MaybeStaff<Text>, edit tx: Tx, id: Int) -> Needs {
   study = studies.find(user, edit tx, id)
-  needs =
-    places.count(edit tx, study, access.visible_task_orders(user), access.visible_sessions(user))
+  needs = places.count(edit tx, study, access.visible_tallies(user))
   Needs { open: needs.sum(need => need.open), task_orders: needs }
 }
 

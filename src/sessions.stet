@@ -56,7 +56,7 @@ fn book_session(manager: Staff<Text>, edit tx: Tx, booking: Booking) -> Created<
     fail error.conflict("The volunteer is in that study already.", code: "already_in_study")
   }
 
-  needs = places.count(edit tx, study, access.task_orders(manager), sessions.read_only())
+  needs = places.count(edit tx, study, access.tallies(manager))
   need = places.neediest(needs) else fail error.conflict("The study is full.", code: "study_full")
   session = row.required(tx.execute_one<Session>("""
     insert into {sessions} (volunteer_id, study_id, task_order, code, starts_at)
