@@ -7,6 +7,7 @@ import keys
 import sql { Row }
 import server/auth
 import server/http { MaybeStaff, Staff }
+import server/owned
 import server/row_ids
 import server/tables
 import server/verbs
@@ -225,7 +226,17 @@ pub Status is Row
 // study's, or with who was seen in the lab.
 pub data CodedSession is Json, Row { code: Text, task_order: Text, status: Status }
 
+spec fn is_caller(owner: auth.Owner, user: MaybeStaff<Text>) -> Bool {
+  any http.SignedIn<Text>.owner(caller) returned me {
+    identical(caller, user.caller) and identical(owner, me)
+  }
+}
+
 pub fn coded_sessions(user: MaybeStaff<Text>, study_id: Int) -> sql.Rows<CodedSession> {
+  // For a researcher, it never takes a whole table, or the studies of anyone else.
+  claim if user.staff is none { owned.Whole.for_staff never called }
+  claim before tables.OfMember.as_parents<Studies>(owner, _) { is_caller(owner, user) }
+
   withdrawn = WithdrawnCodes.under(visible_parents(user)).readable()
   """
     select code, task_order,

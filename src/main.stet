@@ -9,6 +9,7 @@ import system
 import server/config
 import server/db { Db }
 import server/http
+import server/tables
 import ./access { Role }
 import ./accounts
 import ./database
@@ -20,7 +21,34 @@ import ./sessions
 import ./studies
 import ./volunteers
 
+// Without a manager's `Staff`, `under` is the only way to a session or a code. Of the functions
+// that use it, only coded_sessions gives out codes, and only to one route.
+claim never uses tables.OfParent.under except [
+  access.coded_sessions,
+  access.visible_tallies,
+  access.visible_study_sets,
+  access.visible_task_orders,
+  access.Researcher.study_sets,
+  access.Researcher.task_orders,
+]
+
+claim never uses access.coded_sessions except [progress.list_coded_sessions]
+
+// All that a researcher can call. Before adding to this, see that access.tests covers the route.
+const researchers_routes: List<Text> = [
+  "GET /picture-sets",
+  "POST /studies",
+  "GET /studies",
+  "GET /studies/:id",
+  "GET /studies/:id/needs",
+  "GET /studies/:id/sessions",
+]
+
 fn add_routes(edit router: http.Router<Text>) {
+  claim before http.Router.adds(_, route, _) {
+    route.entry is :staff or researchers_routes.has(route.text) or route.text == "GET /healthz"
+  }
+
   accounts.add_routes(edit router)
   picture_sets.add_routes(edit router)
   studies.add_routes(edit router)

@@ -1,5 +1,6 @@
 // What a researcher sees of their study's volunteers: the places left to fill, and the codes.
 import json { Json }
+import sql
 import server/db { Page, Tx }
 import server/http { MaybeStaff }
 import server/verbs { Verbs }
@@ -28,6 +29,15 @@ fn list_coded_sessions(
   id: Int,
   paging: Paging,
 ) -> Page<CodedSession> {
+  // The reply is a page of the codes that the caller may see, and nothing else.
+  claim if succeeds {
+    any access.coded_sessions(_, _) returned allowed {
+      any Tx.page<CodedSession, sql.Rows<CodedSession>>(_, rows, _, _) returned page {
+        identical(rows, allowed) and identical(result, page)
+      }
+    }
+  }
+
   study = studies.find(user, edit tx, id)
   tx.page<CodedSession>(access.coded_sessions(user, study.id), "code", paging.page())
 }
