@@ -10,6 +10,19 @@ import ./helpers {
 with scenarios
 with Keys, keys.KeyChecks = helpers.test_keys()
 
+// What's hidden from the researcher whose only study is this one.
+fn never_sees(study: Int) -> List<Sql> {
+  [
+    "select name, address from sign_up",
+    "select code from session where study_id <> {study}",
+    "select code from withdrawn_code where study_id <> {study}",
+  ]
+}
+
+fn never_changes() -> List<Sql> {
+  ["select * from session", "select * from sign_up", "select * from withdrawn_code"]
+}
+
 // Gives a researcher a study that has a session with each status. Some of its volunteers are in a
 // colleague's study too.
 fn set_up_researcher(name: Str) -> Customer {
@@ -35,15 +48,8 @@ fn set_up_researcher(name: Str) -> Customer {
     people: [researcher],
     staff: [manager()],
     staff_only: ["/accounts/*", "/volunteers/*", "/sign-ups", "/sessions/*", "POST /picture-sets"],
-    never_sees: [
-      ([researcher], "select name, address from sign_up"),
-      ([researcher], "select code from session where study_id <> {study}"),
-      ([researcher], "select code from withdrawn_code where study_id <> {study}"),
-    ],
-    never_changes: [
-      ([researcher], "select * from session"),
-      ([researcher], "select * from sign_up"),
-    ],
+    never_sees: never_sees(study).map(query => ([copy researcher], query)),
+    never_changes: never_changes().map(query => ([copy researcher], query)),
   }
 }
 
@@ -55,6 +61,36 @@ test "no route shows a researcher an identity, or another researcher's study" {
     :shared_reply("GET /picture-sets"),
     :shared_input("POST /studies", "picture_set_id"),
   ])
+}
+
+// The test above can't run its queries around these two, since each works only once.
+test "a researcher who tries to cancel a session or record its attendance changes and learns nothing" {
+  with_server(() => {
+    (ann, kim, lee) = (add_researcher("ann"), sign_up("kim"), sign_up("lee"))
+    (anns, bos) = (add_study(ann), add_study(add_researcher("bo")))
+    bookings = [anns, bos].map(study => book(kim, study, day: 1).int_at("id"))
+    attended = [anns, bos].map(study => take_part(lee, study, day: 1))
+    leaver = sign_up("max")
+    expect book(leaver, bos, day: 1).status() == 201 and erase(leaver).status() == 200
+
+    stored = never_changes().map(query => test_db.rows(query))
+    secrets = never_sees(anns).flat_map(query => test_db.rows(query)).flat_map(row => copy row)
+    expect secrets.size == 7
+    body = `{"started_at":"2027-01-02T00:00:00Z"}`
+    no_such_session = ann.delete("/sessions/99")
+
+    for id in bookings + attended {
+      for reply in [ann.delete("/sessions/{id}"), ann.post("/sessions/{id}/attendance", body)] {
+        expect reply.status() == 403 and reply.body == no_such_session.body
+        expect secrets.all(secret => secret is some(text) and not reply.contains(text))
+        expect never_changes().map(query => test_db.rows(query)) == stored
+      }
+    }
+
+    // The same requests work for the manager.
+    expect manager().delete("/sessions/{bookings[0]}").status() == 204
+    expect manager().post("/sessions/{bookings[1]}/attendance", body).status() == 200
+  })
 }
 
 test "a researcher can't tell whether their volunteer is also in someone else's study" {
