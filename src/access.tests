@@ -1,7 +1,6 @@
 import server/access_test { Customer }
 import server/scenarios
 import server/test_db
-import server/two_worlds
 import ./helpers {
   add_researcher, add_set, add_study, book, erase, manager, merge, sign_up, study_json, take_part,
   with_server,
@@ -90,22 +89,5 @@ test "a researcher who tries to cancel a session or record its attendance change
     // The same requests work for the manager.
     expect manager().delete("/sessions/{bookings[0]}").status() == 204
     expect manager().post("/sessions/{bookings[1]}/attendance", body).status() == 200
-  })
-}
-
-test "a researcher can't tell whether their volunteer is also in someone else's study" {
-  set_time_limit(5m)
-  two_worlds.run(with_server, worlds => {
-    (ann, bo, kim, lee) =
-      (add_researcher("ann"), add_researcher("bo"), sign_up("kim"), sign_up("lee"))
-    anns = add_study(ann, unfamiliar: [add_set("Faces")])
-    bos = add_study(bo, unfamiliar: [add_set("Houses")])
-    _ = take_part(kim, bos, day: 1)
-    _ = worlds.secretly_either(
-      owner: manager(),
-      outsiders: [ann, bo],
-      () => book(kim, anns, day: 2),
-      () => book(lee, anns, day: 2),
-    )
   })
 }

@@ -1,0 +1,132 @@
+// Each test runs two labs that differ in one secret. Whatever route a researcher calls, their
+// replies have to be the same in both, byte for byte.
+import json
+import keys
+import server/scenarios { TestClient }
+import server/two_worlds
+import ./helpers {
+  add_researcher, add_set, add_study, attend, book, erase, excluded_by, manager, merge, sign_up,
+  take_part, with_server,
+}
+
+with scenarios
+with Keys, keys.KeyChecks = helpers.test_keys()
+
+// Reads a study's sessions one to a page, so that each `next` is compared. Returns how many it has.
+fn count_pages(researcher: TestClient, study: Int) -> Int {
+  path = "/studies/{study}/sessions?limit=1"
+  var page = researcher.get(path), count = 1
+  while json.parse(page.body).at("next").opt_text() is some(next) {
+    page = researcher.get("{path}&after={next}")
+    count += 1
+  }
+
+  count
+}
+
+test "a researcher can't tell whether their volunteer is also in someone else's study" {
+  set_time_limit(5m)
+  two_worlds.run(with_server, worlds => {
+    (ann, bo, kim, lee) =
+      (add_researcher("ann"), add_researcher("bo"), sign_up("kim"), sign_up("lee"))
+    anns = add_study(ann, unfamiliar: [add_set("Faces")])
+    bos = add_study(bo, unfamiliar: [add_set("Houses")])
+    _ = take_part(kim, bos, day: 1)
+    _ = worlds.secretly_either(
+      owner: manager(),
+      outsiders: [ann, bo],
+      () => book(kim, anns, day: 2),
+      () => book(lee, anns, day: 2),
+    )
+  })
+}
+
+// main.stet proves that these are for managers, and the test above has researchers try them. Trying
+// each again for every secret below would take minutes.
+const managers_writes: [Str] = [
+  "POST /accounts",
+  "POST /accounts/:id/token",
+  "POST /picture-sets",
+  "POST /volunteers",
+  "POST /volunteers/:id/merge",
+  "DELETE /volunteers/:id",
+  "POST /sessions",
+  "POST /sessions/:id/attendance",
+  "DELETE /sessions/:id",
+]
+
+type Elsewhere =
+  | booking
+  | cancellation
+  | attendance
+  | merge_keeping_mine
+  | merge_keeping_theirs
+  | erasure
+
+test "a researcher can't tell what happens in someone else's study" {
+  set_time_limit(5m)
+  event = each(Elsewhere.all)
+  two_worlds.run(with_server, worlds => {
+    (ann, bo, houses) = (add_researcher("ann"), add_researcher("bo"), add_set("Houses"))
+
+    // Bo's study can spoil a session in Ann's, but not the other way around.
+    anns = add_study(ann, unfamiliar: [houses])
+    bos = add_study(bo, unfamiliar: [add_set("Faces")], also_shows: [houses], places: 3)
+    (kim, kimmy, lee, max) = (sign_up("kim"), sign_up("kimmy"), sign_up("lee"), sign_up("max"))
+    for volunteer in [kim, lee] { _ = take_part(volunteer, bos, day: 3) }
+    kimmys = take_part(kimmy, anns, day: 4)
+    lees = book(lee, anns, day: 2).int_at("id")
+
+    reply = worlds.secretly(owner: manager(), outsiders: [bo], () => match event {
+      :booking => book(max, anns, day: 1)
+      :cancellation => manager().delete("/sessions/{lees}")
+      :attendance => attend(lees, day: 4)
+      :merge_keeping_mine => merge(kim, kimmy)
+      :merge_keeping_theirs => merge(kimmy, kim)
+      :erasure => erase(kimmy)
+    })
+
+    match event {
+      :attendance => { expect excluded_by(reply) == [lees] }
+      :merge_keeping_mine | :merge_keeping_theirs => { expect excluded_by(reply) == [kimmys] }
+      else => { expect reply.status() < 300 }
+    }
+
+    // Bo's study goes on, in case its later codes, task orders or pages give the secret away.
+    noor = sign_up("noor")
+    for volunteer in [max, noor] { expect book(volunteer, bos, day: 5).status() == 201 }
+    expect erase(noor).status() == 200
+    expect count_pages(bo, bos) == 4
+  }, except: managers_writes)
+}
+
+type AboutMine = when_it_was | whose_codes | what_spoiled_it
+
+test "a researcher can't tell when a session was, which codes are one person's, or what spoiled one" {
+  set_time_limit(5m)
+  secret = each(AboutMine.all)
+  two_worlds.run(with_server, worlds => {
+    (ann, bo, faces) = (add_researcher("ann"), add_researcher("bo"), add_set("Faces"))
+    (recall, survey) = (add_study(bo, unfamiliar: [faces]), add_study(bo))
+    (kim, lee, max) = (sign_up("kim"), sign_up("lee"), sign_up("max"))
+    (noor, omar) = (sign_up("noor"), sign_up("omar"))
+    _ = (take_part(kim, recall, day: 2), take_part(lee, recall, day: 3))
+    _ = take_part(max, add_study(ann, also_shows: [faces]), day: 1)
+    _ = take_part(noor, survey, day: 5)
+    omars = book(omar, survey, day: 5).int_at("id")
+
+    _ = match secret {
+      :when_it_was => worlds.secretly_either(
+        manager(),
+        [bo],
+        () => attend(omars, day: 4),
+        () => attend(omars, day: 6),
+      )
+      :whose_codes => worlds.secretly(manager(), [bo], () => merge(noor, omar))
+      :what_spoiled_it =>
+        worlds.secretly_either(manager(), [bo], () => merge(lee, kim), () => merge(lee, max))
+    }
+
+    expect count_pages(bo, recall) == 2 and count_pages(bo, survey) == 2
+  }, except: managers_writes)
+}
