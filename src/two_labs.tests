@@ -92,11 +92,15 @@ test "a researcher can't tell what happens in someone else's study" {
       else => { expect reply.status() < 300 }
     }
 
-    // Bo's study goes on, in case its later codes, task orders or pages give the secret away.
+    // Bo's study goes on, in case its later codes, task orders or pages give the secret away. The
+    // last page has no `next`, so two of the new sessions have to stay.
     noor = sign_up("noor")
-    for volunteer in [max, noor] { expect book(volunteer, bos, day: 5).status() == 201 }
+    for volunteer in [max, noor, sign_up("omar")] {
+      expect book(volunteer, bos, day: 5).status() == 201
+    }
+
     expect erase(noor).status() == 200
-    expect count_pages(bo, bos) == 4
+    expect count_pages(bo, bos) == 5
   }, except: managers_writes)
 }
 
