@@ -19,6 +19,10 @@ data Merge is Json { duplicate_id: Int }
 // The volunteer `id` takes over the duplicate's sign-ups and sessions. Each session keeps its code,
 // since a researcher's data is filed under that.
 fn merge_duplicate(manager: Staff<Text>, edit tx: Tx, id: Int, request: Merge) -> Recheck {
+  // It ends by rechecking the volunteer who is kept.
+  claim if succeeds { history.recheck(_, _, id) returned _ }
+  claim before Tx.execute(_, _) { history.recheck never called }
+
   Merge { duplicate_id } = request
   if duplicate_id == id {
     fail error.bad_request("A merge needs two volunteers.", code: "same_volunteer")

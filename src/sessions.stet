@@ -42,6 +42,13 @@ fn new_code() -> Text { codec.base32(Random.bytes(10)) }
 data Booking is Json { volunteer_id: Int, study_id: Int, starts_at: Moment }
 
 fn book_session(manager: Staff<Text>, edit tx: Tx, booking: Booking) -> Created<Session> {
+  // It's only taken if, once it's saved, nothing of its volunteer's is spoiled.
+  claim if succeeds {
+    last history.find_spoiled(_, _, booking.volunteer_id) returned ids and ids.is_empty()
+  }
+
+  claim before Tx.execute_one<Session>(_, _) { history.find_spoiled never called }
+
   Booking { volunteer_id, study_id, starts_at } = booking
   sessions = access.sessions(manager)
   volunteers.check_exists(manager, edit tx, volunteer_id)
@@ -106,6 +113,15 @@ fn record_attendance(
   id: Int,
   attendance: Attendance,
 ) -> Recheck {
+  // It ends by rechecking the volunteer whose session it is.
+  claim if succeeds {
+    any find_booking(_, _, found) returned session {
+      found == id and history.recheck(_, _, session.volunteer_id) returned _
+    }
+  }
+
+  claim before Tx.must_change(_, _) { history.recheck never called }
+
   booking = find_booking(manager, edit tx, id)
   if attendance.started_at > Clock.now() {
     fail error.bad_request("That time hasn't come yet.", code: "in_the_future")
