@@ -48,6 +48,21 @@ test "nothing is left of any of their sign-ups but a code in each study" {
   })
 }
 
+// Any further column, such as a serial id or a time of erasure, could tie one person's codes
+// together.
+test "a withdrawn code is stored with its study and its task order, and nothing else" {
+  with_server(() => {
+    (ann, kim) = (add_researcher("ann"), sign_up("kim"))
+    codes = [add_study(ann), add_study(ann)].map(study => book(kim, study, day: 1).text_at("code"))
+    expect erase(kim).status() == 200
+
+    rows = test_db.rows("select withdrawn_code::text from withdrawn_code order by study_id")
+    expect rows.size == 2
+      and rows[0][0] == "(1,{codes[0]},AB)"
+      and rows[1][0] == "(2,{codes[1]},AB)"
+  })
+}
+
 test "retrying an old booking doesn't bring back an erased volunteer's code" {
   with_server(() => {
     (kim, study) = (sign_up("kim"), add_study(add_researcher("ann")))

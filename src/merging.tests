@@ -107,6 +107,22 @@ test "a booking that races a merge never counts a repeat" {
   })
 }
 
+test "an attendance that races a merge reopens one place, whichever comes first" {
+  with_server(() => {
+    (ann, kim, kimmy) = (add_researcher("ann"), sign_up("kim"), sign_up("kimmy"))
+    study = add_study(ann, unfamiliar: [add_set("Faces")])
+    first = book(kimmy, study, day: 1).int_at("id")
+    repeat = take_part(kim, study, day: 2)
+
+    replies = simulate(only: [], () => {
+      tasks.map_index(2, i => if i == 0 { merge(kim, kimmy) } else { attend(first, day: 1) })
+    })
+
+    expect excluded_by(replies[0]) + excluded_by(replies[1]) == [repeat]
+    expect open_places(ann, study) == [1, 2]
+  })
+}
+
 test "whatever fails during a merge, a retry leaves one place reopened" {
   set_time_limit(5m)
   with_server(() => {

@@ -1,7 +1,9 @@
 import keys
 import tasks
 import server/scenarios
-import ./helpers { add_researcher, add_study, attend, book, manager, sign_up, with_server }
+import ./helpers {
+  add_researcher, add_study, attend, book, manager, sign_up, statuses, with_server,
+}
 
 with scenarios
 with Keys, keys.KeyChecks = helpers.test_keys()
@@ -89,5 +91,23 @@ test "attendance is recorded once, after the fact, and can't be canceled" {
     expect attend(id, day: 1).text_at("code") == "already_attended"
     expect manager().delete("/sessions/{id}").text_at("code") == "already_attended"
     expect manager().get("/sessions").text_at("items.0.starts_at").starts_with("2027-01-02T")
+  })
+}
+
+test "when a booking is canceled just as its attendance is recorded, only one of the two happens" {
+  with_server(() => {
+    (ann, kim) = (add_researcher("ann"), sign_up("kim"))
+    study = add_study(ann)
+    id = book(kim, study, day: 1).int_at("id")
+
+    results = simulate(only: [], () => tasks.map_index(2, i => {
+      if i == 0 { attend(id, day: 1).status() } else { manager().delete("/sessions/{id}").status() }
+    }))
+
+    if results[0] == 200 {
+      expect results[1] == 409 and statuses(ann, study) == ["attended"]
+    } else {
+      expect results == [404, 204] and statuses(ann, study) == []
+    }
   })
 }
