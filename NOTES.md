@@ -2,6 +2,7 @@
 
 ## Open questions about the spec
 - **What if someone who was erased signs up again?** Erasure keeps nothing that could recognize them, so they count as never having seen any pictures. Catching them would mean keeping a trace of someone who asked to be forgotten.
+- **Must an erased volunteer's codes be unlinkable even to whoever runs the database?** No column or reply links them. But Postgres marks each row with the transaction that wrote it (`xmin`) and stores such rows together, so someone who can query the database can tell which withdrawn codes were one person's, though not whose. We assume that they're trusted, as they are with backups. Hiding it would mean rewriting every withdrawn code at each erasure, or keeping none.
 - **Do a withdrawn volunteer's unspoiled sessions still count?** We assume not, since their consent is gone. Every place that they held reopens, and each study keeps only the code and its task order, marked `withdrawn`, so that its researcher knows which data to destroy.
 - **What if a merge puts one person in a study twice, and that study needs no unfamiliar pictures?** Both sessions still count, since the spec only excludes for earlier exposure.
 - **Can a merge or an exclusion be undone?** We assume not, since the reopened place may have been filled. So an excluded booking stays excluded even if the booking that spoiled it is canceled or takes place later. The manager can book the volunteer again before they come.

@@ -34,7 +34,8 @@ claim never uses tables.OfParent.under except [
 
 claim never uses access.coded_sessions except [progress.list_coded_sessions]
 
-// All that a researcher can call. Before adding to this, see that access.tests covers the route.
+// All that a researcher can call, apart from the health check. Before adding to this, see that
+// access.tests covers the route.
 const researchers_routes: List<Text> = [
   "GET /picture-sets",
   "POST /studies",
