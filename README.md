@@ -74,12 +74,12 @@ A write that's sent again with the same `Idempotency-Key` header gets its first 
 A proof sees which statements are sent, but not what they do to the rows. So the decisions are proved, the database checks what's saved, and tests cover the SQL in between.
 
 **Proved, for every input:**
-- Given a volunteer's sessions, the recheck picks exactly those that the exposure rule in NOTES.md spoils. It misses none whose test pictures had been seen, picks an attended one only if they had been, and never picks one that's already excluded. Loading the sessions is only tested.
+- Given a volunteer's sessions, the recheck picks exactly those that the exposure rule in NOTES.md spoils. It misses none whose test pictures had been seen, picks an attended one only if they had been, and never picks one that's already excluded. Loading the sessions and saving the exclusions are only tested, and partly checked by the database, as below.
 - A merge or an attendance succeeds only once its volunteer has been rechecked. A booking succeeds only if the same check, made after it's saved, finds nothing spoiled.
 - Given true counts of a task order's sessions and exclusions, each newly excluded session reopens exactly one place in its own order, and none in any other. The query that counts them, and sending the answer, are only tested.
 - Given a study's open places, a booking is offered the first listed of the task orders with the most, and is offered none only if all are full. Listing them in the researcher's order, and saving the one offered, are only tested.
 - Every route is declared as being for managers only, apart from `/healthz`, reading the catalog, and the five under `/studies`. Signing in, and the library's check of a role, are only tested.
-- One of those routes lists codes. For a researcher, it asks only for the rows under their own studies, and replies with a page of those. The compiler keeps sessions' rows from the other routes, which get only counts. The SQL that picks the rows and their columns is only tested, so it isn't proved that no reply depends on someone else's study.
+- Of the routes that a researcher can call, only one lists codes. For a researcher, it asks only for the rows under their own studies, and replies with a page of those. The compiler keeps sessions' rows from their other routes, which get only counts. The SQL that picks the rows and their columns is only tested, so it isn't proved that no reply depends on someone else's study.
 
 **Checked by the database before each commit,** whichever route made the change:
 - No session counts after its volunteer attended one that showed its test pictures.

@@ -1,12 +1,12 @@
 // A study's open places. They aren't stored: each session that counts fills one place in its own
 // task order, so excluding it reopens that place and no other.
 import json { Json }
-import sql { Row }
+import sql
 import server/db { Tx }
 import ./access { Tally }
 import ./studies { Study }
 
-pub data Need is Json, Row { task_order: Text, filled: Int, open: Int }
+pub data Need is Json { task_order: Text, filled: Int, open: Int }
 
 fn need_of(tally: Tally, places: Int) -> Need {
   filled = tally.sessions - tally.excluded
