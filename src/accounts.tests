@@ -1,6 +1,7 @@
 import keys
-import server/scenarios { anonymous }
-import ./helpers { add_researcher, manager, with_server }
+import tasks
+import server/scenarios { anonymous, wait }
+import ./helpers { add_user, add_researcher, manager, with_server }
 
 with scenarios
 with Keys, keys.KeyChecks = helpers.test_keys()
@@ -22,5 +23,21 @@ test "a manager can find the account whose token they need to end" {
     expect add_researcher("ann").get("/accounts").status() == 403
     expect manager().get("/accounts").json_at("items.1")
       == `{"id":2,"name":"ann","role":"researcher"}`
+  })
+}
+
+test "a manager whose token is ended while their request arrives can't get another" {
+  with_server(() => {
+    (id, leaver) = add_user("max", "manager")
+    path = "/accounts/{id}/token"
+    (late, ending) = tasks.all(
+      () => leaver.with_slow_body(1s).post(path, `{}`),
+      () => {
+        wait(300ms)
+        manager().post(path, "")
+      },
+    )
+
+    expect ending.status() == 201 and late.status() == 401
   })
 }

@@ -24,11 +24,14 @@ fn with_token(name: Str, token: Str) -> TestClient {
 
 pub fn manager() -> TestClient { with_token("manager", manager_token) }
 
-pub fn add_researcher(name: Str) -> TestClient {
-  body = json.object().put("name", name).put("role", "researcher").finish()
+// Returns the account's id, and a client who has its token.
+pub fn add_user(name: Str, role: Str) -> (Int, TestClient) {
+  body = json.object().put("name", name).put("role", role).finish()
   id = manager().post("/accounts", body).int_at("id")
-  with_token(name, manager().post("/accounts/{id}/token", "").text_at("token"))
+  (id, with_token(name, manager().post("/accounts/{id}/token", "").text_at("token")))
 }
+
+pub fn add_researcher(name: Str) -> TestClient { add_user(name, "researcher").1 }
 
 pub fn add_set(name: Str) -> Int {
   manager().post("/picture-sets", json.object().put("name", name).finish()).int_at("id")
