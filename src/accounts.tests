@@ -1,7 +1,7 @@
 import keys
 import tasks
 import server/scenarios { anonymous, wait }
-import ./helpers { add_user, add_researcher, manager, with_server }
+import ./helpers { add_researcher, add_study, add_user, manager, sign_up, with_server }
 
 with scenarios
 with Keys, keys.KeyChecks = helpers.test_keys()
@@ -39,5 +39,58 @@ test "a manager whose token is ended while their request arrives can't get anoth
     )
 
     expect ending.status() == 201 and late.status() == 401
+  })
+}
+
+// One of each kind of caller, in each kind of route. package.stet allows no other callers.
+const late_requests: [(Str, Str, Str, Str)] = [
+  ("manager", "GET", "/sign-ups", `{}`),
+  ("manager", "GET", "/volunteers/1", `{}`),
+  ("manager", "DELETE", "/volunteers/1", `{}`),
+  ("manager", "GET", "/studies", `{}`),
+  ("researcher", "GET", "/studies", `{}`),
+  ("researcher", "GET", "/studies/1/sessions", `{}`),
+  (
+    "researcher",
+    "POST",
+    "/studies",
+    `{"name":"A","picture_sets":[],"task_orders":["A"],"places_per_order":1}`,
+  ),
+]
+
+test "a request that's still arriving is served unless its own token has been ended" {
+  (role, method, path, body) = each(late_requests)
+  ends_theirs = each(true, false)
+  with_server(() => {
+    ((theirs, client), (other, _)) = (add_user("max", role), add_user("lee", role))
+    _ = (
+      sign_up("kim"),
+      add_study(if role == "researcher" { copy client } else { add_researcher("ann") }),
+    )
+    (late, ending) = tasks.all(
+      () => client.with_slow_body(1s).call(method, path, body),
+      () => {
+        wait(300ms)
+        manager().post("/accounts/{if ends_theirs { theirs } else { other }}/token", "")
+      },
+    )
+
+    expect ending.status() == 201
+    expect if ends_theirs { late.status() == 401 } else { late.status() is 200 | 201 }
+    if ends_theirs {
+      expect manager().get("/volunteers/1").status() == 200
+        and manager().get("/studies").int_at("items.size") == 1
+    }
+  })
+}
+
+test "of two managers who end each other's tokens at once, only one succeeds" {
+  with_server(() => {
+    pair = [add_user("max", "manager"), add_user("lee", "manager")]
+    results = simulate(only: [], () => {
+      tasks.map_index(2, i => pair[i].1.post("/accounts/{pair[1 - i].0}/token", "").status())
+    })
+
+    expect results.sorted() == [201, 401]
   })
 }
