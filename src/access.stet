@@ -6,14 +6,16 @@ import json { Json }
 import keys
 import sql { Row }
 import server/auth
-import server/http { MaybeStaff, Staff }
+import server/db { Tx }
+import server/http { MaybeStaff, SignedIn, Staff }
 import server/owned
 import server/row_ids
 import server/tables
 import server/verbs
 
 // ## Callers
-// The library's `Staff` is a lab manager.
+// A handler takes a `Manager`, a `Researcher`, or a `User`, who is either. The library's `Staff` is
+// a lab manager.
 
 // In order of rank, since the library knows a role by its number.
 pub type Role = researcher | manager
@@ -21,34 +23,79 @@ pub Role is Json
 pub Role is Row
 
 // The first migration adds this account.
-const first_manager_id: Str = "1"
+const first_manager_id = 1
+
+// How a request signed in. There's no hash for MANAGER_TOKEN, which lasts as long as the server.
+pub type Login { account_id: Int, token_hash: [u8; 32]? }
+
+fn Login.account(self) -> Text { "{@account_id}" }
 
 data TokenOwner is Row { id: Int, role: Role }
 
 // The first manager's token is a setting. Every other is stored, as its hash.
-pub fn sign_in(request: http.SignInRequest, manager_token: keys.Key) -> auth.SignIn<Text> {
+pub fn sign_in(request: http.SignInRequest, manager_token: keys.Key) -> auth.SignIn<Login> {
   proof = auth.verify_key("MANAGER_TOKEN", request.bearer(), manager_token) catch e {
     return auth.key_unavailable(e)
   }
 
   if proof is not none {
-    return auth.by_proof_lookup(proof, _ => :found(copy first_manager_id, Int(Role.manager)))
+    first = Login { account_id: first_manager_id, token_hash: none }
+    return auth.by_proof_lookup_with_id(
+      proof,
+      _ => :found(first, Int(Role.manager)),
+      login => login.account(),
+    )
   }
 
-  auth.by_hash(request.bearer(), hash => {
-    owner = Accounts.whole().find_by_token<TokenOwner>("token_hash", hash) else return :unknown
-    :found("{owner.id}", Int(owner.role))
-  })
+  auth.by_hash_with_id(
+    request.bearer(),
+    hash => {
+      owner = Accounts.whole().find_by_token<TokenOwner>("token_hash", hash) else return :unknown
+      :found(Login { account_id: owner.id, token_hash: hash }, Int(owner.role))
+    },
+    login => login.account(),
+  )
+}
+
+// A token can be ended after a request has signed in with it. So each caller's `admit` calls this,
+// which for a change is in the change's own transaction, each time that it's tried.
+fn check_token(caller: SignedIn<Login>, edit tx: Tx) {
+  hash = caller.id.token_hash else return
+  own = Accounts.readable(caller.owner())
+  if tx.one<Int>("select id from {own} where token_hash = {hash}") is none {
+    fail error.new(401, "That token has been replaced.")
+  }
+}
+
+pub check Manager { staff: Staff<Login> }
+
+pub Manager is verbs.Caller<Login> {
+  checks = ["token"]
+  fn admit(take by: Staff<Login>, _given: (), edit tx: Tx) -> Manager {
+    check_token(http.caller_of_staff(by), edit tx)
+    Manager { staff: by }
+  }
 }
 
 // Someone who may have studies. A manager may not, since they see the codes in all of them.
 pub check Researcher { owner: auth.Owner }
 
-pub Researcher is verbs.Caller<Text> {
-  checks = ["researcher"]
-  fn admit(take by: MaybeStaff<Text>, _given: (), edit _tx: verbs.NoDatabase) -> Researcher {
+pub Researcher is verbs.Caller<Login> {
+  checks = ["token", "researcher"]
+  fn admit(take by: MaybeStaff<Login>, _given: (), edit tx: Tx) -> Researcher {
+    check_token(by.caller, edit tx)
     if by.staff is not none { fail error.forbidden() }
     Researcher { owner: by.caller.owner() }
+  }
+}
+
+pub check User { caller: SignedIn<Login>, staff: Staff<Login>? }
+
+pub User is verbs.Caller<Login> {
+  checks = ["token"]
+  fn admit(take by: MaybeStaff<Login>, _given: (), edit tx: Tx) -> User {
+    check_token(by.caller, edit tx)
+    User { caller: by.caller, staff: by.staff }
   }
 }
 
@@ -62,8 +109,8 @@ Accounts is tables.OfMember {
   member_column = "id"
 }
 
-pub fn accounts(manager: Staff<Text>) -> sql.Writable<Accounts, sql.Everyone> {
-  Accounts.whole().for_staff(manager)
+pub fn accounts(manager: Manager) -> sql.Writable<Accounts, sql.Everyone> {
+  Accounts.whole().for_staff(manager.staff)
 }
 
 pub type PictureSets {}
@@ -76,8 +123,8 @@ PictureSets is tables.Unowned {
 
 pub fn picture_sets() -> sql.Rows<PictureSet> { PictureSets.readable() }
 
-pub fn picture_sets_to_edit(manager: Staff<Text>) -> sql.Writable<PictureSets, sql.Everyone> {
-  PictureSets.whole().for_staff(manager)
+pub fn picture_sets_to_edit(manager: Manager) -> sql.Writable<PictureSets, sql.Everyone> {
+  PictureSets.whole().for_staff(manager.staff)
 }
 
 pub type Studies {}
@@ -113,30 +160,30 @@ pub fn Researcher.task_orders(self, study_id: Int) -> sql.Writable<TaskOrders> {
   TaskOrders.under(@studies().as_parents()).writable().under_parent(study_id)
 }
 
-pub fn studies(manager: Staff<Text>) -> sql.Rows<Studies> {
-  Studies.whole().for_staff(manager).read_only()
+pub fn studies(manager: Manager) -> sql.Rows<Studies> {
+  Studies.whole().for_staff(manager.staff).read_only()
 }
 
-pub fn study_sets(manager: Staff<Text>) -> sql.Rows<StudySets> {
-  StudySets.whole(Studies.whole()).for_staff(manager).read_only()
+pub fn study_sets(manager: Manager) -> sql.Rows<StudySets> {
+  StudySets.whole(Studies.whole()).for_staff(manager.staff).read_only()
 }
 
 // A manager sees every study, and a researcher only their own.
-pub fn visible_studies(user: MaybeStaff<Text>) -> sql.Rows<Studies> {
-  if user.staff is some(manager) { return studies(manager) }
+pub fn visible_studies(user: User) -> sql.Rows<Studies> {
+  if user.staff is some(staff) { return Studies.whole().for_staff(staff).read_only() }
   Studies.readable(user.caller.owner())
 }
 
-fn visible_parents(user: MaybeStaff<Text>) -> sql.Parents<Studies> {
-  if user.staff is some(manager) { return Studies.whole().for_staff(manager).as_parents() }
+fn visible_parents(user: User) -> sql.Parents<Studies> {
+  if user.staff is some(staff) { return Studies.whole().for_staff(staff).as_parents() }
   Studies.as_parents(user.caller.owner())
 }
 
-pub fn visible_study_sets(user: MaybeStaff<Text>) -> sql.Rows<StudySets> {
+pub fn visible_study_sets(user: User) -> sql.Rows<StudySets> {
   StudySets.under(visible_parents(user)).readable()
 }
 
-pub fn visible_task_orders(user: MaybeStaff<Text>) -> sql.Rows<TaskOrders> {
+pub fn visible_task_orders(user: User) -> sql.Rows<TaskOrders> {
   TaskOrders.under(visible_parents(user)).readable()
 }
 
@@ -146,12 +193,12 @@ Volunteers is tables.Unowned { name = "volunteer" }
 pub type SignUps {}
 SignUps is tables.Unowned { name = "sign_up" }
 
-pub fn volunteers(manager: Staff<Text>) -> sql.Writable<Volunteers, sql.Everyone> {
-  Volunteers.whole().for_staff(manager)
+pub fn volunteers(manager: Manager) -> sql.Writable<Volunteers, sql.Everyone> {
+  Volunteers.whole().for_staff(manager.staff)
 }
 
-pub fn sign_ups(manager: Staff<Text>) -> sql.Writable<SignUps, sql.Everyone> {
-  SignUps.whole().for_staff(manager)
+pub fn sign_ups(manager: Manager) -> sql.Writable<SignUps, sql.Everyone> {
+  SignUps.whole().for_staff(manager.staff)
 }
 
 pub type Sessions {}
@@ -169,12 +216,12 @@ pub Sessions is row_ids.Table {
   fn column() -> row_ids.Column { Sessions.whole(Studies.whole()).ids_in("id") }
 }
 
-pub fn sessions(manager: Staff<Text>) -> sql.Writable<Sessions, sql.Everyone> {
-  Sessions.whole(Studies.whole()).for_staff(manager)
+pub fn sessions(manager: Manager) -> sql.Writable<Sessions, sql.Everyone> {
+  Sessions.whole(Studies.whole()).for_staff(manager.staff)
 }
 
 // These have volunteers' ids and times, so other modules only get tallies and codes made from them.
-fn visible_sessions(user: MaybeStaff<Text>) -> sql.Rows<Sessions> {
+fn visible_sessions(user: User) -> sql.Rows<Sessions> {
   Sessions.under(visible_parents(user)).readable()
 }
 
@@ -197,12 +244,12 @@ fn tally(orders: sql.Rows<TaskOrders>, counted: sql.Rows<Sessions>) -> sql.Rows<
     """
 }
 
-pub fn tallies(manager: Staff<Text>) -> sql.Rows<Tally> {
-  orders = TaskOrders.whole(Studies.whole()).for_staff(manager).read_only()
+pub fn tallies(manager: Manager) -> sql.Rows<Tally> {
+  orders = TaskOrders.whole(Studies.whole()).for_staff(manager.staff).read_only()
   tally(orders, sessions(manager).read_only())
 }
 
-pub fn visible_tallies(user: MaybeStaff<Text>) -> sql.Rows<Tally> {
+pub fn visible_tallies(user: User) -> sql.Rows<Tally> {
   tally(visible_task_orders(user), visible_sessions(user))
 }
 
@@ -214,8 +261,8 @@ WithdrawnCodes is tables.OfParent {
   parent_column = "study_id"
 }
 
-pub fn withdrawn_codes(manager: Staff<Text>) -> sql.Writable<WithdrawnCodes, sql.Everyone> {
-  WithdrawnCodes.whole(Studies.whole()).for_staff(manager)
+pub fn withdrawn_codes(manager: Manager) -> sql.Writable<WithdrawnCodes, sql.Everyone> {
+  WithdrawnCodes.whole(Studies.whole()).for_staff(manager.staff)
 }
 
 pub type Status = booked | attended | excluded | withdrawn
@@ -226,13 +273,13 @@ pub Status is Row
 // study's, or with who was seen in the lab.
 pub data CodedSession is Json, Row { code: Text, task_order: Text, status: Status }
 
-spec fn is_caller(owner: auth.Owner, user: MaybeStaff<Text>) -> Bool {
-  any http.SignedIn<Text>.owner(caller) returned me {
+spec fn is_caller(owner: auth.Owner, user: User) -> Bool {
+  any SignedIn<Login>.owner(caller) returned me {
     identical(caller, user.caller) and identical(owner, me)
   }
 }
 
-pub fn coded_sessions(user: MaybeStaff<Text>, study_id: Int) -> sql.Rows<CodedSession> {
+pub fn coded_sessions(user: User, study_id: Int) -> sql.Rows<CodedSession> {
   // For a researcher, it never takes a whole table, or the studies of anyone else.
   claim if user.staff is none { owned.Whole.for_staff never called }
   claim before tables.OfMember.as_parents<Studies>(owner, _) { is_caller(owner, user) }

@@ -3,13 +3,13 @@ import json { Json }
 import sql { Row }
 import server/auth
 import server/db { Page, Tx }
-import server/http { Created, Staff }
+import server/http { Created }
 import server/row
 import server/verbs { Verbs }
-import ./access { Role }
+import ./access { Login, Manager, Role }
 import ./fields { Added, Name, Paging }
 
-pub fn add_routes(edit router: http.Router<Text>) {
+pub fn add_routes(edit router: http.Router<Login>) {
   claim before http.Router.adds(_, route, _) { route.entry is :staff }
 
   router.read("GET /accounts", list_accounts)
@@ -21,13 +21,13 @@ pub fn add_routes(edit router: http.Router<Text>) {
 
 data Account is Json, Row { id: Int, name: Text, role: Role }
 
-fn list_accounts(manager: Staff<Text>, paging: Paging) -> Page<Account> {
+fn list_accounts(manager: Manager, paging: Paging) -> Page<Account> {
   db.page<Account>(access.accounts(manager), "id", paging.page())
 }
 
 data NewAccount is Json { name: Name, role: Role }
 
-fn add_account(manager: Staff<Text>, edit tx: Tx, new: NewAccount) -> Created<Added> {
+fn add_account(manager: Manager, edit tx: Tx, new: NewAccount) -> Created<Added> {
   Created(row.required(tx.execute_one<Added>("""
     insert into {access.accounts(manager)} (name, role) values ({new.name}, {new.role})
     returning id
@@ -35,7 +35,7 @@ fn add_account(manager: Staff<Text>, edit tx: Tx, new: NewAccount) -> Created<Ad
 }
 
 // The account's last token stops working. `must_change` fails with 404 if no row matches.
-fn replace_token(manager: Staff<Text>, edit tx: Tx, id: Int) -> http.Response {
+fn replace_token(manager: Manager, edit tx: Tx, id: Int) -> http.Response {
   token = auth.new_token()
   tx.must_change("update {access.accounts(manager)} set token_hash = {token.hash} where id = {id}")
   http.json_with_token(201, "token", token)

@@ -2,13 +2,13 @@
 import json { Json }
 import sql { Row }
 import server/db { Tx }
-import server/http { Staff }
+import server/http
 import server/row_ids
 import server/verbs { Verbs }
-import ./access
+import ./access { Login, Manager }
 import ./volunteers
 
-pub fn add_routes(edit router: http.Router<Text>) {
+pub fn add_routes(edit router: http.Router<Login>) {
   claim before http.Router.adds(_, route, _) { route.entry is :staff }
 
   // The reply lists one person's studies, so it mustn't be stored for a retry.
@@ -22,7 +22,7 @@ data Erased is Json { reopened: List<Place> }
 
 // None of their sessions counts any more, whether or not it was spoiled. One that was already
 // excluded has no place left to reopen.
-fn erase_volunteer(manager: Staff<Text>, edit tx: Tx, id: Int) -> Erased {
+fn erase_volunteer(manager: Manager, edit tx: Tx, id: Int) -> Erased {
   volunteers.check_exists(manager, edit tx, id)
   sessions = access.sessions(manager).where("volunteer_id = {id}")
   reopened = tx.all<Place>(

@@ -1,13 +1,12 @@
 // Applies the exposure rule to a volunteer's stored sessions, across all studies.
 import json { Json }
 import server/db { Tx }
-import server/http { Staff }
-import ./access
+import ./access { Manager }
 import ./exposure { Visit }
 import ./sessions { Session }
 
 // Returns the ids of the volunteer's sessions that still count, but are spoiled.
-pub fn find_spoiled(manager: Staff<Text>, edit tx: Tx, volunteer_id: Int) -> List<Int> {
+pub fn find_spoiled(manager: Manager, edit tx: Tx, volunteer_id: Int) -> List<Int> {
   sets = access.study_sets(manager)
   visits = tx.all<Visit>("""
     select id, starts_at, attended, excluded,
@@ -25,7 +24,7 @@ pub fn find_spoiled(manager: Staff<Text>, edit tx: Tx, volunteer_id: Int) -> Lis
 pub data Recheck is Json { excluded: List<Session> }
 
 // Call this after any change that adds to what a volunteer has seen.
-pub fn recheck(manager: Staff<Text>, edit tx: Tx, volunteer_id: Int) -> Recheck {
+pub fn recheck(manager: Manager, edit tx: Tx, volunteer_id: Int) -> Recheck {
   ids = find_spoiled(manager, edit tx, volunteer_id)
   excluded = tx.execute_all<Session>(
     "update {access.sessions(manager)} set excluded = true where id = any({ids}) returning *"

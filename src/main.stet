@@ -10,7 +10,7 @@ import server/config
 import server/db { Db }
 import server/http
 import server/tables
-import ./access { Role }
+import ./access { Login, Role }
 import ./accounts
 import ./database
 import ./erasure
@@ -21,7 +21,7 @@ import ./sessions
 import ./studies
 import ./volunteers
 
-// Without a manager's `Staff`, `under` is the only way to a session or a code. Of the functions
+// Without a `Manager`, `under` is the only way to a session or a code. Of the functions
 // that use it, only coded_sessions gives out codes, and only to one route.
 claim never uses tables.OfParent.under except [
   access.coded_sessions,
@@ -45,7 +45,7 @@ const researchers_routes: List<Text> = [
   "GET /studies/:id/sessions",
 ]
 
-fn add_routes(edit router: http.Router<Text>) {
+fn add_routes(edit router: http.Router<Login>) {
   claim before http.Router.adds(_, route, _) {
     route.entry is :staff or researchers_routes.has(route.text) or route.text == "GET /healthz"
   }

@@ -2,13 +2,13 @@
 import error
 import json { Json }
 import server/db { Tx }
-import server/http { Staff }
+import server/http
 import server/verbs { Verbs }
-import ./access
+import ./access { Login, Manager }
 import ./history { Recheck }
 import ./volunteers
 
-pub fn add_routes(edit router: http.Router<Text>) {
+pub fn add_routes(edit router: http.Router<Login>) {
   claim before http.Router.adds(_, route, _) { route.entry is :staff }
 
   router.change("POST /volunteers/:id/merge", merge_duplicate)
@@ -18,7 +18,7 @@ data Merge is Json { duplicate_id: Int }
 
 // The volunteer `id` takes over the duplicate's sign-ups and sessions. Each session keeps its code,
 // since a researcher's data is filed under that.
-fn merge_duplicate(manager: Staff<Text>, edit tx: Tx, id: Int, request: Merge) -> Recheck {
+fn merge_duplicate(manager: Manager, edit tx: Tx, id: Int, request: Merge) -> Recheck {
   // It ends by rechecking the volunteer who is kept.
   claim if succeeds { history.recheck(_, _, id) returned _ }
   claim before Tx.execute(_, _) { history.recheck never called }

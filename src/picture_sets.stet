@@ -4,23 +4,23 @@ import error
 import json { Json }
 import unicode
 import server/db { Page, Tx }
-import server/http { Created, SignedIn, Staff }
+import server/http { Created }
 import server/verbs { Verbs }
-import ./access { PictureSet }
+import ./access { Login, Manager, PictureSet, User }
 import ./fields { Added, Name, Paging }
 
-pub fn add_routes(edit router: http.Router<Text>) {
+pub fn add_routes(edit router: http.Router<Login>) {
   router.read("GET /picture-sets", list_sets)
   router.change("POST /picture-sets", create_set)
 }
 
-fn list_sets(_: SignedIn<Text>, paging: Paging) -> Page<PictureSet> {
+fn list_sets(_: User, paging: Paging) -> Page<PictureSet> {
   db.page<PictureSet>(access.picture_sets(), "id", paging.page())
 }
 
 data NewSet is Json { name: Name }
 
-fn create_set(manager: Staff<Text>, edit tx: Tx, new: NewSet) -> Created<Added> {
+fn create_set(manager: Manager, edit tx: Tx, new: NewSet) -> Created<Added> {
   added = tx.execute_one<Added>("""
     insert into {access.picture_sets_to_edit(manager)} (name, name_key)
     values ({new.name}, {unicode.name_key(new.name)})

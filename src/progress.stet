@@ -2,33 +2,28 @@
 import json { Json }
 import sql
 import server/db { Page, Tx }
-import server/http { MaybeStaff }
+import server/http
 import server/verbs { Verbs }
-import ./access { CodedSession }
+import ./access { CodedSession, Login, User }
 import ./fields { Paging }
 import ./places { Need }
 import ./studies
 
-pub fn add_routes(edit router: http.Router<Text>) {
+pub fn add_routes(edit router: http.Router<Login>) {
   router.query("GET /studies/:id/needs", show_needs)
   router.query("GET /studies/:id/sessions", list_coded_sessions)
 }
 
 data Needs is Json { open: Int, task_orders: List<Need> }
 
-fn show_needs(user: MaybeStaff<Text>, edit tx: Tx, id: Int) -> Needs {
+fn show_needs(user: User, edit tx: Tx, id: Int) -> Needs {
   study = studies.find(user, edit tx, id)
   needs = places.count(edit tx, study, access.visible_tallies(user))
   Needs { open: needs.sum(need => need.open), task_orders: needs }
 }
 
 // Codes are random, so their order doesn't say who came when.
-fn list_coded_sessions(
-  user: MaybeStaff<Text>,
-  edit tx: Tx,
-  id: Int,
-  paging: Paging,
-) -> Page<CodedSession> {
+fn list_coded_sessions(user: User, edit tx: Tx, id: Int, paging: Paging) -> Page<CodedSession> {
   // The reply is a page of the codes that the caller may see, and nothing else.
   claim if succeeds {
     any access.coded_sessions(_, _) returned allowed {

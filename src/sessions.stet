@@ -4,18 +4,18 @@ import error
 import json { Json }
 import sql { Row }
 import server/db { Page, Tx }
-import server/http { Created, Staff }
+import server/http { Created }
 import server/row
 import server/row_ids { Id }
 import server/verbs { Verbs }
-import ./access { Sessions }
+import ./access { Login, Manager, Sessions }
 import ./fields { Paging }
 import ./history { Recheck }
 import ./places
 import ./studies { Study }
 import ./volunteers
 
-pub fn add_routes(edit router: http.Router<Text>) {
+pub fn add_routes(edit router: http.Router<Login>) {
   claim before http.Router.adds(_, route, _) { route.entry is :staff }
 
   router.change("POST /sessions", book_session)
@@ -41,7 +41,7 @@ fn new_code() -> Text { codec.base32(Random.bytes(10)) }
 
 data Booking is Json { volunteer_id: Int, study_id: Int, starts_at: Moment }
 
-fn book_session(manager: Staff<Text>, edit tx: Tx, booking: Booking) -> Created<Session> {
+fn book_session(manager: Manager, edit tx: Tx, booking: Booking) -> Created<Session> {
   // It's only taken if, once it's saved, nothing of its volunteer's is spoiled.
   claim if succeeds {
     last history.find_spoiled(_, _, booking.volunteer_id) returned ids and ids.is_empty()
@@ -86,7 +86,7 @@ fn book_session(manager: Staff<Text>, edit tx: Tx, booking: Booking) -> Created<
 
 data Filter is http.Query { volunteer_id: Int? = none, study_id: Int? = none, code: Text? = none }
 
-fn list_sessions(manager: Staff<Text>, filter: Filter, paging: Paging) -> Page<Session> {
+fn list_sessions(manager: Manager, filter: Filter, paging: Paging) -> Page<Session> {
   var rows = access.sessions(manager).read_only()
   if filter.volunteer_id is some(id) { rows = rows.where("volunteer_id = {id}") }
   if filter.study_id is some(id) { rows = rows.where("study_id = {id}") }
@@ -95,7 +95,7 @@ fn list_sessions(manager: Staff<Text>, filter: Filter, paging: Paging) -> Page<S
 }
 
 // A session that took place is never changed or canceled, since its pictures can't be unseen.
-fn find_booking(manager: Staff<Text>, edit tx: Tx, id: Int) -> Session {
+fn find_booking(manager: Manager, edit tx: Tx, id: Int) -> Session {
   session = error.found(tx.find<Session>(access.sessions(manager), id))
   if session.attended {
     fail error.conflict("That session has taken place.", code: "already_attended")
@@ -107,12 +107,7 @@ fn find_booking(manager: Staff<Text>, edit tx: Tx, id: Int) -> Session {
 // When the session really started, which needn't be when it was booked for.
 data Attendance is Json { started_at: Moment }
 
-fn record_attendance(
-  manager: Staff<Text>,
-  edit tx: Tx,
-  id: Int,
-  attendance: Attendance,
-) -> Recheck {
+fn record_attendance(manager: Manager, edit tx: Tx, id: Int, attendance: Attendance) -> Recheck {
   // It ends by rechecking the volunteer whose session it is.
   claim if succeeds {
     any find_booking(_, _, found) returned session {
@@ -134,7 +129,7 @@ fn record_attendance(
   history.recheck(manager, edit tx, booking.volunteer_id)
 }
 
-fn cancel_booking(manager: Staff<Text>, edit tx: Tx, id: Int) {
+fn cancel_booking(manager: Manager, edit tx: Tx, id: Int) {
   booking = find_booking(manager, edit tx, id)
   tx.delete(access.sessions(manager), booking)
 }

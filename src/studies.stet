@@ -6,13 +6,13 @@ import json { Json }
 import sql { Row }
 import unicode
 import server/db { Page, Tx }
-import server/http { Created, MaybeStaff }
+import server/http { Created }
 import server/row
 import server/verbs { Verbs }
-import ./access { Researcher }
+import ./access { Login, Researcher, User }
 import ./fields { Added, Name, Paging }
 
-pub fn add_routes(edit router: http.Router<Text>) {
+pub fn add_routes(edit router: http.Router<Login>) {
   // The largest design fits, even if each character of its names is sent as an escape.
   router.with(
     http.Options { max_body: 1 << 20 },
@@ -72,11 +72,11 @@ fn create_study(researcher: Researcher, edit tx: Tx, new: NewStudy) -> Created<A
 pub data Study is Json, Row { id: Int, researcher_id: Int, name: Text, places_per_order: Int }
 
 // Someone else's study gets 404, as if it didn't exist.
-pub fn find(user: MaybeStaff<Text>, edit tx: Tx, id: Int) -> Study {
+pub fn find(user: User, edit tx: Tx, id: Int) -> Study {
   error.found(tx.find<Study>(access.visible_studies(user), id))
 }
 
-fn list_studies(user: MaybeStaff<Text>, paging: Paging) -> Page<Study> {
+fn list_studies(user: User, paging: Paging) -> Page<Study> {
   db.page<Study>(access.visible_studies(user), "id", paging.page())
 }
 
@@ -86,7 +86,7 @@ data Design is Json {
   task_orders: List<Text>,
 }
 
-fn show_study(user: MaybeStaff<Text>, edit tx: Tx, id: Int) -> Design {
+fn show_study(user: User, edit tx: Tx, id: Int) -> Design {
   Design {
     study: format.Flat(find(user, edit tx, id)),
     picture_sets: tx.all<SetUse>(

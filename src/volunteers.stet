@@ -5,13 +5,13 @@ import sql { Row }
 import unicode
 import server/account
 import server/db { Page, Tx }
-import server/http { Created, Staff }
+import server/http { Created }
 import server/row
 import server/verbs { Verbs }
-import ./access
+import ./access { Login, Manager }
 import ./fields { Added, Name, Paging }
 
-pub fn add_routes(edit router: http.Router<Text>) {
+pub fn add_routes(edit router: http.Router<Login>) {
   claim before http.Router.adds(_, route, _) { route.entry is :staff }
 
   // An idempotency key is stored with a hash of its request, which would outlast an erasure. This
@@ -25,7 +25,7 @@ type Address = Text where account.is_email(it), "must be an email address"
 
 data NewSignUp is Json { name: Name, address: Address }
 
-fn register(manager: Staff<Text>, edit tx: Tx, new: NewSignUp) -> Created<Added> {
+fn register(manager: Manager, edit tx: Tx, new: NewSignUp) -> Created<Added> {
   added = row.required(
     tx.execute_one<Added>(
       "insert into {access.volunteers(manager)} (id) values (default) returning id"
@@ -48,7 +48,7 @@ fn register(manager: Staff<Text>, edit tx: Tx, new: NewSignUp) -> Created<Added>
 data SignUp is Json, Row { id: Int, volunteer_id: Int, name: Text, address: Text }
 data Filter is http.Query { search: Text? = none }
 
-fn list_sign_ups(manager: Staff<Text>, filter: Filter, paging: Paging) -> Page<SignUp> {
+fn list_sign_ups(manager: Manager, filter: Filter, paging: Paging) -> Page<SignUp> {
   var rows = access.sign_ups(manager).read_only()
   if filter.search is some(part) {
     pattern: Text = "%{db.escape_like(part)}%"
@@ -59,13 +59,13 @@ fn list_sign_ups(manager: Staff<Text>, filter: Filter, paging: Paging) -> Page<S
 }
 
 // Fails with 404 unless the volunteer is in the register.
-pub fn check_exists(manager: Staff<Text>, edit tx: Tx, id: Int) {
+pub fn check_exists(manager: Manager, edit tx: Tx, id: Int) {
   _ = error.found(tx.one<Int>("select id from {access.volunteers(manager)} where id = {id}"))
 }
 
 data Volunteer is Json { id: Int, sign_ups: List<SignUp> }
 
-fn show_volunteer(manager: Staff<Text>, edit tx: Tx, id: Int) -> Volunteer {
+fn show_volunteer(manager: Manager, edit tx: Tx, id: Int) -> Volunteer {
   check_exists(manager, edit tx, id)
   sign_ups =
     tx.all<SignUp>("select * from {access.sign_ups(manager)} where volunteer_id = {id} order by id")
