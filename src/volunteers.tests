@@ -1,5 +1,6 @@
 import json
 import keys
+import unicode
 import server/scenarios { Reply }
 import ./helpers { add_researcher, manager, sign_up, with_server }
 
@@ -46,5 +47,34 @@ test "an address that's refused as taken is found by a search for it" {
     expect add_sign_up("Zoe", "zo\u{eb}@uni.example").status() == 201
     expect add_sign_up("Zoe", "zoe\u{308}@uni.example").text_at("code") == "address_taken"
     expect search("zoe\u{308}@uni.example") == [1]
+  })
+}
+
+// These have accents, letters with odd cases, and characters that mean something in a SQL pattern.
+const words: [Str] = ["kim", "Zoë", "Émile", "Οδυσσέας", "Nguyễn", "Иван", "o_neil", "50%"]
+
+// Some ways to type one word, which the register takes to be the same.
+fn spellings(word: Str) -> List<Text> {
+  [copy word, unicode.upper(word), unicode.lower(word)].flat_map(cased => {
+    [unicode.nfc(cased), unicode.nfd(cased)]
+  })
+}
+
+test "however a name or an address was typed, any spelling of it finds just that volunteer" {
+  stored = each(0..6)
+  with_server(() => {
+    // These would be found too if `_` or `%` were a wildcard.
+    expect add_sign_up("o-neil 500", "o-neil.500@uni.example").status() == 201
+
+    for index, word in words {
+      typed = spellings(word)[stored]
+      by_name = add_sign_up("{typed} Park", "v{index}@uni.example").int_at("id")
+      by_address = add_sign_up("Lee", "{typed}@uni.example").int_at("id")
+      for spelling in spellings(word) {
+        expect add_sign_up("Lee", "{spelling}@uni.example").text_at("code") == "address_taken"
+        expect search(" {spelling}@uni.example ") == [by_address]
+        expect search(spelling) == [by_name, by_address]
+      }
+    }
   })
 }
