@@ -198,5 +198,7 @@ pub Migrations is db.Schema {
     // Otherwise, pictures that were seen could be forgotten.
     db_rules.on_update("study_set_is_final", "study_set", "false"),
     db_rules.on_delete("study_set_is_kept", "study_set", "false"),
+    // SQL can't work out a key, so it's null in earlier sign-ups, which are searched by `name`.
+    db.step("add_sign_up_name_key", "alter table sign_up add column name_key text").ignorable(),
   ]
 }

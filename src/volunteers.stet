@@ -34,8 +34,9 @@ fn register(manager: Manager, edit tx: Tx, new: NewSignUp) -> Created<Added> {
 
   // A rejected insert would put the address in the database's log, so this one gives way instead.
   count = tx.execute_and_count("""
-    insert into {access.sign_ups(manager)} (volunteer_id, name, address, address_key)
-    values ({added.id}, {new.name}, {new.address}, {unicode.name_key(new.address)})
+    insert into {access.sign_ups(manager)} (volunteer_id, name, name_key, address, address_key)
+    values ({added.id}, {new.name}, {unicode.name_key(new.name)},
+      {new.address}, {unicode.name_key(new.address)})
     on conflict (address_key) do nothing
     """)
   if count == 0 {
@@ -48,11 +49,14 @@ fn register(manager: Manager, edit tx: Tx, new: NewSignUp) -> Created<Added> {
 data SignUp is Json, Row { id: Int, volunteer_id: Int, name: Text, address: Text }
 data Filter is http.Query { search: Text? = none }
 
+fn containing(part: Str) -> Text { "%{db.escape_like(part)}%" }
+
+// A search compares keys, as a sign-up does, so it finds any address that would be refused.
 fn list_sign_ups(manager: Manager, filter: Filter, paging: Paging) -> Page<SignUp> {
   var rows = access.sign_ups(manager).read_only()
   if filter.search is some(part) {
-    pattern: Text = "%{db.escape_like(part)}%"
-    rows = rows.where("name ilike {pattern} or address ilike {pattern}")
+    (typed, key) = (containing(part), containing(unicode.name_key(part)))
+    rows = rows.where("address_key like {key} or coalesce(name_key like {key}, name ilike {typed})")
   }
 
   db.page<SignUp>(rows, "id", paging.page())

@@ -2,7 +2,7 @@ import json
 import keys
 import unicode
 import server/scenarios { Reply }
-import ./helpers { add_researcher, manager, sign_up, with_server }
+import ./helpers { add_researcher, broken_rule, manager, sign_up, with_server }
 
 with scenarios
 with Keys, keys.KeyChecks = helpers.test_keys()
@@ -76,5 +76,13 @@ test "however a name or an address was typed, any spelling of it finds just that
         expect search(spelling) == [by_name, by_address]
       }
     }
+  })
+}
+
+test "a sign-up from before names had keys is still found by its name" {
+  with_server(() => {
+    kim = sign_up("kim")
+    expect broken_rule(["update sign_up set name_key = null"]) is none
+    expect search("KIM park") == [kim] and search("lee") == []
   })
 }
