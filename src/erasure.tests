@@ -3,8 +3,8 @@ import tasks
 import server/scenarios { checkpoint }
 import server/test_db
 import ./helpers {
-  add_researcher, add_set, add_study, book, erase, manager, merge, open_places, sign_up, statuses,
-  take_part, with_server,
+  add_researcher, add_set, add_study, book, broken_rule, erase, manager, merge, open_places,
+  sign_up, statuses, take_part, with_server,
 }
 
 with scenarios
@@ -83,5 +83,16 @@ test "a booking that races an erasure holds no place afterward" {
     replies = tasks.map_index(2, i => if i == 0 { erase(kim) } else { book(kim, study, day: 1) })
     expect replies[1].status() == if replies[0].int_at("reopened.size") == 0 { 404 } else { 201 }
     expect open_places(ann, study) == [2, 2]
+  })
+}
+
+test "an erased address isn't left in the samples that Postgres keeps of each column" {
+  with_server(() => {
+    (kim, _) = (sign_up("kimberly"), sign_up("lee"))
+    expect broken_rule(["analyze sign_up"]) is none  // Postgres does this by itself, now and then.
+    expect erase(kim).status() == 200
+    expect test_db.rows(
+      "select attname from pg_stats where histogram_bounds::text like '%kimberly@%'"
+    ).is_empty()
   })
 }
