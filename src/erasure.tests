@@ -25,9 +25,13 @@ test "erasure reopens the places that a volunteer still held, and no others" {
   })
 }
 
-// This searches every table, including any that's added later.
+// This searches every table, including any that's added later, and Postgres's samples of them.
 fn is_stored(text: Str) -> Bool {
-  dump = test_db.rows("select schema_to_xml('public', false, false, '')::text")[0][0]
+  dump = test_db.rows("""
+    select schema_to_xml('public', false, false, '')::text
+      || array(select concat(most_common_vals, histogram_bounds, most_common_elems)
+        from pg_stats where schemaname = 'public')::text
+    """)[0][0]
   (dump else panic("the dump is never null")).contains(text)
 }
 
@@ -37,14 +41,17 @@ test "nothing is left of any of their sign-ups but a code in each study" {
     (ann, kim, kimmy) = (add_researcher("ann"), sign_up("kimberly"), sign_up("kimberly2"))
     study = add_study(ann)
     code = book(kimmy, study, day: 17).text_at("code")
+    _ = take_part(kim, study, day: 17)
     _ = merge(kim, kimmy)
+    expect broken_rule(["analyze"]) is none
     traces = ["kimberly", "Park", "2027-01-17", "<volunteer_id>"]
     expect traces.all(text => is_stored(text))
 
     expect erase(kim).status() == 200
-    expect not traces.any(text => is_stored(text) or since.was_logged(text))
+    expect traces.filter(text => is_stored(text) or since.was_logged(text)) == []
     expect test_db.rows("select * from volunteer").is_empty()
-    expect ann.get("/studies/{study}/sessions").text_at("items.0.code") == code
+    expect ann.get("/studies/{study}/sessions").contains(code)
+    expect statuses(ann, study) == ["withdrawn", "withdrawn"]
   })
 }
 
