@@ -200,5 +200,22 @@ pub Migrations is db.Schema {
     db_rules.on_delete("study_set_is_kept", "study_set", "false"),
     // SQL can't work out a key, so it's null in earlier sign-ups, which are searched by `name`.
     db.step("add_sign_up_name_key", "alter table sign_up add column name_key text").ignorable(),
+    // Postgres keeps samples of each column for its planner, which would outlast an erasure. Giving
+    // a column the type that it has drops those already taken, and rewrites nothing.
+    db.step(
+      "keep_no_samples_of_sign_ups",
+      """
+        alter table sign_up
+          alter name type text, alter name set statistics 0,
+          alter name_key type text, alter name_key set statistics 0,
+          alter address type text, alter address set statistics 0,
+          alter address_key type text, alter address_key set statistics 0
+        """,
+    ).ignorable(),
+    // This one can't drop those already taken, since a column that a rule reads can't be retyped.
+    db.step(
+      "keep_no_samples_of_session_times",
+      "alter table session alter starts_at set statistics 0",
+    ).ignorable(),
   ]
 }

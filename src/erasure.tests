@@ -1,7 +1,10 @@
 import keys
 import tasks
-import server/scenarios { checkpoint }
+import server/db { Schema }
+import server/scenarios { becomes_true, checkpoint, start }
 import server/test_db
+import ./database { Migrations }
+import ./main
 import ./helpers {
   add_researcher, add_set, add_study, book, broken_rule, erase, manager, merge, open_places,
   sign_up, statuses, take_part, with_server,
@@ -102,4 +105,27 @@ test "an erased address isn't left in the samples that Postgres keeps of each co
       "select attname from pg_stats where histogram_bounds::text like '%kimberly@%'"
     ).is_empty()
   })
+}
+
+test "an upgrade drops the samples of those who were erased before it" {
+  test_db.run(
+    main.main,
+    Migrations.steps[..22],
+    autostart: false,
+    inserts: [
+      """
+        insert into volunteer values (1);
+        insert into sign_up (volunteer_id, name, name_key, address, address_key)
+          values (1, 'kimberly', 'kimberly', 'kimberly@a', 'kimberly@a'), (1, 'K', 'k', 'k@a', 'k@a');
+        analyze sign_up;
+        delete from sign_up
+        """,
+    ],
+    () => {
+      expect is_stored("kimberly")
+      start([])
+      expect becomes_true(10s, () => manager().get("/healthz").end is :status(200))
+      expect not is_stored("kimberly")
+    },
+  )
 }
