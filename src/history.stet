@@ -7,6 +7,13 @@ import ./sessions { Session }
 
 // Returns the ids of the volunteer's sessions that still count, but are spoiled.
 pub fn find_spoiled(manager: Manager, edit tx: Tx, volunteer_id: Int) -> List<Int> {
+  // The answer is the rule's own, for all of the sessions that were loaded.
+  claim if succeeds {
+    any Tx.all<Visit>(_, _) returned loaded {
+      any exposure.spoiled(judged) returned ids { judged == loaded and result == ids }
+    }
+  }
+
   sets = access.study_sets(manager)
   visits = tx.all<Visit>("""
     select id, starts_at, attended, excluded,
@@ -25,6 +32,8 @@ pub data Recheck is Json { excluded: List<Session> }
 
 // Call this after any change that adds to what a volunteer has seen.
 pub fn recheck(manager: Manager, edit tx: Tx, volunteer_id: Int) -> Recheck {
+  claim if succeeds { find_spoiled(_, _, volunteer_id) returned _ }
+
   ids = find_spoiled(manager, edit tx, volunteer_id)
   excluded = tx.execute_all<Session>(
     "update {access.sessions(manager)} set excluded = true where id = any({ids}) returning *"
