@@ -2,10 +2,18 @@
 
 ## Open questions about the spec
 - **What if someone who was erased signs up again?** Erasure keeps nothing that could recognize them, so they count as never having seen any pictures. Catching them would mean keeping a trace of someone who asked to be forgotten.
-- **Must an erased volunteer's codes be unlinkable even to whoever runs the database?** No column or reply links them. But Postgres marks each row with the transaction that wrote it (`xmin`) and stores such rows together, so someone who can query the database can tell which withdrawn codes were one person's, though not whose. We assume that they're trusted, as they are with backups. Hiding it would mean rewriting every withdrawn code at each erasure, or keeping none.
+- **Must an erased volunteer's codes be unlinkable even to whoever runs the database?** We assume that they're trusted, as they are with backups. No column or reply links the codes, but three things can:
+  - Postgres marks each row with the transaction that wrote it (`xmin`) and stores such rows together, so a query can tell which withdrawn codes were one person's, though not whose. Hiding it would mean rewriting every withdrawn code at each erasure, or keeping none.
+  - A reply that's kept for an idempotency key, such as a merge's, has codes and ids for a day. It's encrypted, but only under its key and its request, so keys have to be random. A new secret setting would close that.
+  - Deleted rows stay in Postgres's files and its write-ahead log until the space is reused.
+- **Should a researcher be kept from seeing when a code changes?** We show each change at once. So someone who keeps looking can tell roughly when a session was recorded, and that two of their own codes which were withdrawn together were one person's. The alternative is to publish changes in batches, which would make the needs out of date.
 - **Do a withdrawn volunteer's unspoiled sessions still count?** We assume not, since their consent is gone. Every place that they held reopens, and each study keeps only the code and its task order, marked `withdrawn`, so that its researcher knows which data to destroy.
 - **What if a merge puts one person in a study twice, and that study needs no unfamiliar pictures?** Both sessions still count, since the spec only excludes for earlier exposure.
-- **Can a merge or an exclusion be undone?** We assume not, since the reopened place may have been filled. So an excluded booking stays excluded even if the booking that spoiled it is canceled or takes place later. The manager can book the volunteer again before they come.
+- **Should a mere booking exclude a later one, and can that or a merge be undone?** We exclude the later booking at once, and undo nothing, since the reopened place may have been filled. So it stays excluded even if the booking that spoiled it is canceled or takes place later. The manager can book the volunteer again before they come. But if they've come, that session is lost though it was their first exposure, so record attendance and cancel no-shows before a merge. The alternative is to exclude nothing until the earlier session has taken place, and hold both places until then.
+- **Should a session that took place be recorded even if its booking would be refused?** It can't be, so its pictures don't count as seen, and the volunteer can later be booked into a study that needs them unfamiliar. The alternative is to accept it as excluded.
+- **Should erasing a merged duplicate's id erase the volunteer that it became?** It gets 404, just as a repeated erasure does, though their data is still there. So search for the address afterward. The alternative is to remember merged ids.
+- **Is a session excluded for repeating pictures that only an earlier study needed unfamiliar?** We assume not: it's the later session's own study that decides. SPEC.md could also be read as excluding it.
+- **Should a researcher's studies be limited?** They aren't, and none can be deleted. The largest takes about 1.6 MB, so a researcher's token could fill the disk.
 - **May a researcher see the needs of other people's studies?** We assume not, since places that reopen together would hint at who took part in both. Such a study gets 404.
 - **Who enters sign-ups and sessions?** We assume the lab manager does, since both need the volunteer's identity. Volunteers don't call the service.
 
@@ -36,9 +44,13 @@ Sessions:
 The register:
 - An address signs up once. Addresses, picture sets' names and a study's task orders are compared without regard to case.
 - After a merge, the duplicate's id gets 404, even for an erasure. A search for either address finds the volunteer.
+- A search ignores case, spaces at its ends and how an accent was typed. A name that was entered before the migration `add_sign_up_name_key` only has its case ignored, as far as the database's locale does that.
 - Erasure doesn't reach backups. A reply that was kept for an idempotency key stays encrypted in the database until it expires after a day. It has codes and ids but no name or address, and isn't sent again once its sessions are erased.
+- A database from before the migration `keep_no_samples_of_session_times` keeps a sample of its sessions' times in `pg_stats`, tied to no volunteer or study.
 
 Studies and accounts:
 - A study's design can't be changed. It has up to 100 picture sets, 720 task orders and 100,000 places in each. A name has up to 100 characters.
 - A manager can't have a study, since they see every code.
 - `MANAGER_TOKEN` always signs in as account 1. To end it, change the setting.
+- An ended token gets 401, even in a request that had begun to arrive. One whose work had already started counts as coming first.
+- Ending a manager's token doesn't end the tokens that they issued, even one for account 1.

@@ -42,7 +42,7 @@ test "a manager whose token is ended while their request arrives can't get anoth
   })
 }
 
-// One of each kind of caller, in each kind of route. package.stet allows no other callers.
+// A role, a method, a path and a body. These reach each of access.stet's callers.
 const late_requests: [(Str, Str, Str, Str)] = [
   ("manager", "GET", "/sign-ups", `{}`),
   ("manager", "GET", "/volunteers/1", `{}`),
@@ -63,10 +63,8 @@ test "a request that's still arriving is served unless its own token has been en
   ends_theirs = each(true, false)
   with_server(() => {
     ((theirs, client), (other, _)) = (add_user("max", role), add_user("lee", role))
-    _ = (
-      sign_up("kim"),
-      add_study(if role == "researcher" { copy client } else { add_researcher("ann") }),
-    )
+    owner = if role == "researcher" { copy client } else { add_researcher("ann") }
+    _ = (sign_up("kim"), add_study(owner))
     (late, ending) = tasks.all(
       () => client.with_slow_body(1s).call(method, path, body),
       () => {
