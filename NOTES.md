@@ -1,21 +1,9 @@
 # Notes
 
 ## Open questions about the spec
-- **What if someone who was erased signs up again?** Erasure keeps nothing that could recognize them, so they count as never having seen any pictures. Catching them would mean keeping a trace of someone who asked to be forgotten.
-- **Must an erased volunteer's codes be unlinkable even to whoever runs the database?** We assume that they're trusted, as they are with backups. No column or reply links the codes, but three things can:
-  - Postgres marks each row with the transaction that wrote it (`xmin`) and stores such rows together, so a query can tell which withdrawn codes were one person's, though not whose. Hiding it would mean rewriting every withdrawn code at each erasure, or keeping none.
-  - A reply that's kept for an idempotency key, such as a merge's, has codes and ids for a day. It's encrypted, but only under its key and its request, so keys have to be random. A new secret setting would close that.
-  - Deleted rows stay in Postgres's files and its write-ahead log until the space is reused.
-- **Should a researcher be kept from seeing when a code changes?** We show each change at once. So someone who keeps looking can tell roughly when a session was recorded, and that two of their own codes which were withdrawn together were one person's. The alternative is to publish changes in batches, which would make the needs out of date.
-- **Do a withdrawn volunteer's unspoiled sessions still count?** We assume not, since their consent is gone. Every place that they held reopens, and each study keeps only the code and its task order, marked `withdrawn`, so that its researcher knows which data to destroy.
-- **What if a merge puts one person in a study twice, and that study needs no unfamiliar pictures?** Both sessions still count, since the spec only excludes for earlier exposure.
 - **Should a mere booking exclude a later one, and can that or a merge be undone?** We exclude the later booking at once, and undo nothing, since the reopened place may have been filled. So it stays excluded even if the booking that spoiled it is canceled or takes place later. The manager can book the volunteer again before they come. But if they've come, that session is lost though it was their first exposure, so record attendance and cancel no-shows before a merge. The alternative is to exclude nothing until the earlier session has taken place, and hold both places until then.
 - **Should a session that took place be recorded even if its booking would be refused?** It can't be, so its pictures don't count as seen, and the volunteer can later be booked into a study that needs them unfamiliar. The alternative is to accept it as excluded.
 - **Should erasing a merged duplicate's id erase the volunteer that it became?** It gets 404, just as a repeated erasure does, though their data is still there. So search for the address afterward. The alternative is to remember merged ids.
-- **Is a session excluded for repeating pictures that only an earlier study needed unfamiliar?** We assume not: it's the later session's own study that decides. SPEC.md could also be read as excluding it.
-- **Should a researcher's studies be limited?** They aren't, and none can be deleted. The largest takes about 1.6 MB, so a researcher's token could fill the disk.
-- **May a researcher see the needs of other people's studies?** We assume not, since places that reopen together would hint at who took part in both. Such a study gets 404.
-- **Who enters sign-ups and sessions?** We assume the lab manager does, since both need the volunteer's identity. Volunteers don't call the service.
 
 ## Rules that must always hold
 1. No session counts in my study if its volunteer had already seen pictures that I need to be unfamiliar, under any of the sign-ups merged into theirs.
@@ -31,6 +19,7 @@ Exposure:
 - An attended session spoils each later session that needs one of its picture sets to be unfamiliar. That holds even if it's excluded itself, or its own study didn't mind familiar pictures.
 - A booking that still counts spoils later bookings in the same way. It spoils an attended session only once its own attendance is recorded.
 - "Later" goes by when sessions start, and not by when they were entered. In a tie, the one booked first comes first.
+- The later session's own study decides what must be unfamiliar. So two sessions in a study that needs nothing unfamiliar both count.
 - Picture sets are taken not to share pictures.
 
 Sessions:
@@ -42,14 +31,23 @@ Sessions:
 - A code belongs to a session, so someone who was in a study under two sign-ups keeps both codes. A researcher isn't told which codes are one person's, when a session was, or what spoiled it.
 
 The register:
+- The manager enters sign-ups and sessions. Volunteers don't call the service.
 - An address signs up once. Addresses, picture sets' names and a study's task orders are compared without regard to case.
 - After a merge, the duplicate's id gets 404, even for an erasure. A search for either address finds the volunteer.
 - A search ignores case, spaces at its ends and how an accent was typed. A name that was entered before the migration `add_sign_up_name_key` only has its case ignored, as far as the database's locale does that.
-- Erasure doesn't reach backups. A reply that was kept for an idempotency key stays encrypted in the database until it expires after a day. It has codes and ids but no name or address, and isn't sent again once its sessions are erased.
+
+Erasure:
+- An erasure withdraws every session, spoiled or not. Each place that the volunteer held reopens, and each study keeps only the code and its task order, marked `withdrawn`.
+- Someone who was erased and returns starts afresh, as if they had seen no pictures.
+- Whoever runs the database is trusted. They can tell which withdrawn codes were one person's by Postgres's `xmin`, and read deleted rows in its files and its write-ahead log until the space is reused.
+- Erasure doesn't reach backups. A reply that was kept for an idempotency key stays encrypted in the database until it expires after a day. It has codes and ids but no name or address, and isn't sent again once its sessions are erased. It's encrypted only under its key and its request, so keys have to be random.
 - A database from before the migration `keep_no_samples_of_session_times` keeps a sample of its sessions' times in `pg_stats`, tied to no volunteer or study.
 
 Studies and accounts:
 - A study's design can't be changed. It has up to 100 picture sets, 720 task orders and 100,000 places in each. A name has up to 100 characters.
+- A researcher sees only their own studies, and anyone else's gets 404.
+- A researcher sees each change at once. So one who keeps looking can tell roughly when a session was recorded, and that two of their own codes were withdrawn together.
+- A researcher has no quota of studies, and none can be deleted.
 - A manager can't have a study, since they see every code.
 - `MANAGER_TOKEN` always signs in as account 1. To end it, change the setting.
 - An ended token gets 401, even in a request that had begun to arrive. One whose work had already started counts as coming first.
