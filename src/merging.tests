@@ -68,6 +68,23 @@ test "a session that took place waits to see whether an earlier booking did" {
   })
 }
 
+test "a first exposure counts if the booking before it was missed" {
+  with_server(() => {
+    (ann, kim, kimmy, faces) =
+      (add_researcher("ann"), sign_up("kim"), sign_up("kimmy"), add_set("Faces"))
+    recall = add_study(ann, unfamiliar: [faces], places: 1)
+    names = add_study(ann, unfamiliar: [faces], places: 1)
+    missed = book(kim, recall, day: 2).int_at("id")
+    later = book(kimmy, names, day: 9).int_at("id")
+    expect merge(kim, kimmy).status() == 200
+
+    expect manager().delete("/sessions/{missed}").status() == 204
+    expect excluded_by(attend(later, day: 9)) == []
+    expect statuses(ann, names) == ["attended"]
+    expect open_places(ann, names) == [0, 1] and open_places(ann, recall) == [1, 1]
+  })
+}
+
 test "a merge needs two volunteers who are in the register" {
   with_server(() => {
     kim = sign_up("kim")
