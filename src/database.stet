@@ -135,9 +135,7 @@ pub Migrations is db.Schema {
           on study_set using hash (picture_set_id)
         """,
     ),
-    // The other half of the exposure rule. It can't be an `always`, since an excluded booking stays
-    // excluded when the booking that spoiled it is canceled. Keep the two arrays: as a join, it
-    // takes 20 s to merge two very long histories.
+    // exclusion_follows_a_viewing has replaced this.
     db_rules.on_update(
       "exclusion_has_a_cause",
       "session",
@@ -217,5 +215,25 @@ pub Migrations is db.Schema {
       "keep_no_samples_of_session_times",
       "alter table session alter starts_at set statistics 0",
     ).ignorable(),
+    // The other half of the exposure rule. It can't be an `always`, since an excluded booking stays
+    // excluded even if it then takes place before what spoiled it. Keep the two arrays: as a join,
+    // it takes 20 s to merge two very long histories.
+    db_rules.on_update(
+      "exclusion_follows_a_viewing",
+      "session",
+      """
+        old.excluded or not new.excluded or exists (
+          select 1 from study_set needed
+          where needed.study_id = new.study_id and needed.must_be_unfamiliar
+            and array(
+              select shown.study_id from study_set shown
+              where shown.picture_set_id = needed.picture_set_id
+            ) && array(
+              select earlier.study_id from session earlier
+              where earlier.volunteer_id = new.volunteer_id and earlier.attended
+                and (earlier.starts_at, earlier.id) < (new.starts_at, new.id)))
+        """,
+    ),
+    db_rules.drop("exclusion_has_a_cause"),
   ]
 }

@@ -30,6 +30,10 @@ fn exclude(session: Int) -> sql.Statement {
   "update session set excluded = true where id = {session}"
 }
 
+fn mark_attended(session: Int) -> sql.Statement {
+  "update session set attended = true where id = {session}"
+}
+
 test "the database refuses to count a spoiled session" {
   with_server(() => {
     study = add_study(add_researcher("ann"), unfamiliar: [add_set("Faces")])
@@ -43,13 +47,13 @@ test "the database refuses to count a spoiled session" {
   })
 }
 
-test "the database refuses to undo an exclusion, even once its cause is canceled" {
+test "the database refuses to undo an exclusion, even once the session is moved before its cause" {
   with_server(() => {
     study = add_study(add_researcher("ann"), unfamiliar: [add_set("Faces")])
-    for index, name in ["kim", "kimmy"] { _ = book(sign_up(name), study, day: index + 1) }
+    _ = (take_part(sign_up("kim"), study, day: 1), book(sign_up("kimmy"), study, day: 2))
     expect broken_rule(bare_merge(1, 2) + [exclude(2)]) is none
 
-    expect broken_rule(["delete from session where id = 1"]) is none
+    expect broken_rule(["update session set starts_at = '2020-01-01Z' where id = 2"]) is none
     expect broken_rule(["update session set excluded = false"]) == "exclusion_is_final"
   })
 }
@@ -67,28 +71,31 @@ test "the database refuses to exclude a session whose test pictures hadn't been 
     afterward = take_part(kim, add_study(ann, also_shows: [faces]), day: 3)
 
     for session in [someone_elses, other_pictures, good, same_moment, afterward] {
-      expect broken_rule([exclude(session)]) == "exclusion_has_a_cause"
+      expect broken_rule([exclude(session)]) == "exclusion_follows_a_viewing"
     }
   })
 }
 
-test "the database lets a booking spoil only a later booking, and only while it counts" {
+test "the database lets a booking spoil nothing until it has taken place" {
   with_server(() => {
     (ann, faces, houses) = (add_researcher("ann"), add_set("Faces"), add_set("Houses"))
     (kim, kimmy) = (sign_up("kim"), sign_up("kimmy"))
-    _ = book(kim, add_study(ann, unfamiliar: [faces]), day: 1)
+    first = book(kim, add_study(ann, unfamiliar: [faces]), day: 1).int_at("id")
     both =
       book(kimmy, add_study(ann, unfamiliar: [faces], also_shows: [houses]), day: 2).int_at("id")
     last = book(kim, add_study(ann, unfamiliar: [houses]), day: 3).int_at("id")
     merged = bare_merge(kim, kimmy)
 
-    expect broken_rule(merged + [exclude(both), exclude(last)]) == "exclusion_has_a_cause"
+    for changes in [
+      merged + [exclude(both)],
+      merged + [exclude(last)],
+      merged + [mark_attended(both), exclude(both), exclude(last)],
+      merged + [mark_attended(first), exclude(both), exclude(last)],
+    ] {
+      expect broken_rule(changes) == "exclusion_follows_a_viewing"
+    }
 
-    // Once it has taken place, the booking before it no longer spoils it.
-    came: sql.Statement = "update session set attended = true where id = {both}"
-    expect broken_rule(merged + [came, exclude(both), exclude(last)]) == "exclusion_has_a_cause"
-
-    expect broken_rule(merged + [exclude(both)]) is none
+    expect broken_rule(merged + [mark_attended(first), exclude(both)]) is none
   })
 }
 

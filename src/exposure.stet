@@ -61,9 +61,9 @@ pub fn spoiled(visits: [Visit]) -> List<Int> {
     }
   }
 
-  // Data is never thrown away over pictures that nobody has shown yet.
+  // No session, booked or attended, is thrown away over pictures that nobody has shown yet.
   claim every visit in visits {
-    if visit.attended and result.has(visit.id) {
+    if result.has(visit.id) {
       any earlier in visits { earlier.attended and repeats(earlier, visit) }
     }
   }
