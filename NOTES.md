@@ -1,13 +1,12 @@
 # Notes
 
 ## Open questions about the spec
-- **Should a mere booking exclude a later one, and can that or a merge be undone?** We exclude the later booking at once, and undo nothing, since the reopened place may have been filled. So it stays excluded even if the booking that spoiled it is canceled or takes place later. The manager can book the volunteer again before they come. But if they've come, that session is lost though it was their first exposure, so record attendance and cancel no-shows before a merge. The alternative is to exclude nothing until the earlier session has taken place, and hold both places until then.
 - **Should a session that took place be recorded even if its booking would be refused?** It can't be, so its pictures don't count as seen, and the volunteer can later be booked into a study that needs them unfamiliar. The alternative is to accept it as excluded.
 - **Should erasing a merged duplicate's id erase the volunteer that it became?** It gets 404, just as a repeated erasure does, though their data is still there. So search for the address afterward. The alternative is to remember merged ids.
 
 ## Rules that must always hold
 1. No session counts in my study if its volunteer had already seen pictures that I need to be unfamiliar, under any of the sign-ups merged into theirs.
-2. A good session is never thrown away: once it's recorded as attended, it can only become excluded if its volunteer really had seen the pictures before.
+2. A good session is never thrown away: booked or attended, it only becomes excluded if its volunteer is recorded as having really seen its test pictures before it.
 3. Each excluded session reopens exactly one place, in its own task order, and only once.
 4. Volunteers are spread evenly over my task orders, and no order gets more of them than it has places.
 5. A researcher never learns who a volunteer is, or their code in someone else's study.
@@ -17,7 +16,8 @@
 ## Other rules
 Exposure:
 - An attended session spoils each later session that needs one of its picture sets to be unfamiliar. That holds even if it's excluded itself, or its own study didn't mind familiar pictures.
-- A booking that still counts spoils later bookings in the same way. It spoils an attended session only once its own attendance is recorded.
+- A booking spoils nothing. Two that clash after a merge both keep their places, until one takes place and spoils the other.
+- An exclusion is final, even one that an earlier version made because of a booking. A merge can't be undone either.
 - "Later" goes by when sessions start, and not by when they were entered. In a tie, the one booked first comes first.
 - The later session's own study decides what must be unfamiliar. So two sessions in a study that needs nothing unfamiliar both count.
 - Picture sets are taken not to share pictures.
@@ -26,6 +26,7 @@ Sessions:
 - A booking holds its place until it's canceled or excluded, even after its time has passed. It may be for a time in the past.
 - Of the task orders with the most open places, a booking gets the one listed first.
 - A volunteer can't be booked into a study that they've attended, or in which they have a booking that counts.
+- A new booking gets `already_exposed` if it would be spoiled, or if an earlier booking that counts shows its test pictures. Otherwise it gets `would_spoil` if it shows the test pictures of a later booking that counts. A clash between two other bookings doesn't refuse it.
 - Attendance is recorded once, for a time that has come, and can't be changed or canceled. It can be recorded for an excluded booking, which stays excluded.
 - Canceling a booking deletes it and its code.
 - A code belongs to a session, so someone who was in a study under two sign-ups keeps both codes. A researcher isn't told which codes are one person's, when a session was, or what spoiled it.

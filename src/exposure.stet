@@ -1,4 +1,4 @@
-// Decides which of one volunteer's sessions are spoiled by earlier exposure.
+// Decides which of one volunteer's sessions are spoiled by earlier exposure, and which clash.
 import sql { Row }
 
 // A session, as far as exposure goes. Picture sets go by their ids.
@@ -22,20 +22,14 @@ spec fn repeats(earlier: Visit, later: Visit) -> Bool {
     and any set in later.needs_unfamiliar { earlier.shows.has(set) }
 }
 
-// The visit is a booking that still counts, once the visits in `ids` are excluded.
-spec fn is_standing_booking(visit: Visit, ids: [Int]) -> Bool {
-  not visit.attended and not visit.excluded and not ids.has(visit.id)
-}
-
-spec fn spoils(earlier: Visit, later: Visit, ids: [Int]) -> Bool {
-  repeats(earlier, later)
-    and (earlier.attended or (not later.attended and is_standing_booking(earlier, ids)))
+spec fn spoils(earlier: Visit, later: Visit) -> Bool {
+  earlier.attended and repeats(earlier, later)
 }
 
 // Returns the ids of the visits that still count, and have to be excluded.
 //
 // Pictures that were seen spoil every later visit, even if the visit that showed them is excluded.
-// A booking may yet be canceled, so it only spoils later bookings, and only while it counts.
+// A booking may yet be missed, so it spoils nothing.
 pub fn spoiled(visits: [Visit]) -> List<Int> {
   require every j in 0..visits.size {
     every i in 0..j {
@@ -46,7 +40,7 @@ pub fn spoiled(visits: [Visit]) -> List<Int> {
   // The rule, exactly.
   claim every visit in visits {
     result.has(visit.id)
-      == (not visit.excluded and any earlier in visits { spoils(earlier, visit, result) })
+      == (not visit.excluded and any earlier in visits { spoils(earlier, visit) })
   }
 
   // It names no other session, and none whose place has been reopened already.
@@ -68,7 +62,7 @@ pub fn spoiled(visits: [Visit]) -> List<Int> {
     }
   }
 
-  var ids = List<Int>(), seen = Set<Int>(), booked = Set<Int>()
+  var ids = List<Int>(), seen = Set<Int>()
   for at, visit in visits {
     invariant every id in ids {
       any i in 0..at { visits[i].id == id and not visits[i].excluded }
@@ -78,30 +72,56 @@ pub fn spoiled(visits: [Visit]) -> List<Int> {
       seen.has(set) == any i in 0..at { visits[i].attended and visits[i].shows.has(set) }
     }
 
-    invariant every set: Int {
-      booked.has(set) == any i in 0..at {
-        is_standing_booking(visits[i], ids) and visits[i].shows.has(set)
-      }
-    }
-
     invariant every j in 0..at {
       ids.has(visits[j].id)
-        == (not visits[j].excluded and any i in 0..j { spoils(visits[i], visits[j], ids) })
+        == (not visits[j].excluded and any i in 0..j { spoils(visits[i], visits[j]) })
     }
 
-    is_spoiled = visit.needs_unfamiliar.any(set => {
-      seen.has(set) or (not visit.attended and booked.has(set))
-    })
-
-    prove is_spoiled == any i in 0..at { spoils(visits[i], visit, ids) }
+    is_spoiled = visit.needs_unfamiliar.any(set => seen.has(set))
+    prove is_spoiled == any i in 0..at { spoils(visits[i], visit) }
     if is_spoiled and not visit.excluded { ids.push(visit.id) }
-    if visit.attended {
-      seen.extend(visit.shows)
-    } else if not is_spoiled and not visit.excluded {
-      prove is_standing_booking(visits[at], ids)
-      booked.extend(visit.shows)
-    }
+    if visit.attended { seen.extend(visit.shows) }
   }
 
   ids
+}
+
+// It's a booking that still counts.
+fn Visit.is_pending(self) -> Bool { not @attended and not @excluded }
+
+pub type Clash = already_exposed | would_spoil
+
+// Says why a new booking has to be refused, if it does. It's compared with each of the volunteer's
+// visits, so a clash between two others is no reason.
+pub fn clash(booking: Visit, visits: [Visit]) -> Clash? {
+  claim (result is some(:already_exposed)) == any earlier in visits {
+    (earlier.attended or not earlier.excluded) and repeats(earlier, booking)
+  }
+
+  claim if result is not some(:already_exposed) {
+    (result is some(:would_spoil)) == any later in visits {
+      not later.attended and not later.excluded and repeats(booking, later)
+    }
+  }
+
+  // No place goes to a booking that's spoiled from the start.
+  claim if result is none {
+    every earlier in visits { not spoils(earlier, booking) }
+  }
+
+  (needed, shown) = (Set.of(booking.needs_unfamiliar), Set.of(booking.shows))
+  is_exposed = visits.any(earlier => {
+    (earlier.attended or earlier.is_pending())
+      and earlier.is_before(booking)
+      and earlier.shows.any(set => needed.has(set))
+  })
+
+  if is_exposed { return :already_exposed }
+  would_spoil = visits.any(later => {
+    later.is_pending()
+      and booking.is_before(later)
+      and later.needs_unfamiliar.any(set => shown.has(set))
+  })
+
+  if would_spoil { :would_spoil } else { none }
 }

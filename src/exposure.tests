@@ -34,17 +34,25 @@ test "an excluded session that took place still showed its pictures" {
   expect spoiled([attended(1, [faces]), excluded(both), attended(3, [houses])]) == [3]
 }
 
-test "an excluded booking shows nothing" {
+test "a booking spoils nothing" {
   both = booked(2, [faces, houses])
   expect spoiled([attended(1, [faces]), both, booked(3, [houses])]) == [2]
   expect spoiled([excluded(both), booked(3, [houses])]) == []
-}
-
-test "a booking spoils a later booking, but not a session that took place" {
-  expect spoiled([booked(1, [faces]), booked(2, [faces]), attended(3, [faces])]) == [2]
+  expect spoiled([booked(1, [faces]), booked(2, [faces]), attended(3, [faces])]) == []
 }
 
 test "of two sessions at one moment, the one that was booked first is kept" {
   first = attended(1, [faces])
   expect spoiled([first, Visit { ..copy first, id: 2 }]) == [2]
+}
+
+test "a new booking clashes with what was seen, and with the bookings that count" {
+  new = booked(2, [faces])
+  expect clash(new, [excluded(attended(1, [faces]))]) == :already_exposed
+  expect clash(new, [booked(1, [faces]), booked(3, [faces])]) == :already_exposed
+  expect clash(new, [booked(3, [faces])]) == :would_spoil
+
+  expect clash(new, [excluded(booked(1, [faces])), excluded(booked(3, [faces]))]) is none
+  expect clash(new, [copy new, attended(3, [faces])]) is none
+  expect clash(new, [booked(1, [houses]), booked(3, [houses])]) is none
 }

@@ -2,20 +2,17 @@
 import json { Json }
 import server/db { Tx }
 import ./access { Manager }
-import ./exposure { Visit }
+import ./exposure { Clash, Visit }
 import ./sessions { Session }
 
-// Returns the ids of the volunteer's sessions that still count, but are spoiled.
-pub fn find_spoiled(manager: Manager, edit tx: Tx, volunteer_id: Int) -> List<Int> {
-  // The answer is the rule's own, for all of the sessions that were loaded.
+// Returns the volunteer's sessions, earliest first.
+fn load_visits(manager: Manager, edit tx: Tx, volunteer_id: Int) -> List<Visit> {
   claim if succeeds {
-    any Tx.all<Visit>(_, _) returned loaded {
-      any exposure.spoiled(judged) returned ids { judged == loaded and result == ids }
-    }
+    any Tx.all<Visit>(_, _) returned loaded { result == loaded }
   }
 
   sets = access.study_sets(manager)
-  visits = tx.all<Visit>("""
+  tx.all<Visit>("""
     select id, starts_at, attended, excluded,
       array(select picture_set_id from {sets} where study_set.study_id = session.study_id) as shows,
       array(select picture_set_id from {sets}
@@ -24,7 +21,39 @@ pub fn find_spoiled(manager: Manager, edit tx: Tx, volunteer_id: Int) -> List<In
     where volunteer_id = {volunteer_id}
     order by starts_at, id
     """)
-  exposure.spoiled(visits)
+}
+
+// Returns the ids of the volunteer's sessions that still count, but are spoiled.
+fn find_spoiled(manager: Manager, edit tx: Tx, volunteer_id: Int) -> List<Int> {
+  // The answer is the rule's own, for all of the sessions that were loaded.
+  claim if succeeds {
+    any load_visits(_, _, whose) returned loaded {
+      any exposure.spoiled(judged) returned ids {
+        whose == volunteer_id and judged == loaded and result == ids
+      }
+    }
+  }
+
+  exposure.spoiled(load_visits(manager, edit tx, volunteer_id))
+}
+
+// Says why the volunteer's booking, which has just been saved, has to be taken back, if it does.
+pub fn find_clash(manager: Manager, edit tx: Tx, volunteer_id: Int, booking_id: Int) -> Clash? {
+  claim if succeeds {
+    any load_visits(_, _, whose) returned loaded {
+      any exposure.clash(booking, judged) returned clash {
+        whose == volunteer_id
+          and judged == loaded
+          and result == clash
+          and loaded.has(booking)
+          and booking.id == booking_id
+      }
+    }
+  }
+
+  visits = load_visits(manager, edit tx, volunteer_id)
+  booking = visits.first_where(visit => visit.id == booking_id) else panic("the booking is saved")
+  exposure.clash(booking, visits)
 }
 
 // The sessions that a change has just excluded. Each has reopened one place in its task order.

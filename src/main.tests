@@ -67,14 +67,20 @@ fn Lab.coded(self, session: ModelSession, status: Str) -> Coded {
   Coded { code: session.code, task_order: @order_of(session), status }
 }
 
+// `first` comes before the same person's `second`, and shows pictures that it needs unfamiliar.
+fn Lab.repeats(self, first: ModelSession, second: ModelSession) -> Bool {
+  first.person == second.person
+    and (first.day, first.id) < (second.day, second.id)
+    and @studies[first.study].shows.any(set => @studies[second.study].unfamiliar.has(set))
+}
+
 fn Lab.is_spoiled(self, session: ModelSession) -> Bool {
-  not session.excluded and @sessions.any(first => {
-    is_exposure = first.attended or (not first.excluded and not session.attended)
-    is_exposure
-      and first.person == session.person
-      and (first.day, first.id) < (session.day, session.id)
-      and @studies[first.study].shows.any(set => @studies[session.study].unfamiliar.has(set))
-  })
+  not session.excluded and @sessions.any(first => first.attended and @repeats(first, session))
+}
+
+fn Lab.is_at_risk(self, session: ModelSession) -> Bool {
+  session.status() == "booked"
+    and @sessions.any(first => first.status() == "booked" and @repeats(first, session))
 }
 
 fn Lab.reopen(edit self, session: ModelSession) {
@@ -106,7 +112,6 @@ fn Lab.book(edit self, person: Int, study: Int, day: Int) {
   reply = helpers.book(person, @studies[study].id, day)
   order = @studies[study].next_order()
   booking = ModelSession { id: Int.max_value(), person, study, order, day }
-  if_booked = Lab { ..copy self, sessions: @sessions + [booking] }
   is_in_study = @sessions.any(
     other => other.person == person
       and other.study == study
@@ -117,9 +122,9 @@ fn Lab.book(edit self, person: Int, study: Int, day: Int) {
     expect reply.text_at("code") == "already_in_study"
   } else if @studies[study].open[order] == 0 {
     expect reply.text_at("code") == "study_full"
-  } else if if_booked.is_spoiled(booking) {
+  } else if @is_spoiled(booking) or @is_at_risk(booking) {
     expect reply.text_at("code") == "already_exposed"
-  } else if @sessions.any(other => if_booked.is_spoiled(other)) {
+  } else if @sessions.any(other => other.status() == "booked" and @repeats(booking, other)) {
     expect reply.text_at("code") == "would_spoil"
   } else {
     expect reply.text_at("task_order") == @studies[study].orders[order]

@@ -1,6 +1,6 @@
 import keys
 import tasks
-import server/scenarios
+import server/scenarios { Reply, TestClient }
 import ./helpers {
   add_researcher, add_set, add_study, attend, book, excluded_by, manager, merge, open_places,
   sign_up, statuses, take_part, with_server,
@@ -68,20 +68,76 @@ test "a session that took place waits to see whether an earlier booking did" {
   })
 }
 
+// Kim is booked into Recall on day 2, and under another sign-up into Names on day 9. Both studies
+// need Faces unfamiliar, and have one place in each task order. The two sign-ups are then merged.
+data DoubleBooking {
+  ann: TestClient,
+  kim: Int,
+  faces: Int,
+  recall: Int,
+  names: Int,
+  in_recall: Int,
+  in_names: Int,
+  merged: Reply,
+}
+
+fn merge_a_double_booking() -> DoubleBooking {
+  (ann, kim, kimmy, faces) =
+    (add_researcher("ann"), sign_up("kim"), sign_up("kimmy"), add_set("Faces"))
+  recall = add_study(ann, unfamiliar: [faces], places: 1)
+  names = add_study(ann, unfamiliar: [faces], places: 1)
+  in_recall = book(kim, recall, day: 2).int_at("id")
+  in_names = book(kimmy, names, day: 9).int_at("id")
+  DoubleBooking { ann, kim, faces, recall, names, in_recall, in_names, merged: merge(kim, kimmy) }
+}
+
+fn DoubleBooking.open(self, study: Int) -> Int { open_places(@ann, study).sum() }
+
 test "a first exposure counts if the booking before it was missed" {
   with_server(() => {
-    (ann, kim, kimmy, faces) =
-      (add_researcher("ann"), sign_up("kim"), sign_up("kimmy"), add_set("Faces"))
-    recall = add_study(ann, unfamiliar: [faces], places: 1)
-    names = add_study(ann, unfamiliar: [faces], places: 1)
-    missed = book(kim, recall, day: 2).int_at("id")
-    later = book(kimmy, names, day: 9).int_at("id")
-    expect merge(kim, kimmy).status() == 200
+    lab = merge_a_double_booking()
+    expect excluded_by(lab.merged) == []
+    expect lab.open(lab.recall) == 1 and lab.open(lab.names) == 1
 
-    expect manager().delete("/sessions/{missed}").status() == 204
-    expect excluded_by(attend(later, day: 9)) == []
-    expect statuses(ann, names) == ["attended"]
-    expect open_places(ann, names) == [0, 1] and open_places(ann, recall) == [1, 1]
+    expect manager().delete("/sessions/{lab.in_recall}").status() == 204
+    expect excluded_by(attend(lab.in_names, day: 9)) == []
+    expect statuses(lab.ann, lab.names) == ["attended"]
+    expect open_places(lab.ann, lab.names) == [0, 1] and lab.open(lab.recall) == 2
+  })
+}
+
+test "a booking is excluded once the one before it takes place, and its place reopens once" {
+  with_server(() => {
+    lab = merge_a_double_booking()
+    expect excluded_by(attend(lab.in_recall, day: 2)) == [lab.in_names]
+    expect lab.open(lab.names) == 2
+
+    expect excluded_by(attend(lab.in_names, day: 9)) == []
+    expect lab.open(lab.names) == 2 and lab.open(lab.recall) == 1
+  })
+}
+
+test "of two merged bookings, the one that really took place later is excluded" {
+  day = each(10, 2)
+  with_server(() => {
+    lab = merge_a_double_booking()
+    expect excluded_by(attend(lab.in_names, day: 9)) == []
+    expect excluded_by(attend(lab.in_recall, day))
+      == [if day == 10 { lab.in_recall } else { lab.in_names }]
+  })
+}
+
+test "a new booking is refused for its own clash, and not for one between two others" {
+  with_server(() => {
+    lab = merge_a_double_booking()
+    scenes = add_study(lab.ann, unfamiliar: [add_set("Houses")], places: 1)
+    pairs = add_study(lab.ann, unfamiliar: [lab.faces], places: 1)
+
+    expect book(lab.kim, scenes, day: 16).status() == 201
+    for (day, code) in [(16, "already_exposed"), (5, "already_exposed"), (1, "would_spoil")] {
+      refusal = book(lab.kim, pairs, day)
+      expect refusal.status() == 409 and refusal.text_at("code") == code
+    }
   })
 }
 

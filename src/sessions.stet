@@ -42,12 +42,15 @@ fn new_code() -> Text { codec.base32(Random.bytes(10)) }
 data Booking is Json { volunteer_id: Int, study_id: Int, starts_at: Moment }
 
 fn book_session(manager: Manager, edit tx: Tx, booking: Booking) -> Created<Session> {
-  // It's only taken if, once it's saved, nothing of its volunteer's is spoiled.
+  // It's only taken if, once it's saved, it clashes with nothing of its volunteer's.
   claim if succeeds {
-    last history.find_spoiled(_, _, booking.volunteer_id) returned ids and ids.is_empty()
+    any Tx.execute_one<Session>(_, _) returned saved {
+      saved is some(session)
+        and last history.find_clash(_, _, booking.volunteer_id, session.id.value) returned none
+    }
   }
 
-  claim before Tx.execute_one<Session>(_, _) { history.find_spoiled never called }
+  claim before Tx.execute_one<Session>(_, _) { history.find_clash never called }
 
   Booking { volunteer_id, study_id, starts_at } = booking
   sessions = access.sessions(manager)
@@ -71,17 +74,14 @@ fn book_session(manager: Manager, edit tx: Tx, booking: Booking) -> Created<Sess
     returning *
     """))
 
-  // Nothing was spoiled before this booking. Failing takes it back.
-  spoiled = history.find_spoiled(manager, edit tx, volunteer_id)
-  if spoiled.has(session.id.value) {
-    fail error.conflict("An earlier session shows its test pictures.", code: "already_exposed")
+  // Failing takes the booking back.
+  match history.find_clash(manager, edit tx, volunteer_id, session.id.value) {
+    none => Created(session)
+    some(:already_exposed) =>
+      fail error.conflict("An earlier session shows its test pictures.", code: "already_exposed")
+    some(:would_spoil) =>
+      fail error.conflict("It would show a later booking's test pictures.", code: "would_spoil")
   }
-
-  if not spoiled.is_empty() {
-    fail error.conflict("It would show a later booking's test pictures.", code: "would_spoil")
-  }
-
-  Created(session)
 }
 
 data Filter is http.Query { volunteer_id: Int? = none, study_id: Int? = none, code: Text? = none }

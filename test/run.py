@@ -71,9 +71,12 @@ def booking(volunteer, study, starts_at="2020-01-01T09:00:00Z"):
     return {"volunteer_id": volunteer, "study_id": study, "starts_at": starts_at}
 
 
-def take_part(volunteer, study):
-    session = call("POST", "/sessions", booking(volunteer, study))
+def attend(session):
     call("POST", f"/sessions/{session['id']}/attendance", {"started_at": session["starts_at"]})
+
+
+def take_part(volunteer, study):
+    attend(call("POST", "/sessions", booking(volunteer, study)))
 
 
 def merge(kept, duplicate, copy=0):
@@ -96,7 +99,9 @@ def test_a_rush_on_both_copies(researcher):
         assert statuses == {201: 60, 409: 20}, statuses
         assert open_places(study) == {}
 
-        booked = [reply["volunteer_id"] for status, reply in replies if status == 201]
+        sessions = [reply for status, reply in replies if status == 201]
+        list(pool.map(attend, sessions))
+        booked = [session["volunteer_id"] for session in sessions]
         merges = list(pool.map(lambda i: merge(booked[i], booked[30 + i], copy=i % 2), range(30)))
 
     kill_servers()
