@@ -17,6 +17,7 @@
 Exposure:
 - An attended session spoils each later session that needs one of its picture sets to be unfamiliar. That holds even if it's excluded itself, or its own study didn't mind familiar pictures.
 - A booking spoils nothing. Two that clash after a merge both keep their places, until one takes place and spoils the other.
+- A merge's `at_risk` has each of the volunteer's bookings that still counts, and needs a set unfamiliar that an earlier booking of theirs, which also still counts, shows. They're in the order booked, whether or not that merge brought the two together.
 - An exclusion is final, even one that an earlier version made because of a booking. A merge can't be undone either.
 - "Later" goes by when sessions start, and not by when they were entered. In a tie, the one booked first comes first.
 - The later session's own study decides what must be unfamiliar. So two sessions in a study that needs nothing unfamiliar both count.

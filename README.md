@@ -57,7 +57,7 @@ api $M DELETE /volunteers/1                            # AB's place reopens too.
 | `GET /studies/:id/sessions` | its researcher, manager | Lists codes, each `booked`, `attended`, `excluded` or `withdrawn` |
 | `POST /volunteers`, `GET /volunteers/:id` | manager | Registers a sign-up, or shows all of a volunteer's |
 | `GET /sign-ups?search=` | manager | Searches names and addresses |
-| `POST /volunteers/:id/merge` | manager | Merges `duplicate_id` into `:id`, and lists the sessions newly `excluded` |
+| `POST /volunteers/:id/merge` | manager | Merges `duplicate_id` into `:id`. Lists the sessions newly `excluded`, and the bookings `at_risk` |
 | `DELETE /volunteers/:id` | manager | Erases a volunteer, and lists the places `reopened` |
 | `POST /sessions` | manager | Books a volunteer, and assigns a task order and a code |
 | `GET /sessions?volunteer_id=&study_id=&code=` | manager | Lists sessions, with whose they are |

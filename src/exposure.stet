@@ -16,6 +16,13 @@ fn Visit.is_before(self, other: Visit) -> Bool {
   @starts_at < other.starts_at or (@starts_at == other.starts_at and @id < other.id)
 }
 
+// The visits are all different, and the earliest is first.
+fn is_history(visits: [Visit]) -> Bool {
+  every j in 0..visits.size {
+    every i in 0..j { visits[i].is_before(visits[j]) and visits[i].id != visits[j].id }
+  }
+}
+
 // `later` needs pictures to be unfamiliar that `earlier` shows before it.
 spec fn repeats(earlier: Visit, later: Visit) -> Bool {
   (earlier.starts_at, earlier.id) < (later.starts_at, later.id)
@@ -31,11 +38,7 @@ spec fn spoils(earlier: Visit, later: Visit) -> Bool {
 // Pictures that were seen spoil every later visit, even if the visit that showed them is excluded.
 // A booking may yet be missed, so it spoils nothing.
 pub fn spoiled(visits: [Visit]) -> List<Int> {
-  require every j in 0..visits.size {
-    every i in 0..j {
-      visits[i].is_before(visits[j]) and visits[i].id != visits[j].id
-    }
-  }
+  require is_history(visits)
 
   // The rule, exactly.
   claim every visit in visits {
@@ -86,8 +89,46 @@ pub fn spoiled(visits: [Visit]) -> List<Int> {
   ids
 }
 
-// It's a booking that still counts.
+// It's a booking that still counts. Claims use `stands`, so that a slip here can't hide in them.
 fn Visit.is_pending(self) -> Bool { not @attended and not @excluded }
+
+spec fn stands(visit: Visit) -> Bool { not visit.attended and not visit.excluded }
+
+// Returns the ids of the bookings that will be spoiled if an earlier booking takes place.
+pub fn at_risk(visits: [Visit]) -> List<Int> {
+  require is_history(visits)
+
+  claim every visit in visits {
+    result.has(visit.id)
+      == (stands(visit) and any earlier in visits { stands(earlier) and repeats(earlier, visit) })
+  }
+
+  claim every id in result {
+    any visit in visits { visit.id == id }
+  }
+
+  var ids = List<Int>(), booked = Set<Int>()
+  for at, visit in visits {
+    invariant every id in ids {
+      any i in 0..at { visits[i].id == id }
+    }
+
+    invariant every set: Int {
+      booked.has(set) == any i in 0..at { stands(visits[i]) and visits[i].shows.has(set) }
+    }
+
+    invariant every j in 0..at {
+      ids.has(visits[j].id)
+        == (stands(visits[j]) and any i in 0..j { stands(visits[i]) and repeats(visits[i], visits[j]) })
+    }
+
+    if not visit.is_pending() { continue }
+    if visit.needs_unfamiliar.any(set => booked.has(set)) { ids.push(visit.id) }
+    booked.extend(visit.shows)
+  }
+
+  ids
+}
 
 pub type Clash = already_exposed | would_spoil
 
@@ -100,7 +141,7 @@ pub fn clash(booking: Visit, visits: [Visit]) -> Clash? {
 
   claim if result is not some(:already_exposed) {
     (result is some(:would_spoil)) == any later in visits {
-      not later.attended and not later.excluded and repeats(booking, later)
+      stands(later) and repeats(booking, later)
     }
   }
 

@@ -56,3 +56,10 @@ test "a new booking clashes with what was seen, and with the bookings that count
   expect clash(new, [copy new, attended(3, [faces])]) is none
   expect clash(new, [booked(1, [houses]), booked(3, [houses])]) is none
 }
+
+test "a booking is at risk from any earlier one that counts, even if that's at risk too" {
+  both = booked(2, [faces, houses])
+  expect at_risk([booked(1, [faces]), both, booked(3, [houses])]) == [2, 3]
+  expect at_risk([booked(1, [faces]), excluded(both), booked(3, [houses])]) == []
+  expect at_risk([booked(1, [faces]), attended(2, [faces])]) == []
+}

@@ -106,10 +106,13 @@ pub fn take_part(volunteer: Int, study: Int, day: Int) -> Int {
   id
 }
 
-// The ids of the sessions that a recheck has excluded.
-pub fn excluded_by(reply: Reply) -> List<Int> {
-  List.filled_by(reply.int_at("excluded.size"), i => reply.int_at("excluded.{i}.id"))
+// The ids of the items in one of a reply's lists.
+pub fn ids_in(reply: Reply, list: Str) -> List<Int> {
+  List.filled_by(reply.int_at("{list}.size"), i => reply.int_at("{list}.{i}.id"))
 }
+
+// The ids of the sessions that a recheck has excluded.
+pub fn excluded_by(reply: Reply) -> List<Int> { ids_in(reply, "excluded") }
 
 // How many places are open in each of the study's task orders.
 pub fn open_places(researcher: TestClient, study: Int) -> List<Int> {

@@ -69,3 +69,9 @@ pub fn recheck(manager: Manager, edit tx: Tx, volunteer_id: Int) -> Recheck {
   )
   Recheck { excluded: excluded.sorted_by(session => session.id.value) }
 }
+
+// Returns the volunteer's bookings that an earlier booking of theirs will spoil, if it takes place.
+pub fn find_at_risk(manager: Manager, edit tx: Tx, volunteer_id: Int) -> List<Session> {
+  ids = exposure.at_risk(load_visits(manager, edit tx, volunteer_id))
+  tx.all<Session>("select * from {access.sessions(manager)} where id = any({ids}) order by id")
+}

@@ -5,7 +5,7 @@ import json { Json }
 import random { Rng }
 import server/scenarios { TestClient }
 import ./helpers {
-  add_researcher, add_set, add_study, excluded_by, manager, open_places, sign_up, with_server,
+  add_researcher, add_set, add_study, excluded_by, ids_in, manager, open_places, sign_up, with_server,
 }
 
 with scenarios
@@ -162,7 +162,10 @@ fn Lab.merge(edit self, kept: Int, duplicate: Int) {
   }
 
   @people.retain(person => person != duplicate)
-  expect excluded_by(helpers.merge(kept, duplicate)) == @recheck()
+  reply = helpers.merge(kept, duplicate)
+  expect excluded_by(reply) == @recheck()
+  at_risk = @sessions.filter(session => session.person == kept and @is_at_risk(session))
+  expect ids_in(reply, "at_risk") == at_risk.map(session => session.id)
   @compare_register()
 }
 

@@ -5,7 +5,8 @@ import server/db { Tx }
 import server/http
 import server/verbs { Verbs }
 import ./access { Login, Manager }
-import ./history { Recheck }
+import ./history
+import ./sessions { Session }
 import ./volunteers
 
 pub fn add_routes(edit router: http.Router<Login>) {
@@ -15,13 +16,17 @@ pub fn add_routes(edit router: http.Router<Login>) {
 }
 
 data Merge is Json { duplicate_id: Int }
+data Merged is Json { excluded: List<Session>, at_risk: List<Session> }
 
 // The volunteer `id` takes over the duplicate's sign-ups and sessions. Each session keeps its code,
 // since a researcher's data is filed under that.
-fn merge_duplicate(manager: Manager, edit tx: Tx, id: Int, request: Merge) -> Recheck {
+fn merge_duplicate(manager: Manager, edit tx: Tx, id: Int, request: Merge) -> Merged {
   // It ends by rechecking the volunteer who is kept.
   claim if succeeds { history.recheck(_, _, id) returned _ }
   claim before Tx.execute(_, _) { history.recheck never called }
+
+  // A booking that the merge excludes is neither at risk, nor a risk to others.
+  claim before history.find_at_risk(_, _, whose) { whose == id and history.recheck returned _ }
 
   Merge { duplicate_id } = request
   if duplicate_id == id {
@@ -35,5 +40,6 @@ fn merge_duplicate(manager: Manager, edit tx: Tx, id: Int, request: Merge) -> Re
   tx.execute("update {sign_ups} set volunteer_id = {id} where volunteer_id = {duplicate_id}")
   tx.execute("update {sessions} set volunteer_id = {id} where volunteer_id = {duplicate_id}")
   tx.execute("delete from {access.volunteers(manager)} where id = {duplicate_id}")
-  history.recheck(manager, edit tx, id)
+  excluded = history.recheck(manager, edit tx, id).excluded
+  Merged { excluded, at_risk: history.find_at_risk(manager, edit tx, id) }
 }

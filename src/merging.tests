@@ -2,8 +2,8 @@ import keys
 import tasks
 import server/scenarios { Reply, TestClient }
 import ./helpers {
-  add_researcher, add_set, add_study, attend, book, excluded_by, manager, merge, open_places,
-  sign_up, statuses, take_part, with_server,
+  add_researcher, add_set, add_study, attend, book, excluded_by, ids_in, manager, merge,
+  open_places, sign_up, statuses, take_part, with_server,
 }
 
 with scenarios
@@ -96,7 +96,7 @@ fn DoubleBooking.open(self, study: Int) -> Int { open_places(@ann, study).sum() 
 test "a first exposure counts if the booking before it was missed" {
   with_server(() => {
     lab = merge_a_double_booking()
-    expect excluded_by(lab.merged) == []
+    expect excluded_by(lab.merged) == [] and ids_in(lab.merged, "at_risk") == [lab.in_names]
     expect lab.open(lab.recall) == 1 and lab.open(lab.names) == 1
 
     expect manager().delete("/sessions/{lab.in_recall}").status() == 204
@@ -138,6 +138,32 @@ test "a new booking is refused for its own clash, and not for one between two ot
       refusal = book(lab.kim, pairs, day)
       expect refusal.status() == 409 and refusal.text_at("code") == code
     }
+  })
+}
+
+test "a merge lists every booking at risk as a whole session, in the order that they were booked" {
+  with_server(() => {
+    lab = merge_a_double_booking()
+    (kimberly, pairs) = (sign_up("kimberly"), add_study(lab.ann, unfamiliar: [lab.faces]))
+    in_pairs = book(kimberly, pairs, day: 5)
+
+    merged = merge(kimberly, lab.kim)
+    expect ids_in(merged, "at_risk") == [lab.in_names, in_pairs.int_at("id")]
+    expect merged.json_at("at_risk.1") == in_pairs.body
+  })
+}
+
+test "a booking that a merge excludes isn't at risk, and puts no other at risk" {
+  with_server(() => {
+    (ann, faces, houses) = (add_researcher("ann"), add_set("Faces"), add_set("Houses"))
+    (kim, kimmy) = (sign_up("kim"), sign_up("kimmy"))
+    _ = take_part(kim, add_study(ann, unfamiliar: [faces]), day: 1)
+    expect book(kim, add_study(ann, also_shows: [faces]), day: 2).status() == 201
+    both = book(kimmy, add_study(ann, unfamiliar: [faces], also_shows: [houses]), day: 3)
+    expect book(kim, add_study(ann, unfamiliar: [houses]), day: 4).status() == 201
+
+    merged = merge(kim, kimmy)
+    expect excluded_by(merged) == [both.int_at("id")] and ids_in(merged, "at_risk") == []
   })
 }
 
