@@ -106,6 +106,12 @@ pub fn take_part(volunteer: Int, study: Int, day: Int) -> Int {
   id
 }
 
+// Records that the volunteer saw the picture set, outside any session.
+pub fn expose(volunteer: Int, set: Int, day: Int, client: TestClient? = none) -> Reply {
+  body = json.object().put("picture_set_id", set).put("seen_at", start_of(day)).finish()
+  (client else manager()).post("/volunteers/{volunteer}/exposures", body)
+}
+
 // The ids of the items in one of a reply's lists.
 pub fn ids_in(reply: Reply, list: Str) -> List<Int> {
   List.filled_by(reply.int_at("{list}.size"), i => reply.int_at("{list}.{i}.id"))
