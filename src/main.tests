@@ -5,7 +5,8 @@ import json { Json }
 import random { Rng }
 import server/scenarios { TestClient }
 import ./helpers {
-  add_researcher, add_set, add_study, excluded_by, ids_in, manager, open_places, sign_up, with_server,
+  add_researcher, add_set, add_study, excluded_by, ids_in, manager, open_places, sign_up,
+  with_server,
 }
 
 with scenarios
@@ -51,12 +52,15 @@ fn ModelSession.status(self) -> Text {
 }
 
 data ModelSignUp { person: Int, address: Text }
+data ModelExposure { id: Int, person: Int, set: Int, day: Int }
 
 data Lab {
+  sets: List<Int>,
   studies: List<ModelStudy> = [],
   people: List<Int> = [],
   sign_ups: List<ModelSignUp> = [],
   sessions: List<ModelSession> = [],
+  exposures: List<ModelExposure> = [],
 }
 
 fn Lab.order_of(self, session: ModelSession) -> Text {
@@ -75,7 +79,14 @@ fn Lab.repeats(self, first: ModelSession, second: ModelSession) -> Bool {
 }
 
 fn Lab.is_spoiled(self, session: ModelSession) -> Bool {
-  not session.excluded and @sessions.any(first => first.attended and @repeats(first, session))
+  by_session = @sessions.any(first => first.attended and @repeats(first, session))
+  by_exposure = @exposures.any(seen => {
+    seen.person == session.person
+      and seen.day < session.day
+      and @studies[session.study].unfamiliar.has(seen.set)
+  })
+
+  not session.excluded and (by_session or by_exposure)
 }
 
 fn Lab.is_at_risk(self, session: ModelSession) -> Bool {
@@ -145,6 +156,13 @@ fn Lab.attend(edit self, index: Int, day: Int) {
   expect excluded_by(reply) == @recheck()
 }
 
+fn Lab.expose(edit self, person: Int, set: Int, day: Int) {
+  reply = helpers.expose(person, set, day)
+  expect reply.status() == 201
+  @exposures.push(ModelExposure { id: reply.int_at("id"), person, set, day })
+  expect excluded_by(reply) == @recheck()
+}
+
 fn Lab.cancel(edit self, index: Int) {
   session = @sessions[index]
   expect manager().delete("/sessions/{session.id}").status()
@@ -159,6 +177,10 @@ fn Lab.merge(edit self, kept: Int, duplicate: Int) {
 
   for edit entry in @sign_ups {
     if entry.person == duplicate { entry.person = kept }
+  }
+
+  for edit seen in @exposures {
+    if seen.person == duplicate { seen.person = kept }
   }
 
   @people.retain(person => person != duplicate)
@@ -185,6 +207,7 @@ fn Lab.erase(edit self, leaver: Int) {
 
   @sessions.retain(session => session.person != leaver)
   @sign_ups.retain(entry => entry.person != leaver)
+  @exposures.retain(seen => seen.person != leaver)
   @people.retain(person => person != leaver)
   @compare_register()
 }
@@ -192,11 +215,12 @@ fn Lab.erase(edit self, leaver: Int) {
 fn Lab.take_step(edit self, edit rng: Rng) {
   rng.shuffle(edit @people)
   (person, other, day) = (@people[0], @people[1], 1 + rng.below(4))
-  match rng.below(16) {
+  match rng.below(18) {
     0 => @erase(person)
     1..=3 => @merge(person, other)
     4 if not @sessions.is_empty() => @cancel(rng.below(@sessions.size))
     5..=8 if not @sessions.is_empty() => @attend(rng.below(@sessions.size), day)
+    9..=10 => @expose(person, @sets[rng.below(@sets.size)], day)
     else => @book(person, rng.below(@studies.size), day)
   }
 }
@@ -213,10 +237,14 @@ fn Lab.compare_studies(self) {
   }
 }
 
-// The manager sees whose each address and each code is.
+// The manager sees whose each address, code and exposure is.
 fn Lab.compare_register(self) {
   expect owners("/sign-ups", "address") == @sign_ups.map(entry => (entry.person, entry.address))
   expect owners("/sessions", "code") == @sessions.map(session => (session.person, session.code))
+  for person in @people {
+    theirs = @exposures.filter(seen => seen.person == person)
+    expect ids_in(manager().get("/volunteers/{person}"), "exposures") == theirs.map(seen => seen.id)
+  }
 }
 
 // For each item of a list, its volunteer and the value of `field`.
@@ -254,7 +282,7 @@ test "the server agrees with a plain model of the lab" (seed: u64) {
   with_server(() => {
     (ann, bo) = (add_researcher("ann"), add_researcher("bo"))
     (faces, houses) = (add_set("Faces"), add_set("Houses"))
-    var lab = Lab {}, rng = random.new(seed)
+    var lab = Lab { sets: [faces, houses] }, rng = random.new(seed)
 
     // Most task orders aren't listed by name, and studies have some of their names in common.
     lab.add_study(ann, unfamiliar: [faces], also_shows: [], orders: ["AB", "BA"], places: 1)
@@ -262,7 +290,7 @@ test "the server agrees with a plain model of the lab" (seed: u64) {
     lab.add_study(bo, unfamiliar: [houses], also_shows: [], orders: ["C", "A", "D", "B"], places: 2)
     lab.add_study(ann, unfamiliar: [], also_shows: [faces], orders: ["BA", "AB"], places: 3)
 
-    for step in 0..50 {
+    for step in 0..56 {
       while lab.people.size < 4 { lab.sign_up("v{step}-{lab.people.size}") }
       lab.take_step(edit rng)
       lab.compare_studies()
