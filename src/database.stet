@@ -215,6 +215,52 @@ pub Migrations is db.Schema {
       "keep_no_samples_of_session_times",
       "alter table session alter starts_at set statistics 0",
     ).ignorable(),
+    // A viewing of a picture set that no session stands for.
+    db.step(
+      "create_exposure",
+      """
+        create table exposure (
+          id bigserial primary key,
+          volunteer_id bigint not null references volunteer,
+          picture_set_id bigint not null references picture_set,
+          seen_at timestamptz not null);
+        create index exposure_by_volunteer on exposure (volunteer_id, picture_set_id, seen_at);
+        alter table exposure
+          alter volunteer_id set statistics 0,
+          alter picture_set_id set statistics 0,
+          alter seen_at set statistics 0
+        """,
+    ),
+    // Like no_spoiled_session_counts, and for the same reason it joins nothing by picture set.
+    db_rules.always(
+      "no_session_counts_after_an_exposure",
+      "volunteer",
+      """
+        not exists (
+          select 1 from session
+          where session.volunteer_id = volunteer.id and not session.excluded
+            and array(
+              select seen.picture_set_id from exposure seen
+              where seen.volunteer_id = volunteer.id and seen.seen_at < session.starts_at
+            ) && array(
+              select needed.picture_set_id from study_set needed
+              where needed.study_id = session.study_id and needed.must_be_unfamiliar))
+        """,
+    ),
+    // Only a merge changes an exposure, and then only whose it is.
+    db_rules.on_update(
+      "exposure_is_final",
+      "exposure",
+      """
+        new.id = old.id and new.picture_set_id = old.picture_set_id and new.seen_at = old.seen_at
+          and not exists (select 1 from volunteer where volunteer.id = old.volunteer_id)
+        """,
+    ),
+    db_rules.on_delete(
+      "exposure_goes_with_its_volunteer",
+      "exposure",
+      "not exists (select 1 from volunteer where volunteer.id = old.volunteer_id)",
+    ),
     // The other half of the exposure rule. It can't be an `always`, since an excluded booking stays
     // excluded even if it then takes place before what spoiled it. Keep the two arrays: as a join,
     // it takes 20 s to merge two very long histories.
@@ -225,13 +271,17 @@ pub Migrations is db.Schema {
         old.excluded or not new.excluded or exists (
           select 1 from study_set needed
           where needed.study_id = new.study_id and needed.must_be_unfamiliar
-            and array(
+            and (exists (
+              select 1 from exposure seen
+              where seen.volunteer_id = new.volunteer_id
+                and seen.picture_set_id = needed.picture_set_id and seen.seen_at < new.starts_at
+            ) or array(
               select shown.study_id from study_set shown
               where shown.picture_set_id = needed.picture_set_id
             ) && array(
               select earlier.study_id from session earlier
               where earlier.volunteer_id = new.volunteer_id and earlier.attended
-                and (earlier.starts_at, earlier.id) < (new.starts_at, new.id)))
+                and (earlier.starts_at, earlier.id) < (new.starts_at, new.id))))
         """,
     ),
     db_rules.drop("exclusion_has_a_cause"),

@@ -3,7 +3,8 @@ import keys
 import sql
 import server/scenarios
 import ./helpers {
-  add_researcher, add_set, add_study, attend, book, broken_rule, sign_up, take_part, with_server,
+  add_researcher, add_set, add_study, attend, book, broken_rule, sign_up, start_of, take_part,
+  with_server,
 }
 
 with scenarios
@@ -14,6 +15,7 @@ fn bare_merge(kept: Int, duplicate: Int) -> List<sql.Statement> {
   [
     "update sign_up set volunteer_id = {kept} where volunteer_id = {duplicate}",
     "update session set volunteer_id = {kept} where volunteer_id = {duplicate}",
+    "update exposure set volunteer_id = {kept} where volunteer_id = {duplicate}",
     "delete from volunteer where id = {duplicate}",
   ]
 }
@@ -23,6 +25,13 @@ fn add_booking(volunteer: Int, order: Str, code: Str) -> sql.Statement {
   """
     insert into session (volunteer_id, study_id, task_order, code, starts_at)
     values ({volunteer}, 1, {order}, {code}, now())
+    """
+}
+
+fn add_exposure(volunteer: Int, set: Int, day: Int) -> sql.Statement {
+  """
+    insert into exposure (volunteer_id, picture_set_id, seen_at)
+    values ({volunteer}, {set}, {start_of(day)})
     """
 }
 
@@ -96,6 +105,65 @@ test "the database lets a booking spoil nothing until it has taken place" {
     }
 
     expect broken_rule(merged + [mark_attended(first), exclude(both)]) is none
+  })
+}
+
+test "the database has a session excluded if an exposure spoils it, and not otherwise" {
+  came = each(true, false)
+  with_server(() => {
+    (faces, houses, kim, kimmy) =
+      (add_set("Faces"), add_set("Houses"), sign_up("kim"), sign_up("kimmy"))
+    study = add_study(add_researcher("ann"), unfamiliar: [faces], also_shows: [houses])
+    session = if came {
+      take_part(kim, study, day: 2)
+    } else {
+      book(kim, study, day: 2).int_at("id")
+    }
+
+    // Each of these falls short of spoiling it in one way.
+    for (volunteer, set, day) in [
+      (kimmy, faces, 1),
+      (kim, houses, 1),
+      (kim, faces, 2),
+      (kim, faces, 3),
+    ] {
+      expect broken_rule([add_exposure(volunteer, set, day)]) is none
+      expect broken_rule([exclude(session)]) == "exclusion_follows_a_viewing"
+    }
+
+    for changes in [
+      [add_exposure(kim, faces, day: 1)],
+      bare_merge(kim, kimmy),
+      [add_booking(kimmy, "BA", "NEW")],
+    ] {
+      expect broken_rule(changes) == "no_session_counts_after_an_exposure"
+    }
+
+    expect broken_rule(bare_merge(kim, kimmy) + [exclude(session)]) is none
+  })
+}
+
+test "the database lets an exposure move only in a merge, and go only with its volunteer" {
+  with_server(() => {
+    _ = (add_set("Faces"), add_set("Houses"), sign_up("kim"), sign_up("kimmy"))
+    expect broken_rule([add_exposure(volunteer: 2, set: 1, day: 1)]) is none
+
+    changes: List<sql.Statement> = [
+      "update exposure set seen_at = now()",
+      "update exposure set picture_set_id = 2",
+      "update exposure set id = 9",
+    ]
+    for change in changes {
+      expect broken_rule([copy change]) == "exposure_is_final"
+      expect broken_rule([copy change] + bare_merge(1, 2)) == "exposure_is_final"
+    }
+
+    expect broken_rule(["update exposure set volunteer_id = 1"]) == "exposure_is_final"
+    expect broken_rule(["delete from exposure"]) == "exposure_goes_with_its_volunteer"
+
+    expect broken_rule(bare_merge(1, 2)) is none
+    expect broken_rule(["delete from exposure", "delete from sign_up", "delete from volunteer"])
+      is none
   })
 }
 
