@@ -1,21 +1,22 @@
 # Notes
 
 ## Open questions about the spec
-- **Should a session that took place be recorded even if its booking would be refused?** It can't be, so its pictures don't count as seen, and the volunteer can later be booked into a study that needs them unfamiliar. The alternative is to accept it as excluded.
 - **Should erasing a merged duplicate's id erase the volunteer that it became?** It gets 404, just as a repeated erasure does, though their data is still there. So search for the address afterward. The alternative is to remember merged ids.
 
 ## Rules that must always hold
-1. No session counts in my study if its volunteer had already seen pictures that I need to be unfamiliar, under any of the sign-ups merged into theirs.
+1. No session counts in my study if its volunteer had already seen pictures that I need to be unfamiliar, whether that's recorded as an attendance or an exposure, under any of the sign-ups merged into theirs.
 2. A good session is never thrown away: booked or attended, it only becomes excluded if its volunteer is recorded as having really seen its test pictures before it.
 3. Each excluded session reopens exactly one place, in its own task order, and only once.
 4. Volunteers are spread evenly over my task orders, and no order gets more of them than it has places.
 5. A researcher never learns who a volunteer is, or their code in someone else's study.
-6. Once I'm erased, the register keeps no name, address or session of mine, and nothing that links my codes.
-7. A merge loses none of my addresses or sessions, and changes none of my codes.
+6. Once I'm erased, the register keeps no name, address, session or exposure of mine, and nothing that links my codes.
+7. A merge loses none of my addresses, sessions or exposures, and changes none of my codes.
 
 ## Other rules
 Exposure:
 - An attended session spoils each later session that needs one of its picture sets to be unfamiliar. That holds even if it's excluded itself, or its own study didn't mind familiar pictures.
+- An exposure spoils each session, booked or attended, that needs its set unfamiliar and starts strictly after its `seen_at`.
+- An exposure takes no place and has no code, and a researcher sees only the exclusions that it causes. It can't be changed or removed, except that it follows a merge and goes in an erasure. A set may be recorded more than once.
 - A booking spoils nothing. Two that clash after a merge both keep their places, until one takes place and spoils the other.
 - A merge's `at_risk` has each of the volunteer's bookings that still counts, and needs a set unfamiliar that an earlier booking of theirs, which also still counts, shows. They're in the order booked, whether or not that merge brought the two together.
 - An exclusion is final, even one that an earlier version made because of a booking. A merge can't be undone either.
@@ -42,7 +43,7 @@ Erasure:
 - An erasure withdraws every session, spoiled or not. Each place that the volunteer held reopens, and each study keeps only the code and its task order, marked `withdrawn`.
 - Someone who was erased and returns starts afresh, as if they had seen no pictures.
 - Whoever runs the database is trusted. They can tell which withdrawn codes were one person's by Postgres's `xmin`, and read deleted rows in its files and its write-ahead log until the space is reused.
-- Erasure doesn't reach backups. A reply that was kept for an idempotency key stays encrypted in the database until it expires after a day. It has codes and ids but no name or address, and isn't sent again once its sessions are erased. It's encrypted only under its key and its request, so keys have to be random.
+- Erasure doesn't reach backups. A reply that was kept for an idempotency key stays encrypted in the database until it expires after a day. It has codes and ids but no name or address, and isn't sent again once its sessions or its exposure are erased. It's encrypted only under its key and its request, so keys have to be random.
 - A database from before the migration `keep_no_samples_of_session_times` keeps a sample of its sessions' times in `pg_stats`, tied to no volunteer or study.
 
 Studies and accounts:

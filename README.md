@@ -2,7 +2,7 @@
 
 A research lab's volunteer register, as an HTTP service on Postgres, written in Stet.
 
-Researchers describe their studies: the picture sets shown, which of those must be unfamiliar, and the task orders to fill. The lab manager books volunteers into them. When two sign-ups turn out to be one person, the manager merges them, and the service excludes the sessions spoiled by earlier exposure and reopens their places. Erasing a volunteer reopens every place that they held. Researchers know volunteers only by random codes, which differ from study to study.
+Researchers describe their studies: the picture sets shown, which of those must be unfamiliar, and the task orders to fill. The lab manager books volunteers into them. When two sign-ups turn out to be one person, the manager merges them, and the service excludes the sessions spoiled by earlier exposure and reopens their places. Pictures that were seen in some other way can be recorded as an exposure, which spoils later sessions too. Erasing a volunteer reopens every place that they held. Researchers know volunteers only by random codes, which differ from study to study.
 
 NOTES.md has the rules, and the questions that SPEC.md leaves open.
 
@@ -55,8 +55,9 @@ api $M DELETE /volunteers/1                            # AB's place reopens too.
 | `GET /studies`, `GET /studies/:id` | its researcher, manager | Lists studies, or shows one's design |
 | `GET /studies/:id/needs` | its researcher, manager | Counts each task order's `filled` and `open` places |
 | `GET /studies/:id/sessions` | its researcher, manager | Lists codes, each `booked`, `attended`, `excluded` or `withdrawn` |
-| `POST /volunteers`, `GET /volunteers/:id` | manager | Registers a sign-up, or shows all of a volunteer's |
+| `POST /volunteers`, `GET /volunteers/:id` | manager | Registers a sign-up, or shows a volunteer's `sign_ups` and `exposures` |
 | `GET /sign-ups?search=` | manager | Searches names and addresses |
+| `POST /volunteers/:id/exposures` | manager | Records that they saw `picture_set_id` at `seen_at`, outside any recorded session. Gives its `id`, and lists the sessions newly `excluded` |
 | `POST /volunteers/:id/merge` | manager | Merges `duplicate_id` into `:id`. Lists the sessions newly `excluded`, and the bookings `at_risk` |
 | `DELETE /volunteers/:id` | manager | Erases a volunteer, and lists the places `reopened` |
 | `POST /sessions` | manager | Books a volunteer, and assigns a task order and a code |
@@ -65,7 +66,7 @@ api $M DELETE /volunteers/1                            # AB's place reopens too.
 | `DELETE /sessions/:id` | manager | Cancels a booking |
 | `GET /healthz` | anyone | Says that the server is up |
 
-A list has up to 100 `items`; pass its `next` as `?after=` for more. A refusal is `{"error": …}`, often with a `code`. A booking's are `already_in_study`, `study_full`, `already_exposed` and `would_spoil`, each with status 409.
+A list has up to 100 `items`; pass its `next` as `?after=` for more. A refusal is `{"error": …}`, often with a `code`. A booking's are `already_in_study`, `study_full`, `already_exposed` and `would_spoil`, each with status 409. An exposure's are `unknown_picture_set` and `in_the_future`, with 400.
 
 A write that's sent again with the same `Idempotency-Key` header gets its first reply. Three ignore that header: a repeated sign-up gets 409, a repeated erasure gets 404, and a repeated request for a token gets a new one.
 

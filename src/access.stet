@@ -201,6 +201,19 @@ pub fn sign_ups(manager: Manager) -> sql.Writable<SignUps, sql.Everyone> {
   SignUps.whole().for_staff(manager.staff)
 }
 
+pub type Exposures {}
+Exposures is tables.Unowned { name = "exposure" }
+
+// A reply that has an exposure's `Id` isn't repeated to a retry once that has been erased.
+pub Exposures is row_ids.Table {
+  Key = Int
+  fn column() -> row_ids.Column { Exposures.whole().ids_in("id") }
+}
+
+pub fn exposures(manager: Manager) -> sql.Writable<Exposures, sql.Everyone> {
+  Exposures.whole().for_staff(manager.staff)
+}
+
 pub type Sessions {}
 
 Sessions is tables.OfParent {

@@ -34,6 +34,7 @@ fn erase_volunteer(manager: Manager, edit tx: Tx, id: Int) -> Erased {
     select study_id, code, task_order from {sessions}
     """)
   tx.execute("delete from {sessions}")
+  tx.execute("delete from {access.exposures(manager)} where volunteer_id = {id}")
   tx.execute("delete from {access.sign_ups(manager)} where volunteer_id = {id}")
   tx.execute("delete from {access.volunteers(manager)} where id = {id}")
   Erased { reopened }

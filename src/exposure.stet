@@ -1,4 +1,5 @@
 // Decides which of one volunteer's sessions are spoiled by earlier exposure, and which clash.
+import json { Json }
 import sql { Row }
 
 // A session, as far as exposure goes. Picture sets go by their ids.
@@ -11,6 +12,9 @@ pub data Visit is Row {
   excluded: Bool = false,
 }
 
+// A viewing of a picture set that no session stands for.
+pub data Exposure is Json, Row { id: Int, picture_set_id: Int, seen_at: Moment }
+
 // Of two visits at the same moment, the one that was booked first comes first.
 fn Visit.is_before(self, other: Visit) -> Bool {
   @starts_at < other.starts_at or (@starts_at == other.starts_at and @id < other.id)
@@ -19,7 +23,9 @@ fn Visit.is_before(self, other: Visit) -> Bool {
 // The visits are all different, and the earliest is first.
 fn is_history(visits: [Visit]) -> Bool {
   every j in 0..visits.size {
-    every i in 0..j { visits[i].is_before(visits[j]) and visits[i].id != visits[j].id }
+    every i in 0..j {
+      visits[i].is_before(visits[j]) and visits[i].id != visits[j].id
+    }
   }
 }
 
@@ -33,17 +39,48 @@ spec fn spoils(earlier: Visit, later: Visit) -> Bool {
   earlier.attended and repeats(earlier, later)
 }
 
+// An exposure shows that the visit's test pictures had been seen, strictly before it started.
+spec fn is_exposed(visit: Visit, exposures: [Exposure]) -> Bool {
+  any seen in exposures {
+    visit.needs_unfamiliar.has(seen.picture_set_id) and seen.seen_at < visit.starts_at
+  }
+}
+
+// When each set was first seen, going by the exposures alone.
+fn first_viewings(exposures: [Exposure]) -> Map<Int, Moment> {
+  claim every seen in exposures {
+    result.get(seen.picture_set_id) is some(first) and first <= seen.seen_at
+  }
+
+  claim every set, first in result {
+    any seen in exposures { seen.picture_set_id == set and seen.seen_at == first }
+  }
+
+  var firsts = Map<Int, Moment>()
+  for seen in exposures {
+    edit first = firsts.get_or_insert(seen.picture_set_id, seen.seen_at)
+    first = min(first, seen.seen_at)
+  }
+
+  firsts
+}
+
+fn Visit.comes_after(self, viewings: Map<Int, Moment>) -> Bool {
+  @needs_unfamiliar.any(set => viewings.get(set) is some(first) and first < @starts_at)
+}
+
 // Returns the ids of the visits that still count, and have to be excluded.
 //
 // Pictures that were seen spoil every later visit, even if the visit that showed them is excluded.
 // A booking may yet be missed, so it spoils nothing.
-pub fn spoiled(visits: [Visit]) -> List<Int> {
+pub fn spoiled(visits: [Visit], exposures: [Exposure]) -> List<Int> {
   require is_history(visits)
 
   // The rule, exactly.
   claim every visit in visits {
     result.has(visit.id)
-      == (not visit.excluded and any earlier in visits { spoils(earlier, visit) })
+      == (not visit.excluded
+        and (is_exposed(visit, exposures) or any earlier in visits { spoils(earlier, visit) }))
   }
 
   // It names no other session, and none whose place has been reopened already.
@@ -58,13 +95,19 @@ pub fn spoiled(visits: [Visit]) -> List<Int> {
     }
   }
 
+  claim every visit in visits {
+    if is_exposed(visit, exposures) { visit.excluded or result.has(visit.id) }
+  }
+
   // No session, booked or attended, is thrown away over pictures that nobody has shown yet.
   claim every visit in visits {
     if result.has(visit.id) {
-      any earlier in visits { earlier.attended and repeats(earlier, visit) }
+      is_exposed(visit, exposures)
+        or any earlier in visits { earlier.attended and repeats(earlier, visit) }
     }
   }
 
+  viewings = first_viewings(exposures)
   var ids = List<Int>(), seen = Set<Int>()
   for at, visit in visits {
     invariant every id in ids {
@@ -77,11 +120,13 @@ pub fn spoiled(visits: [Visit]) -> List<Int> {
 
     invariant every j in 0..at {
       ids.has(visits[j].id)
-        == (not visits[j].excluded and any i in 0..j { spoils(visits[i], visits[j]) })
+        == (not visits[j].excluded
+          and (is_exposed(visits[j], exposures) or any i in 0..j { spoils(visits[i], visits[j]) }))
     }
 
-    is_spoiled = visit.needs_unfamiliar.any(set => seen.has(set))
-    prove is_spoiled == any i in 0..at { spoils(visits[i], visit) }
+    is_spoiled = visit.comes_after(viewings) or visit.needs_unfamiliar.any(set => seen.has(set))
+    prove is_spoiled
+      == (is_exposed(visit, exposures) or any i in 0..at { spoils(visits[i], visit) })
     if is_spoiled and not visit.excluded { ids.push(visit.id) }
     if visit.attended { seen.extend(visit.shows) }
   }
@@ -119,7 +164,8 @@ pub fn at_risk(visits: [Visit]) -> List<Int> {
 
     invariant every j in 0..at {
       ids.has(visits[j].id)
-        == (stands(visits[j]) and any i in 0..j { stands(visits[i]) and repeats(visits[i], visits[j]) })
+        == (stands(visits[j])
+          and any i in 0..j { stands(visits[i]) and repeats(visits[i], visits[j]) })
     }
 
     if not visit.is_pending() { continue }
@@ -134,30 +180,31 @@ pub type Clash = already_exposed | would_spoil
 
 // Says why a new booking has to be refused, if it does. It's compared with each of the volunteer's
 // visits, so a clash between two others is no reason.
-pub fn clash(booking: Visit, visits: [Visit]) -> Clash? {
-  claim (result is some(:already_exposed)) == any earlier in visits {
-    (earlier.attended or not earlier.excluded) and repeats(earlier, booking)
-  }
+pub fn clash(booking: Visit, visits: [Visit], exposures: [Exposure]) -> Clash? {
+  claim (result is some(:already_exposed))
+    == (is_exposed(booking, exposures) or any earlier in visits {
+      (earlier.attended or not earlier.excluded) and repeats(earlier, booking)
+    })
 
   claim if result is not some(:already_exposed) {
-    (result is some(:would_spoil)) == any later in visits {
-      stands(later) and repeats(booking, later)
-    }
+    (result is some(:would_spoil))
+      == any later in visits { stands(later) and repeats(booking, later) }
   }
 
   // No place goes to a booking that's spoiled from the start.
   claim if result is none {
-    every earlier in visits { not spoils(earlier, booking) }
+    not is_exposed(booking, exposures) and every earlier in visits { not spoils(earlier, booking) }
   }
 
   (needed, shown) = (Set.of(booking.needs_unfamiliar), Set.of(booking.shows))
-  is_exposed = visits.any(earlier => {
+  is_repeat = visits.any(earlier => {
     (earlier.attended or earlier.is_pending())
       and earlier.is_before(booking)
       and earlier.shows.any(set => needed.has(set))
   })
 
-  if is_exposed { return :already_exposed }
+  if is_repeat or booking.comes_after(first_viewings(exposures)) { return :already_exposed }
+
   would_spoil = visits.any(later => {
     later.is_pending()
       and booking.is_before(later)

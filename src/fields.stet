@@ -1,4 +1,5 @@
 // What the requests and replies of several routes have in common.
+import error
 import json { Json }
 import sql { Row }
 import unicode
@@ -12,3 +13,10 @@ pub data Added is Json, Row { id: Int }
 
 // Reads a list's `after` and `limit` from the query string.
 pub type Paging = owned.Wanted<100>
+
+// Something that's recorded as having happened can't be in the future.
+pub fn check_has_come(time: Moment) {
+  if time > Clock.now() {
+    fail error.bad_request("That time hasn't come yet.", code: "in_the_future")
+  }
+}

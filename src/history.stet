@@ -1,8 +1,8 @@
-// Applies the exposure rule to a volunteer's stored sessions, across all studies.
+// Applies the exposure rule to a volunteer's stored sessions and exposures, across all studies.
 import json { Json }
 import server/db { Tx }
 import ./access { Manager }
-import ./exposure { Clash, Visit }
+import ./exposure { Clash, Exposure, Visit }
 import ./sessions { Session }
 
 // Returns the volunteer's sessions, earliest first.
@@ -23,37 +23,52 @@ fn load_visits(manager: Manager, edit tx: Tx, volunteer_id: Int) -> List<Visit> 
     """)
 }
 
+// Returns the volunteer's exposures, in the order entered.
+pub fn load_exposures(manager: Manager, edit tx: Tx, volunteer_id: Int) -> List<Exposure> {
+  claim if succeeds {
+    any Tx.all<Exposure>(_, _) returned loaded { result == loaded }
+  }
+
+  tx.all<Exposure>(
+    "select * from {access.exposures(manager)} where volunteer_id = {volunteer_id} order by id"
+  )
+}
+
+// These are all of the sessions and exposures that were loaded for the volunteer.
+spec fn were_loaded(volunteer_id: Int, visits: [Visit], exposures: [Exposure]) -> Bool {
+  any load_visits(_, _, whose) returned loaded { whose == volunteer_id and visits == loaded }
+    and any load_exposures(_, _, whose) returned loaded {
+      whose == volunteer_id and exposures == loaded
+    }
+}
+
 // Returns the ids of the volunteer's sessions that still count, but are spoiled.
 fn find_spoiled(manager: Manager, edit tx: Tx, volunteer_id: Int) -> List<Int> {
-  // The answer is the rule's own, for all of the sessions that were loaded.
+  // The answer is the rule's own.
   claim if succeeds {
-    any load_visits(_, _, whose) returned loaded {
-      any exposure.spoiled(judged) returned ids {
-        whose == volunteer_id and judged == loaded and result == ids
-      }
+    any exposure.spoiled(visits, exposures) returned ids {
+      were_loaded(volunteer_id, visits, exposures) and result == ids
     }
   }
 
-  exposure.spoiled(load_visits(manager, edit tx, volunteer_id))
+  visits = load_visits(manager, edit tx, volunteer_id)
+  exposure.spoiled(visits, load_exposures(manager, edit tx, volunteer_id))
 }
 
 // Says why the volunteer's booking, which has just been saved, has to be taken back, if it does.
 pub fn find_clash(manager: Manager, edit tx: Tx, volunteer_id: Int, booking_id: Int) -> Clash? {
   claim if succeeds {
-    any load_visits(_, _, whose) returned loaded {
-      any exposure.clash(booking, judged) returned clash {
-        whose == volunteer_id
-          and judged == loaded
-          and result == clash
-          and loaded.has(booking)
-          and booking.id == booking_id
-      }
+    any exposure.clash(booking, visits, exposures) returned clash {
+      were_loaded(volunteer_id, visits, exposures)
+        and visits.has(booking)
+        and booking.id == booking_id
+        and result == clash
     }
   }
 
   visits = load_visits(manager, edit tx, volunteer_id)
   booking = visits.first_where(visit => visit.id == booking_id) else panic("the booking is saved")
-  exposure.clash(booking, visits)
+  exposure.clash(booking, visits, load_exposures(manager, edit tx, volunteer_id))
 }
 
 // The sessions that a change has just excluded. Each has reopened one place in its task order.

@@ -19,6 +19,7 @@ import ./picture_sets
 import ./progress
 import ./sessions
 import ./studies
+import ./viewings
 import ./volunteers
 
 // Without a `Manager`, `under` is the only way to a session or a code. Of the functions
@@ -55,6 +56,7 @@ fn add_routes(edit router: http.Router<Login>) {
   studies.add_routes(edit router)
   volunteers.add_routes(edit router)
   sessions.add_routes(edit router)
+  viewings.add_routes(edit router)
   progress.add_routes(edit router)
   merging.add_routes(edit router)
   erasure.add_routes(edit router)

@@ -28,3 +28,11 @@ fn create_set(manager: Manager, edit tx: Tx, new: NewSet) -> Created<Added> {
     """)
   Created(added else fail error.conflict("A picture set has that name.", code: "name_taken"))
 }
+
+// Fails with 400 unless all of these sets, which have to be different, are in the catalog.
+pub fn check_known(edit tx: Tx, ids: [Int]) {
+  known = tx.all<Int>("select id from {access.picture_sets()} where id = any({ids})")
+  if known.size != ids.size {
+    fail error.bad_request("A picture set isn't in the catalog.", code: "unknown_picture_set")
+  }
+}

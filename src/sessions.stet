@@ -77,8 +77,10 @@ fn book_session(manager: Manager, edit tx: Tx, booking: Booking) -> Created<Sess
   // Failing takes the booking back.
   match history.find_clash(manager, edit tx, volunteer_id, session.id.value) {
     none => Created(session)
-    some(:already_exposed) =>
-      fail error.conflict("An earlier session shows its test pictures.", code: "already_exposed")
+    some(:already_exposed) => fail error.conflict(
+      "An earlier session or exposure shows its test pictures.",
+      code: "already_exposed",
+    )
     some(:would_spoil) =>
       fail error.conflict("It would show a later booking's test pictures.", code: "would_spoil")
   }
@@ -118,10 +120,7 @@ fn record_attendance(manager: Manager, edit tx: Tx, id: Int, attendance: Attenda
   claim before Tx.must_change(_, _) { history.recheck never called }
 
   booking = find_booking(manager, edit tx, id)
-  if attendance.started_at > Clock.now() {
-    fail error.bad_request("That time hasn't come yet.", code: "in_the_future")
-  }
-
+  fields.check_has_come(attendance.started_at)
   tx.must_change("""
     update {access.sessions(manager)} set attended = true, starts_at = {attendance.started_at}
     where id = {id}

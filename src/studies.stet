@@ -11,6 +11,7 @@ import server/row
 import server/verbs { Verbs }
 import ./access { Login, Researcher, User }
 import ./fields { Added, Name, Paging }
+import ./picture_sets
 
 pub fn add_routes(edit router: http.Router<Login>) {
   // The largest design fits, even if each character of its names is sent as an escape.
@@ -48,12 +49,7 @@ data NewStudy is Json {
 data TaskOrder is Row { position: Int, name: Text }
 
 fn create_study(researcher: Researcher, edit tx: Tx, new: NewStudy) -> Created<Added> {
-  set_ids = new.picture_sets.map(use => use.picture_set_id)
-  known = tx.all<Int>("select id from {access.picture_sets()} where id = any({set_ids})")
-  if known.size != set_ids.size {
-    fail error.bad_request("A picture set isn't in the catalog.", code: "unknown_picture_set")
-  }
-
+  picture_sets.check_known(edit tx, new.picture_sets.map(use => use.picture_set_id))
   added = row.required(tx.execute_one<Added>("""
     insert into {researcher.studies()} (name, places_per_order)
     values ({new.name}, {new.places_per_order}) returning id

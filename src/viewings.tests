@@ -1,7 +1,9 @@
 import keys
 import server/scenarios
+import server/test_db
 import ./helpers {
-  add_researcher, add_set, add_study, book, expose, sign_up, statuses, take_part, with_server,
+  add_researcher, add_set, add_study, attend, book, erase, excluded_by, expose, ids_in, manager,
+  merge, open_places, sign_up, statuses, take_part, with_server,
 }
 
 with scenarios
@@ -19,5 +21,69 @@ test "pictures that were seen in a session that couldn't be entered spoil a late
 
     expect expose(kim, houses, day: 2).status() == 201
     expect statuses(ann, scenes) == ["excluded"]
+  })
+}
+
+test "an exposure spoils the sessions that start after it, and is listed in the order entered" {
+  with_server(() => {
+    (ann, kim, faces, houses) =
+      (add_researcher("ann"), sign_up("kim"), add_set("Faces"), add_set("Houses"))
+    recall = add_study(ann, unfamiliar: [faces], places: 1)
+    in_recall = take_part(kim, recall, day: 9)
+    in_scenes = book(kim, add_study(ann, unfamiliar: [houses], places: 1), day: 16).int_at("id")
+
+    expect expose(kim, faces, day: 9).body == `{"id":1,"excluded":[]}`
+    expect excluded_by(expose(kim, faces, day: 2)) == [in_recall]
+    expect open_places(ann, recall) == [1, 1] and statuses(ann, recall) == ["excluded"]
+    expect excluded_by(expose(kim, houses, day: 2)) == [in_scenes]
+
+    listed = [
+      `{"id":1,"picture_set_id":1,"seen_at":"2027-01-09T00:00:00.000Z"}`,
+      `{"id":2,"picture_set_id":1,"seen_at":"2027-01-02T00:00:00.000Z"}`,
+      `{"id":3,"picture_set_id":2,"seen_at":"2027-01-02T00:00:00.000Z"}`,
+    ]
+    expect manager().get("/volunteers/{kim}").json_at("exposures") == "[{listed.join(",")}]"
+  })
+}
+
+test "an exposure refuses a booking, follows a merge and goes in an erasure" {
+  with_server(() => {
+    (ann, kim, kimmy, faces) =
+      (add_researcher("ann"), sign_up("kim"), sign_up("kimmy"), add_set("Faces"))
+    in_recall = take_part(kim, add_study(ann, unfamiliar: [faces], places: 1), day: 9)
+    seen = expose(kimmy, faces, day: 2).int_at("id")
+    refusal = book(kimmy, add_study(ann, unfamiliar: [faces], places: 1), day: 9)
+    expect refusal.status() == 409 and refusal.text_at("code") == "already_exposed"
+
+    merged = merge(kim, kimmy)
+    expect excluded_by(merged) == [in_recall] and ids_in(merged, "at_risk") == []
+    expect ids_in(manager().get("/volunteers/{kim}"), "exposures") == [seen]
+    expect expose(kimmy, faces, day: 2).status() == 404
+
+    expect erase(kim).status() == 200
+    expect test_db.rows("select * from exposure").is_empty()
+  })
+}
+
+test "a session that took place late is spoiled by an exposure that overtook it" {
+  with_server(() => {
+    (kim, faces) = (sign_up("kim"), add_set("Faces"))
+    id = book(kim, add_study(add_researcher("ann"), unfamiliar: [faces]), day: 1).int_at("id")
+    expect excluded_by(expose(kim, faces, day: 2)) == []
+    expect excluded_by(attend(id, day: 3)) == [id]
+  })
+}
+
+test "an exposure needs a manager, a volunteer, a known set and a time that has come" {
+  with_server(() => {
+    (kim, faces) = (sign_up("kim"), add_set("Faces"))
+    expect expose(kim, faces, day: 1, client: add_researcher("ann")).status() == 403
+    expect expose(kim + 1, faces, day: 1).status() == 404
+    for (set, day, code) in [(faces + 1, 1, "unknown_picture_set"), (faces, 61, "in_the_future")] {
+      refusal = expose(kim, set, day)
+      expect refusal.status() == 400 and refusal.text_at("code") == code
+    }
+
+    expect manager().get("/volunteers/{kim}").json_at("exposures") == "[]"
   })
 }

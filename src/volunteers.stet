@@ -9,7 +9,9 @@ import server/http { Created }
 import server/row
 import server/verbs { Verbs }
 import ./access { Login, Manager }
+import ./exposure { Exposure }
 import ./fields { Added, Name, Paging }
+import ./history
 
 pub fn add_routes(edit router: http.Router<Login>) {
   claim before http.Router.adds(_, route, _) { route.entry is :staff }
@@ -67,11 +69,11 @@ pub fn check_exists(manager: Manager, edit tx: Tx, id: Int) {
   _ = error.found(tx.one<Int>("select id from {access.volunteers(manager)} where id = {id}"))
 }
 
-data Volunteer is Json { id: Int, sign_ups: List<SignUp> }
+data Volunteer is Json { id: Int, sign_ups: List<SignUp>, exposures: List<Exposure> }
 
 fn show_volunteer(manager: Manager, edit tx: Tx, id: Int) -> Volunteer {
   check_exists(manager, edit tx, id)
   sign_ups =
     tx.all<SignUp>("select * from {access.sign_ups(manager)} where volunteer_id = {id} order by id")
-  Volunteer { id, sign_ups }
+  Volunteer { id, sign_ups, exposures: history.load_exposures(manager, edit tx, id) }
 }

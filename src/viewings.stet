@@ -1,0 +1,39 @@
+// A manager records an exposure: a volunteer has seen a picture set, outside any recorded session.
+import json { Json }
+import server/db { Tx }
+import server/http { Created }
+import server/row
+import server/row_ids { Id }
+import server/verbs { Verbs }
+import ./access { Exposures, Login, Manager }
+import ./fields
+import ./history
+import ./picture_sets
+import ./sessions { Session }
+import ./volunteers
+
+pub fn add_routes(edit router: http.Router<Login>) {
+  claim before http.Router.adds(_, route, _) { route.entry is :staff }
+
+  router.change("POST /volunteers/:id/exposures", record_exposure)
+}
+
+data Viewing is Json { picture_set_id: Int, seen_at: Moment }
+data Recorded is Json { id: Id<Exposures>, excluded: List<Session> }
+
+fn record_exposure(manager: Manager, edit tx: Tx, id: Int, viewing: Viewing) -> Created<Recorded> {
+  // It ends by rechecking the volunteer.
+  claim if succeeds { history.recheck(_, _, id) returned _ }
+  claim before Tx.execute_one<Id<Exposures>>(_, _) { history.recheck never called }
+
+  Viewing { picture_set_id, seen_at } = viewing
+  volunteers.check_exists(manager, edit tx, id)
+  picture_sets.check_known(edit tx, [picture_set_id])
+  fields.check_has_come(seen_at)
+
+  added = row.required(tx.execute_one<Id<Exposures>>("""
+    insert into {access.exposures(manager)} (volunteer_id, picture_set_id, seen_at)
+    values ({id}, {picture_set_id}, {seen_at}) returning id
+    """))
+  Created(Recorded { id: added, excluded: history.recheck(manager, edit tx, id).excluded })
+}
