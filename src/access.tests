@@ -2,8 +2,8 @@ import server/access_test { Customer }
 import server/scenarios
 import server/test_db
 import ./helpers {
-  add_researcher, add_set, add_study, book, erase, manager, merge, sign_up, study_json, take_part,
-  with_server,
+  add_researcher, add_set, add_study, book, erase, expose, manager, merge, sign_up, study_json,
+  take_part, with_server,
 }
 
 with scenarios
@@ -19,7 +19,12 @@ fn never_sees(study: Int) -> List<Sql> {
 }
 
 fn never_changes() -> List<Sql> {
-  ["select * from session", "select * from sign_up", "select * from withdrawn_code"]
+  [
+    "select * from session",
+    "select * from sign_up",
+    "select * from withdrawn_code",
+    "select * from exposure",
+  ]
 }
 
 // Gives a researcher a study that has a session with each status. Some of its volunteers are in a
@@ -35,6 +40,8 @@ fn set_up_researcher(name: Str) -> Customer {
   canceled = book(people[3], study, day: 89).int_at("id")
   expect manager().delete("/sessions/{canceled}").status() == 204
   expect book(people[3], study, day: 90).status() == 201
+
+  expect expose(people[0], add_set("{name} houses"), day: 1).status() == 201
 
   colleagues_study = add_study(add_researcher("{name} colleague"))
   for i in 1..3 { _ = take_part(people[i], colleagues_study, day: 9) }

@@ -6,7 +6,7 @@ import server/test_db
 import ./database { Migrations }
 import ./main
 import ./helpers {
-  add_researcher, add_set, add_study, book, broken_rule, erase, manager, merge, open_places,
+  add_researcher, add_set, add_study, book, broken_rule, erase, expose, manager, merge, open_places,
   sign_up, statuses, take_part, with_server,
 }
 
@@ -45,9 +45,11 @@ test "nothing is left of any of their sign-ups but a code in each study" {
     study = add_study(ann)
     code = book(kimmy, study, day: 17).text_at("code")
     _ = take_part(kim, study, day: 17)
+    faces = add_set("Faces")
+    for volunteer in [kim, kimmy] { expect expose(volunteer, faces, day: 11).status() == 201 }
     _ = merge(kim, kimmy)
     expect broken_rule(["analyze"]) is none
-    traces = ["kimberly", "Park", "2027-01-17", "<volunteer_id>"]
+    traces = ["kimberly", "Park", "2027-01-17", "2027-01-11", "<volunteer_id>"]
     expect traces.all(text => is_stored(text))
 
     expect erase(kim).status() == 200

@@ -5,8 +5,8 @@ import keys
 import server/scenarios { TestClient }
 import server/two_worlds
 import ./helpers {
-  add_researcher, add_set, add_study, attend, book, erase, excluded_by, manager, merge, sign_up,
-  take_part, with_server,
+  add_researcher, add_set, add_study, attend, book, erase, excluded_by, expose, manager, merge,
+  sign_up, take_part, with_server,
 }
 
 with scenarios
@@ -63,6 +63,7 @@ type Elsewhere =
   | merge_keeping_mine
   | merge_keeping_theirs
   | erasure
+  | exposure
 
 test "a researcher can't tell what happens in someone else's study" {
   set_time_limit(5m)
@@ -85,10 +86,11 @@ test "a researcher can't tell what happens in someone else's study" {
       :merge_keeping_mine => merge(kim, kimmy)
       :merge_keeping_theirs => merge(kimmy, kim)
       :erasure => erase(kimmy)
+      :exposure => expose(lee, houses, day: 1)
     })
 
     match event {
-      :attendance => { expect excluded_by(reply) == [lees] }
+      :attendance | :exposure => { expect excluded_by(reply) == [lees] }
       :merge_keeping_mine | :merge_keeping_theirs => { expect excluded_by(reply) == [kimmys] }
       else => { expect reply.status() < 300 }
     }
@@ -105,7 +107,7 @@ test "a researcher can't tell what happens in someone else's study" {
   }, except: managers_writes)
 }
 
-type AboutMine = when_it_was | whose_codes | what_spoiled_it
+type AboutMine = when_it_was | whose_codes | what_spoiled_it | merge_or_exposure
 
 test "a researcher can't tell when a session was, which codes are one person's, or what spoiled one" {
   set_time_limit(5m)
@@ -130,6 +132,12 @@ test "a researcher can't tell when a session was, which codes are one person's, 
       :whose_codes => worlds.secretly(manager(), [bo], () => merge(noor, omar))
       :what_spoiled_it =>
         worlds.secretly_either(manager(), [bo], () => merge(lee, kim), () => merge(lee, max))
+      :merge_or_exposure => worlds.secretly_either(
+        manager(),
+        [bo],
+        () => merge(lee, max),
+        () => expose(lee, faces, day: 1),
+      )
     }
 
     expect count_pages(bo, recall) == 2 and count_pages(bo, survey) == 2

@@ -1,4 +1,5 @@
 import keys
+import tasks
 import server/scenarios
 import server/test_db
 import ./helpers {
@@ -85,5 +86,71 @@ test "an exposure needs a manager, a volunteer, a known set and a time that has 
     }
 
     expect manager().get("/volunteers/{kim}").json_at("exposures") == "[]"
+  })
+}
+
+test "a retried exposure is recorded once, and isn't answered again after an erasure" {
+  with_server(() => {
+    (kim, faces) = (sign_up("kim"), add_set("Faces"))
+    client = manager().with_header("idempotency-key", "expose-kim")
+    first = expose(kim, faces, day: 1, client: client)
+    expect expose(kim, faces, day: 1, client: client).body == first.body
+    expect manager().get("/volunteers/{kim}").int_at("exposures.size") == 1
+
+    _ = erase(kim)
+    expect expose(kim, faces, day: 1, client: client).status() == 409
+  })
+}
+
+test "a booking that races an exposure never counts" {
+  with_server(() => {
+    (ann, kim, faces) = (add_researcher("ann"), sign_up("kim"), add_set("Faces"))
+    study = add_study(ann, unfamiliar: [faces])
+
+    replies = simulate(only: [], () => {
+      tasks.map_index(2, i => if i == 0 {
+        expose(kim, faces, day: 1)
+      } else {
+        book(kim, study, day: 2)
+      })
+    })
+
+    expect replies[1].status() == if excluded_by(replies[0]).is_empty() { 409 } else { 201 }
+    expect open_places(ann, study) == [2, 2]
+  })
+}
+
+test "an exposure that races a merge is either refused, or follows it" {
+  with_server(() => {
+    (ann, kim, kimmy, faces) =
+      (add_researcher("ann"), sign_up("kim"), sign_up("kimmy"), add_set("Faces"))
+    session = take_part(kim, add_study(ann, unfamiliar: [faces]), day: 2)
+
+    replies = simulate(only: [], () => {
+      tasks.map_index(2, i => if i == 0 { merge(kim, kimmy) } else { expose(kimmy, faces, day: 1) })
+    })
+
+    kept = ids_in(manager().get("/volunteers/{kim}"), "exposures")
+    if replies[1].status() == 201 {
+      expect kept == [replies[1].int_at("id")] and excluded_by(replies[0]) == [session]
+    } else {
+      expect replies[1].status() == 404 and kept == [] and excluded_by(replies[0]) == []
+    }
+  })
+}
+
+test "an exposure that races an erasure isn't kept" {
+  with_server(() => {
+    (kim, faces) = (sign_up("kim"), add_set("Faces"))
+    results = simulate(only: [], () => {
+      tasks.map_index(2, i => if i == 0 {
+        erase(kim).status()
+      } else {
+        expose(kim, faces, day: 1).status()
+      })
+    })
+
+    expect results == [200, 201] or results == [200, 404]
+    expect test_db.rows("select * from exposure").is_empty()
   })
 }
