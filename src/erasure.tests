@@ -28,6 +28,24 @@ test "erasure reopens the places that a volunteer still held, and no others" {
   })
 }
 
+test "erasing a merged id is refused with the volunteer's present id, until they're erased" {
+  with_server(() => {
+    expect ["kim", "kimmy", "kimberly"].map(name => sign_up(name)) == [1, 2, 3]
+    expect merge(2, 3).status() == 200 and merge(1, 2).status() == 200
+
+    for id in [3, 2] {
+      refusal = erase(id)
+      expect refusal.status() == 409 and refusal.text_at("code") == "merged"
+      expect refusal.text_at("error") == "That id was merged into volunteer 1."
+      expect manager().get("/volunteers/{id}").status() == 404
+    }
+
+    expect manager().get("/volunteers/1").int_at("sign_ups.size") == 3
+    expect erase(1).status() == 200
+    expect [1, 2, 3].map(id => erase(id).status()) == [404, 404, 404]
+  })
+}
+
 // This searches every table, including any that's added later, and Postgres's samples of them.
 fn is_stored(text: Str) -> Bool {
   dump = test_db.rows("""
