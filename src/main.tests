@@ -51,13 +51,14 @@ fn ModelSession.status(self) -> Text {
   if @excluded { "excluded" } else if @attended { "attended" } else { "booked" }
 }
 
-data ModelSignUp { person: Int, address: Text }
+data ModelSignUp { person: Int, signed_up_as: Int, address: Text }
 data ModelExposure { id: Int, person: Int, set: Int, day: Int }
 
 data Lab {
   sets: List<Int>,
   studies: List<ModelStudy> = [],
   people: List<Int> = [],
+  retired_ids: List<Int> = [],
   sign_ups: List<ModelSignUp> = [],
   sessions: List<ModelSession> = [],
   exposures: List<ModelExposure> = [],
@@ -116,7 +117,7 @@ fn Lab.recheck(edit self) -> List<Int> {
 fn Lab.sign_up(edit self, name: Str) {
   person = sign_up(name)
   @people.push(person)
-  @sign_ups.push(ModelSignUp { person, address: "{name}@uni.example" })
+  @sign_ups.push(ModelSignUp { person, signed_up_as: person, address: "{name}@uni.example" })
 }
 
 fn Lab.book(edit self, person: Int, study: Int, day: Int) {
@@ -184,10 +185,12 @@ fn Lab.merge(edit self, kept: Int, duplicate: Int) {
   }
 
   @people.retain(person => person != duplicate)
+  @retired_ids.push(duplicate)
   reply = helpers.merge(kept, duplicate)
   expect excluded_by(reply) == @recheck()
   at_risk = @sessions.filter(session => session.person == kept and @is_at_risk(session))
   expect ids_in(reply, "at_risk") == at_risk.map(session => session.id)
+  @erase_retired_ids()
   @compare_register()
 }
 
@@ -209,6 +212,8 @@ fn Lab.erase(edit self, leaver: Int) {
   @sign_ups.retain(entry => entry.person != leaver)
   @exposures.retain(seen => seen.person != leaver)
   @people.retain(person => person != leaver)
+  @retired_ids.push(leaver)
+  @erase_retired_ids()
   @compare_register()
 }
 
@@ -234,6 +239,19 @@ fn Lab.compare_studies(self) {
     expected = study.withdrawn + current.map(session => @coded(session, session.status()))
     expect study.researcher.get("/studies/{study.id}/sessions").json_at("items")
       == json.encode(expected.sorted_by(coded => coded.code[..]))
+  }
+}
+
+// An erasure only finds nobody if the address that signed up under that id is gone. Otherwise it
+// says who has that now.
+fn Lab.erase_retired_ids(self) {
+  for id in @retired_ids {
+    reply = helpers.erase(id)
+    if @sign_ups.first_where(entry => entry.signed_up_as == id) is some(kept) {
+      expect reply.status() == 409 and reply.text_at("error").ends_with(" {kept.person}.")
+    } else {
+      expect reply.status() == 404
+    }
   }
 }
 
