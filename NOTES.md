@@ -1,7 +1,7 @@
 # Notes
 
 ## Open questions about the spec
-- **Should erasing a merged duplicate's id erase the volunteer that it became?** It gets 404, just as a repeated erasure does, though their data is still there. So search for the address afterward. The alternative is to remember merged ids.
+None.
 
 ## Rules that must always hold
 1. No session counts in my study if its volunteer had already seen pictures that I need to be unfamiliar, whether that's recorded as an attendance or an exposure, under any of the sign-ups merged into theirs.
@@ -9,7 +9,7 @@
 3. Each excluded session reopens exactly one place, in its own task order, and only once.
 4. Volunteers are spread evenly over my task orders, and no order gets more of them than it has places.
 5. A researcher never learns who a volunteer is, or their code in someone else's study.
-6. Once I'm erased, the register keeps no name, address, session or exposure of mine, and nothing that links my codes.
+6. Once I'm erased, the register keeps no name, address, session, exposure or former id of mine, and nothing that links my codes.
 7. A merge loses none of my addresses, sessions or exposures, and changes none of my codes.
 
 ## Other rules
@@ -36,11 +36,12 @@ Sessions:
 The register:
 - The manager enters sign-ups and sessions. Volunteers don't call the service.
 - An address signs up once. Addresses, picture sets' names and a study's task orders are compared without regard to case.
-- After a merge, the duplicate's id gets 404, even for an erasure. A search for either address finds the volunteer.
+- After a merge, the duplicate's id gets 404, except in an erasure. A search for either address finds the volunteer.
 - A search ignores case, spaces at its ends and how an accent was typed. A name that was entered before the migration `add_sign_up_name_key` only has its case ignored, as far as the database's locale does that.
 
 Erasure:
 - An erasure withdraws every session, spoiled or not. Each place that the volunteer held reopens, and each study keeps only the code and its task order, marked `withdrawn`.
+- Erasing a merged id changes nothing, and gets 409 `merged`, whose `error` gives the volunteer's present id, however many merges ago it was. Once that volunteer is erased, all their ids get 404.
 - Someone who was erased and returns starts afresh, as if they had seen no pictures.
 - Whoever runs the database is trusted. They can tell which withdrawn codes were one person's by Postgres's `xmin`, and read deleted rows in its files and its write-ahead log until the space is reused.
 - Erasure doesn't reach backups. A reply that was kept for an idempotency key stays encrypted in the database until it expires after a day. It has codes and ids but no name or address, and isn't sent again once its sessions or its exposure are erased. It's encrypted only under its key and its request, so keys have to be random.

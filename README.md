@@ -68,6 +68,8 @@ api $M DELETE /volunteers/1                            # AB's place reopens too.
 
 A list has up to 100 `items`; pass its `next` as `?after=` for more. A refusal is `{"error": …}`, often with a `code`. A booking's are `already_in_study`, `study_full`, `already_exposed` and `would_spoil`, each with status 409. An exposure's are `unknown_picture_set` and `in_the_future`, with 400.
 
+Erasing an id that was merged changes nothing, and gets 409 `merged`, whose `error` gives the volunteer's present id. **An id that was merged before the migration `create_former_id` still gets 404,** as if it had been erased, so after a 404 for an old id, search for the address.
+
 A write that's sent again with the same `Idempotency-Key` header gets its first reply. Three ignore that header: a repeated sign-up gets 409, a repeated erasure gets 404, and a repeated request for a token gets a new one.
 
 ## What's proved, and what isn't

@@ -193,12 +193,19 @@ Volunteers is tables.Unowned { name = "volunteer" }
 pub type SignUps {}
 SignUps is tables.Unowned { name = "sign_up" }
 
+pub type FormerIds {}
+FormerIds is tables.Unowned { name = "former_id" }
+
 pub fn volunteers(manager: Manager) -> sql.Writable<Volunteers, sql.Everyone> {
   Volunteers.whole().for_staff(manager.staff)
 }
 
 pub fn sign_ups(manager: Manager) -> sql.Writable<SignUps, sql.Everyone> {
   SignUps.whole().for_staff(manager.staff)
+}
+
+pub fn former_ids(manager: Manager) -> sql.Writable<FormerIds, sql.Everyone> {
+  FormerIds.whole().for_staff(manager.staff)
 }
 
 pub type Exposures {}

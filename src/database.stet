@@ -215,6 +215,17 @@ pub Migrations is db.Schema {
       "keep_no_samples_of_session_times",
       "alter table session alter starts_at set statistics 0",
     ).ignorable(),
+    // The id of each duplicate that was merged, with the id that its volunteer has now.
+    db.step(
+      "create_former_id",
+      """
+        create table former_id (
+          id bigint primary key,
+          volunteer_id bigint not null references volunteer);
+        create index former_id_by_volunteer on former_id (volunteer_id);
+        alter table former_id alter id set statistics 0, alter volunteer_id set statistics 0
+        """,
+    ),
     // A viewing of a picture set that no session stands for.
     db.step(
       "create_exposure",
@@ -256,10 +267,14 @@ pub Migrations is db.Schema {
           and not exists (select 1 from volunteer where volunteer.id = old.volunteer_id)
         """,
     ),
+    // A volunteer who left a former id was merged, and not erased.
     db_rules.on_delete(
       "exposure_goes_with_its_volunteer",
       "exposure",
-      "not exists (select 1 from volunteer where volunteer.id = old.volunteer_id)",
+      """
+        not exists (select 1 from volunteer where volunteer.id = old.volunteer_id)
+          and not exists (select 1 from former_id where former_id.id = old.volunteer_id)
+        """,
     ),
     // The other half of the exposure rule. It can't be an `always`, since an excluded booking stays
     // excluded even if it then takes place before what spoiled it. Keep the two arrays: as a join,

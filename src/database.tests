@@ -16,6 +16,7 @@ fn bare_merge(kept: Int, duplicate: Int) -> List<sql.Statement> {
     "update sign_up set volunteer_id = {kept} where volunteer_id = {duplicate}",
     "update session set volunteer_id = {kept} where volunteer_id = {duplicate}",
     "update exposure set volunteer_id = {kept} where volunteer_id = {duplicate}",
+    "insert into former_id values ({duplicate}, {kept})",
     "delete from volunteer where id = {duplicate}",
   ]
 }
@@ -159,11 +160,14 @@ test "the database lets an exposure move only in a merge, and go only with its v
     }
 
     expect broken_rule(["update exposure set volunteer_id = 1"]) == "exposure_is_final"
-    expect broken_rule(["delete from exposure"]) == "exposure_goes_with_its_volunteer"
+    drop: List<sql.Statement> = ["delete from exposure"]
+    expect broken_rule(drop) == "exposure_goes_with_its_volunteer"
+    expect broken_rule(drop + bare_merge(1, 2)) == "exposure_goes_with_its_volunteer"
 
     expect broken_rule(bare_merge(1, 2)) is none
-    expect broken_rule(["delete from exposure", "delete from sign_up", "delete from volunteer"])
-      is none
+    expect broken_rule(
+      drop + ["delete from former_id", "delete from sign_up", "delete from volunteer"]
+    ) is none
   })
 }
 

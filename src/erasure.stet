@@ -1,4 +1,5 @@
 // A manager erases a volunteer who has withdrawn.
+import error
 import json { Json }
 import sql { Row }
 import server/db { Tx }
@@ -23,6 +24,11 @@ data Erased is Json { reopened: List<Place> }
 // None of their sessions counts any more, whether or not it was spoiled. One that was already
 // excluded has no place left to reopen.
 fn erase_volunteer(manager: Manager, edit tx: Tx, id: Int) -> Erased {
+  former_ids = access.former_ids(manager)
+  if tx.one<Int>("select volunteer_id from {former_ids} where id = {id}") is some(present_id) {
+    fail error.conflict("That id was merged into volunteer {present_id}.", code: "merged")
+  }
+
   volunteers.check_exists(manager, edit tx, id)
   sessions = access.sessions(manager).where("volunteer_id = {id}")
   reopened = tx.all<Place>(
@@ -35,6 +41,7 @@ fn erase_volunteer(manager: Manager, edit tx: Tx, id: Int) -> Erased {
     """)
   tx.execute("delete from {sessions}")
   tx.execute("delete from {access.exposures(manager)} where volunteer_id = {id}")
+  tx.execute("delete from {former_ids} where volunteer_id = {id}")
   tx.execute("delete from {access.sign_ups(manager)} where volunteer_id = {id}")
   tx.execute("delete from {access.volunteers(manager)} where id = {id}")
   Erased { reopened }

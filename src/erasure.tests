@@ -43,6 +43,7 @@ test "erasing a merged id is refused with the volunteer's present id, until they
     expect manager().get("/volunteers/1").int_at("sign_ups.size") == 3
     expect erase(1).status() == 200
     expect [1, 2, 3].map(id => erase(id).status()) == [404, 404, 404]
+    expect test_db.rows("select * from former_id").is_empty()
   })
 }
 
@@ -73,6 +74,9 @@ test "nothing is left of any of their sign-ups but a code in each study" {
     expect erase(kim).status() == 200
     expect traces.filter(text => is_stored(text) or since.was_logged(text)) == []
     expect test_db.rows("select * from volunteer").is_empty()
+    expect test_db.rows(
+      "select attname from pg_stats where tablename in ('exposure', 'former_id') and (tablename, attname) <> ('exposure', 'id')"
+    ).is_empty()
     expect ann.get("/studies/{study}/sessions").contains(code)
     expect statuses(ann, study) == ["withdrawn", "withdrawn"]
   })
@@ -113,6 +117,21 @@ test "a booking that races an erasure holds no place afterward" {
     replies = tasks.map_index(2, i => if i == 0 { erase(kim) } else { book(kim, study, day: 1) })
     expect replies[1].status() == if replies[0].int_at("reopened.size") == 0 { 404 } else { 201 }
     expect open_places(ann, study) == [2, 2]
+  })
+}
+
+test "an erasure that races a merge of that id either erases them, or says where they went" {
+  with_server(() => {
+    (kim, kimmy) = (sign_up("kim"), sign_up("kimberly"))
+    results = simulate(only: [], () => {
+      tasks.map_index(2, i => if i == 0 {
+        erase(kimmy).status()
+      } else {
+        merge(kim, kimmy).status()
+      })
+    })
+
+    expect results == if is_stored("kimberly") { [409, 200] } else { [200, 404] }
   })
 }
 

@@ -18,7 +18,7 @@ pub fn add_routes(edit router: http.Router<Login>) {
 data Merge is Json { duplicate_id: Int }
 data Merged is Json { excluded: List<Session>, at_risk: List<Session> }
 
-// The volunteer `id` takes over the duplicate's sign-ups, sessions and exposures. Each session
+// The volunteer `id` takes over the duplicate's sign-ups, sessions, exposures and ids. Each session
 // keeps its code, since a researcher's data is filed under that.
 fn merge_duplicate(manager: Manager, edit tx: Tx, id: Int, request: Merge) -> Merged {
   // It ends by rechecking the volunteer who is kept.
@@ -37,10 +37,12 @@ fn merge_duplicate(manager: Manager, edit tx: Tx, id: Int, request: Merge) -> Me
   volunteers.check_exists(manager, edit tx, duplicate_id)
 
   (sign_ups, sessions) = (access.sign_ups(manager), access.sessions(manager))
-  exposures = access.exposures(manager)
+  (exposures, former_ids) = (access.exposures(manager), access.former_ids(manager))
   tx.execute("update {sign_ups} set volunteer_id = {id} where volunteer_id = {duplicate_id}")
   tx.execute("update {sessions} set volunteer_id = {id} where volunteer_id = {duplicate_id}")
   tx.execute("update {exposures} set volunteer_id = {id} where volunteer_id = {duplicate_id}")
+  tx.execute("update {former_ids} set volunteer_id = {id} where volunteer_id = {duplicate_id}")
+  tx.execute("insert into {former_ids} (id, volunteer_id) values ({duplicate_id}, {id})")
   tx.execute("delete from {access.volunteers(manager)} where id = {duplicate_id}")
   excluded = history.recheck(manager, edit tx, id).excluded
   Merged { excluded, at_risk: history.find_at_risk(manager, edit tx, id) }
