@@ -242,12 +242,14 @@ pub Migrations is db.Schema {
           alter seen_at set statistics 0
         """,
     ),
-    // Like no_spoiled_session_counts, and for the same reason it joins nothing by picture set.
+    // Like no_spoiled_session_counts, and for the same reason it joins nothing by picture set. Its
+    // first line only saves time, for a volunteer who has no exposure.
     db_rules.always(
       "no_session_counts_after_an_exposure",
       "volunteer",
       """
-        not exists (
+        not exists (select 1 from exposure where exposure.volunteer_id = volunteer.id)
+        or not exists (
           select 1 from session
           where session.volunteer_id = volunteer.id and not session.excluded
             and array(
