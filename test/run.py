@@ -79,6 +79,11 @@ def take_part(volunteer, study):
     attend(call("POST", "/sessions", booking(volunteer, study)))
 
 
+def expose(volunteer, picture_set, seen_at="2019-01-01T09:00:00Z"):
+    body = {"picture_set_id": picture_set, "seen_at": seen_at}
+    return call("POST", f"/volunteers/{volunteer}/exposures", body)["excluded"]
+
+
 def merge(kept, duplicate, copy=0):
     reply = call("POST", f"/volunteers/{kept}/merge", {"duplicate_id": duplicate}, copy=copy)
     return reply["excluded"]
@@ -122,6 +127,7 @@ def test_the_largest_study(researcher):
         take_part(person, study)
     assert [session["task_order"] for session in merge(*pair)] == [orders[1]]
     assert call("GET", f"/studies/{study}/needs", token=researcher)["open"] == 720 * 100_000 - 1
+    assert [session["task_order"] for session in expose(pair[0], sets[99])] == [orders[0]]
 
 
 def test_a_long_history(researcher, length=100):
@@ -133,6 +139,22 @@ def test_a_long_history(researcher, length=100):
     assert [session["task_order"] for session in merge(*pair)] == ["BA"] * length
     reopened = call("DELETE", f"/volunteers/{pair[0]}")["reopened"]
     assert [place["task_order"] for place in reopened] == ["AB"] * length
+
+
+def test_many_exposures_and_bookings(researcher, length=100):
+    kept, duplicate, seen = sign_up("busy1"), sign_up("busy2"), sign_up("busy3")
+    sets = [add_set(f"Busy {i}") for i in range(length)]
+    for each in sets:
+        study = add_study(researcher, [each], ["AB", "BA"], 1)
+        for person in [kept, duplicate]:
+            call("POST", "/sessions", booking(person, study))
+        expose(seen, each)
+    at_risk = call("POST", f"/volunteers/{kept}/merge", {"duplicate_id": duplicate})["at_risk"]
+    assert [session["task_order"] for session in at_risk] == ["BA"] * length
+    assert len(merge(kept, seen)) == 2 * length
+    assert [each["picture_set_id"] for each in call("GET", f"/volunteers/{kept}")["exposures"]] == sets
+    assert send("DELETE", f"/volunteers/{seen}")[0] == 409
+    assert call("DELETE", f"/volunteers/{kept}")["reopened"] == []
 
 
 def test_odd_input(researcher):
@@ -150,7 +172,8 @@ try:
     start_servers()
     account = call("POST", "/accounts", {"name": "Ann", "role": "researcher"})["id"]
     ann = call("POST", f"/accounts/{account}/token")["token"]
-    for test in [test_a_rush_on_both_copies, test_the_largest_study, test_a_long_history, test_odd_input]:
+    for test in [test_a_rush_on_both_copies, test_the_largest_study, test_a_long_history,
+                 test_many_exposures_and_bookings, test_odd_input]:
         began = time.monotonic()
         test(ann)
         print(f"{test.__name__}: {time.monotonic() - began:.1f} s")
