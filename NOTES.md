@@ -29,7 +29,7 @@ Sessions:
 - Of the task orders with the most open places, a booking gets the one listed first.
 - A volunteer can't be booked into a study that they've attended, or in which they have a booking that counts.
 - A new booking gets `already_exposed` if it would be spoiled, or if an earlier booking that counts shows its test pictures. Otherwise it gets `would_spoil` if it shows the test pictures of a later booking that counts. A clash between two other bookings doesn't refuse it.
-- Attendance is recorded once, for a time that has come, and can't be changed or canceled. It can be recorded for an excluded booking, which stays excluded.
+- Attendance is recorded once, for a time that has come, and can't be changed or canceled. It can be recorded for an excluded booking, which stays excluded, even if it turns out to have started before what spoiled it.
 - Canceling a booking deletes it and its code.
 - A code belongs to a session, so someone who was in a study under two sign-ups keeps both codes. A researcher isn't told which codes are one person's, when a session was, or what spoiled it.
 
@@ -44,7 +44,7 @@ Erasure:
 - Erasing a merged id changes nothing, and gets 409 `merged`, whose `error` gives the volunteer's present id, however many merges ago it was. Once that volunteer is erased, all their ids get 404.
 - Someone who was erased and returns starts afresh, as if they had seen no pictures.
 - Whoever runs the database is trusted. They can tell which withdrawn codes were one person's by Postgres's `xmin`, and read deleted rows in its files and its write-ahead log until the space is reused.
-- Erasure doesn't reach backups. A reply that was kept for an idempotency key stays encrypted in the database until it expires after a day. It has codes and ids but no name or address, and isn't sent again once its sessions or its exposure are erased. It's encrypted only under its key and its request, so keys have to be random.
+- Erasure doesn't reach backups. A reply that was kept for an idempotency key stays encrypted in the database, with a hash of its request, until it expires after a day. It has codes and ids but no name or address, and isn't sent again once its sessions or its exposure are erased. It's encrypted only under its key and its request, so keys have to be random.
 - A database from before the migration `keep_no_samples_of_session_times` keeps a sample of its sessions' times in `pg_stats`, tied to no volunteer or study.
 
 Studies and accounts:

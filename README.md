@@ -2,9 +2,9 @@
 
 A research lab's volunteer register, as an HTTP service on Postgres, written in Stet.
 
-Researchers describe their studies: the picture sets shown, which of those must be unfamiliar, and the task orders to fill. The lab manager books volunteers into them. When two sign-ups turn out to be one person, the manager merges them, and the service excludes the sessions spoiled by earlier exposure and reopens their places. Pictures that were seen in some other way can be recorded as an exposure, which spoils later sessions too. Erasing a volunteer reopens every place that they held. Researchers know volunteers only by random codes, which differ from study to study.
+Researchers describe their studies: the picture sets shown, which of those must be unfamiliar, and the task orders to fill. The lab manager books volunteers into them. When two sign-ups turn out to be one person, the manager merges them, and the service excludes the sessions spoiled by earlier exposure and reopens their places. A booking spoils nothing until it has taken place, so the merge only warns of two that clash. Pictures that were seen in some other way can be recorded as an exposure, which spoils later sessions too. Erasing a volunteer reopens every place that they held. Researchers know volunteers only by random codes, which differ from study to study.
 
-NOTES.md has the rules, and the questions that SPEC.md leaves open.
+NOTES.md has the rules.
 
 ## Running it
 
@@ -77,25 +77,28 @@ A write that's sent again with the same `Idempotency-Key` header gets its first 
 A proof sees which statements are sent, but not what they do to the rows. So the decisions are proved, the database checks what's saved, and tests cover the SQL in between.
 
 **Proved, for every input:**
-- Given a volunteer's sessions, the recheck picks exactly those that the exposure rule in NOTES.md spoils. It misses none whose test pictures had been seen, picks an attended one only if they had been, and never picks one that's already excluded. Loading the sessions and saving the exclusions are only tested, and partly checked by the database, as below.
-- A merge or an attendance succeeds only once its volunteer has been rechecked. That all of its changes are made before that recheck is only tested. A booking succeeds only if the same check, made after it's saved, finds nothing spoiled.
+- Given a volunteer's sessions and exposures, the recheck picks exactly those that the exposure rule in NOTES.md spoils. It misses none whose test pictures had been seen, picks one, booked or attended, only if they had been, and never picks one that's already excluded. Loading them and saving the exclusions are only tested, and partly checked by the database, as below.
+- A merge, an attendance or an exposure succeeds only once its volunteer has been rechecked. That all of its changes are made before that recheck is only tested.
+- Given the same, a new booking is found to be `already_exposed` or `would_spoil` exactly as NOTES.md says, and it's only taken if it's neither. Which refusal is sent, and that a booking with no clash is taken, are only tested.
+- Given a volunteer's sessions, exactly the bookings that NOTES.md calls at risk are picked, and a merge asks for them only after its recheck. Loading them and listing them in the reply are only tested.
 - Given true counts of a task order's sessions and exclusions, each newly excluded session reopens exactly one place in its own order, and none in any other. The query that counts them, and sending the answer, are only tested.
 - Given a study's open places, a booking is offered the first listed of the task orders with the most, and is offered none only if all are full. Listing them in the researcher's order, and saving the one offered, are only tested.
 - Every route is declared as being for managers only, apart from `/healthz`, reading the catalog, and the five under `/studies`. Signing in, checking the token again as a request runs, and the library's check of a role are only tested.
 - Of the routes that a researcher can call, only one lists codes. For a researcher, it asks only for the rows under their own studies, and replies with a page of those. The compiler keeps sessions' rows from their other routes, which get only counts. The SQL that picks the rows and their columns is only tested, so it isn't proved that no reply depends on someone else's study.
 
 **Checked by the database before each commit,** whichever route made the change:
-- No session counts after its volunteer attended one that showed its test pictures.
-- A session that counts only becomes excluded if an earlier one of its volunteer's spoils it, and no exclusion is undone.
+- No session counts after its volunteer attended one that showed its test pictures, or after an exposure to them.
+- A session that counts only becomes excluded if an earlier attendance or exposure of its volunteer's spoils it, and no exclusion is undone.
+- An exposure keeps its set and its time. It only passes to another volunteer if its own leaves the register, and is only deleted along with them. No exposure or former id outlasts its volunteer.
 - A recorded attendance isn't changed. A session that took place is only deleted along with its volunteer, and each session that goes with its volunteer leaves its code.
 - A session keeps its study, its task order and its code. It only passes to another volunteer if its own leaves the register, as in a merge.
 - No task order is overfull. A study's researcher and number of places never change, and none of its picture sets is changed or removed.
 
 **Only tested:**
-- The whole service agrees with a plain model of the lab, in random runs with two researchers. That compares every open place, code and status after each step, and whose each address and code is after a merge or an erasure.
+- The whole service agrees with a plain model of the lab, in random runs with two researchers. That compares every open place, code and status after each step, and whose each address, code and exposure is after a merge or an erasure. It then also tries to erase by every id that has left the register.
 - Researchers see no identity and no code from someone else's study. One test tries the routes for that, and a scene does the same for canceling and attendance.
-- A researcher's replies, including each page's `next`, are the same in two labs that differ only in a booking, a cancellation, an attendance, a merge or an erasure in someone else's study. So they are if the labs differ in who took part, when, which codes are one person's, or what spoiled a session. How long a reply takes isn't compared.
-- A merge loses no address, and an erasure leaves only codes with their task orders, apart from what NOTES.md lists. The test searches every table, and Postgres's samples of them.
+- A researcher's replies, including each page's `next`, are the same in two labs that differ only in a booking, a cancellation, an attendance, an exposure, a merge or an erasure that concerns someone else's study. So they are if the labs differ in who took part, when, which codes are one person's, or what spoiled a session. How long a reply takes isn't compared.
+- A merge loses no address or exposure, and an erasure leaves only codes with their task orders, apart from what NOTES.md lists. The test searches every table, and Postgres's samples of them.
 - A search finds a name or an address however it's typed.
 - A token that's ended while its request is arriving, or racing with the ending, gives no access afterward.
-- Bookings, attendances, cancellations, merges and erasures that race, and a merge that's cut off by a crash or a lost reply.
+- Bookings, attendances, cancellations, exposures, merges and erasures that race, and a merge that's cut off by a crash or a lost reply.
