@@ -79,7 +79,7 @@ A proof sees which statements are sent, but not what they do to the rows. So the
 **Proved, for every input:**
 - Given a volunteer's sessions and exposures, the recheck picks exactly those that the exposure rule in NOTES.md spoils. It misses none whose test pictures had been seen, picks one, booked or attended, only if they had been, and never picks one that's already excluded. Loading them and saving the exclusions are only tested, and partly checked by the database, as below.
 - A merge, an attendance or an exposure succeeds only once its volunteer has been rechecked. That all of its changes are made before that recheck is only tested.
-- Given the same, a new booking is found to be `already_exposed` or `would_spoil` exactly as NOTES.md says, and it's only taken if it's neither. Which refusal is sent, and that a booking with no clash is taken, are only tested.
+- Given a volunteer's sessions and exposures, a new booking is found to be `already_exposed` or `would_spoil` exactly as NOTES.md says, and it's only taken if it's neither. Which refusal is sent, and that a booking with no clash is taken, are only tested.
 - Given a volunteer's sessions, exactly the bookings that NOTES.md calls at risk are picked, and a merge asks for them only after its recheck. Loading them and listing them in the reply are only tested.
 - Given true counts of a task order's sessions and exclusions, each newly excluded session reopens exactly one place in its own order, and none in any other. The query that counts them, and sending the answer, are only tested.
 - Given a study's open places, a booking is offered the first listed of the task orders with the most, and is offered none only if all are full. Listing them in the researcher's order, and saving the one offered, are only tested.
