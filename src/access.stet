@@ -245,20 +245,22 @@ fn visible_sessions(user: User) -> sql.Rows<Sessions> {
   Sessions.under(visible_parents(user)).readable()
 }
 
-// How many sessions a task order has, and how many of those are excluded.
+// How many sessions a task order has, and how many of those are excluded or spares.
 pub data Tally is Row {
   study_id: Int,
   task_order: Text,
   position: Int,
   sessions: Size,
   excluded: Size,
+  spares: Size,
 }
 
 fn tally(orders: sql.Rows<TaskOrders>, counted: sql.Rows<Sessions>) -> sql.Rows<Tally> {
   """
-    select study_id, name as task_order, position, sessions, excluded
+    select study_id, name as task_order, position, sessions, excluded, spares
     from {orders}, lateral (
-      select count(*) as sessions, count(*) filter (where session.excluded) as excluded
+      select count(*) as sessions, count(*) filter (where session.excluded) as excluded,
+        count(*) filter (where session.spare) as spares
       from {counted}
       where session.study_id = task_order.study_id and session.task_order = task_order.name) counts
     """
@@ -285,7 +287,7 @@ pub fn withdrawn_codes(manager: Manager) -> sql.Writable<WithdrawnCodes, sql.Eve
   WithdrawnCodes.whole(Studies.whole()).for_staff(manager.staff)
 }
 
-pub type Status = booked | attended | excluded | withdrawn
+pub type Status = booked | attended | spare | excluded | withdrawn
 pub Status is Json
 pub Status is Row
 
@@ -307,7 +309,8 @@ pub fn coded_sessions(user: User, study_id: Int) -> sql.Rows<CodedSession> {
   withdrawn = WithdrawnCodes.under(visible_parents(user)).readable()
   """
     select code, task_order,
-      case when excluded then 'excluded' when attended then 'attended' else 'booked' end as status
+      case when excluded then 'excluded' when spare then 'spare' when attended then 'attended'
+        else 'booked' end as status
     from {visible_sessions(user)} where study_id = {study_id}
     union all
     select code, task_order, 'withdrawn' from {withdrawn} where study_id = {study_id}

@@ -85,6 +85,7 @@ pub Migrations is db.Schema {
         create index session_by_task_order on session (study_id, task_order)
         """,
     ),
+    // task_order_is_filled_exactly has replaced this.
     db_rules.always(
       "task_order_is_not_overfull",
       "task_order",
@@ -302,5 +303,34 @@ pub Migrations is db.Schema {
         """,
     ),
     db_rules.drop("exclusion_has_a_cause"),
+    // A good session that waits for a place, since its task order was full when it was restored.
+    db.step(
+      "add_session_spare",
+      """
+        alter table session
+          add column spare boolean not null default false,
+          add constraint spare_is_not_excluded check (not (spare and excluded));
+        create index spare_by_task_order on session (study_id, task_order) where spare
+        """,
+    ),
+    // No order is overfull, and one that has a spare is full.
+    db_rules.always(
+      "task_order_is_filled_exactly",
+      "task_order",
+      """
+        (select
+          count(*) filter (where not (session.excluded or session.spare)) = least(
+            count(*) filter (where not session.excluded),
+            (select places_per_order from study where study.id = task_order.study_id))
+          from session
+          where session.study_id = task_order.study_id and session.task_order = task_order.name)
+        """,
+    ),
+    db_rules.drop("task_order_is_not_overfull"),
+    db_rules.on_update(
+      "session_is_not_pushed_out",
+      "session",
+      "old.spare or old.excluded or not new.spare",
+    ),
   ]
 }

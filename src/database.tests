@@ -218,8 +218,27 @@ test "the database refuses to overfill a task order" {
   with_server(() => {
     _ = (add_study(add_researcher("ann"), places: 1), sign_up("kim"), sign_up("lee"))
     expect broken_rule([add_booking(volunteer: 1, order: "AB", code: "FIRST")]) is none
-    expect broken_rule([add_booking(2, "AB", "SECOND")]) == "task_order_is_not_overfull"
+    expect broken_rule([add_booking(2, "AB", "SECOND")]) == "task_order_is_filled_exactly"
     expect broken_rule([add_booking(2, "BA", "SECOND")]) is none
+  })
+}
+
+test "the database has a spare wait only while its task order is full, and push nobody out" {
+  with_server(() => {
+    _ = (add_study(add_researcher("ann"), places: 1), sign_up("kim"))
+    add_spare: sql.Statement = """
+      insert into session (volunteer_id, study_id, task_order, code, starts_at, spare)
+      values (1, 1, 'AB', 'SPARE', now(), true)
+      """
+    expect broken_rule([add_spare]) == "task_order_is_filled_exactly"
+    expect broken_rule([add_booking(1, "AB", "FIRST"), add_spare]) is none
+
+    cancel: sql.Statement = "delete from session where not spare"
+    seat: sql.Statement = "update session set spare = false"
+    expect broken_rule([cancel]) == "task_order_is_filled_exactly"
+    expect broken_rule([seat]) == "task_order_is_filled_exactly"
+    expect broken_rule(["update session set spare = not spare"]) == "session_is_not_pushed_out"
+    expect broken_rule([cancel, seat]) is none
   })
 }
 

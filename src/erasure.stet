@@ -1,12 +1,12 @@
 // A manager erases a volunteer who has withdrawn.
 import error
 import json { Json }
-import sql { Row }
 import server/db { Tx }
 import server/http
-import server/row_ids
 import server/verbs { Verbs }
 import ./access { Login, Manager }
+import ./places { Place }
+import ./spares
 import ./volunteers
 
 pub fn add_routes(edit router: http.Router<Login>) {
@@ -16,13 +16,10 @@ pub fn add_routes(edit router: http.Router<Login>) {
   router.change("DELETE /volunteers/:id", erase_volunteer, key: :ignored)
 }
 
-data Place is Json, Row { study_id: Int, task_order: Text }
-Place is row_ids.Searchable { skip task_order }
-
 data Erased is Json { reopened: List<Place> }
 
-// None of their sessions counts any more, whether or not it was spoiled. One that was already
-// excluded has no place left to reopen.
+// None of their sessions counts any more, whether or not it was spoiled. One that was excluded or
+// a spare has no place to reopen.
 fn erase_volunteer(manager: Manager, edit tx: Tx, id: Int) -> Erased {
   former_ids = access.former_ids(manager)
   if tx.one<Int>("select volunteer_id from {former_ids} where id = {id}") is some(present_id) {
@@ -31,9 +28,10 @@ fn erase_volunteer(manager: Manager, edit tx: Tx, id: Int) -> Erased {
 
   volunteers.check_exists(manager, edit tx, id)
   sessions = access.sessions(manager).where("volunteer_id = {id}")
-  reopened = tx.all<Place>(
-    "select study_id, task_order from {sessions} where not excluded order by study_id, task_order"
-  )
+  reopened = tx.all<Place>("""
+    select study_id, task_order from {sessions} where not (excluded or spare)
+    order by study_id, task_order
+    """)
 
   tx.execute("""
     insert into {access.withdrawn_codes(manager)} (study_id, code, task_order)
@@ -44,5 +42,6 @@ fn erase_volunteer(manager: Manager, edit tx: Tx, id: Int) -> Erased {
   tx.execute("delete from {former_ids} where volunteer_id = {id}")
   tx.execute("delete from {access.sign_ups(manager)} where volunteer_id = {id}")
   tx.execute("delete from {access.volunteers(manager)} where id = {id}")
+  spares.fill(manager, edit tx, reopened)
   Erased { reopened }
 }

@@ -120,6 +120,14 @@ pub fn ids_in(reply: Reply, list: Str) -> List<Int> {
 // The ids of the sessions that a recheck has excluded.
 pub fn excluded_by(reply: Reply) -> List<Int> { ids_in(reply, "excluded") }
 
+data Listed is Json { id: Int, spare: Bool }
+
+// The ids of the lab's spares, as the manager sees them.
+pub fn spare_ids() -> List<Int> {
+  listed = json.decode<List<Listed>>(manager().get("/sessions").json_at("items"))
+  listed.filter(session => session.spare).map(session => session.id)
+}
+
 // How many places are open in each of the study's task orders.
 pub fn open_places(researcher: TestClient, study: Int) -> List<Int> {
   needs = researcher.get("/studies/{study}/needs")

@@ -4,6 +4,7 @@ import server/db { Tx }
 import ./access { Manager }
 import ./exposure { Clash, Exposure, Visit }
 import ./sessions { Session }
+import ./spares
 
 // Returns the volunteer's sessions, earliest first.
 fn load_visits(manager: Manager, edit tx: Tx, volunteer_id: Int) -> List<Visit> {
@@ -71,7 +72,7 @@ pub fn find_clash(manager: Manager, edit tx: Tx, volunteer_id: Int, booking_id: 
   exposure.clash(booking, visits, load_exposures(manager, edit tx, volunteer_id))
 }
 
-// The sessions that a change has just excluded. Each has reopened one place in its task order.
+// The sessions that a change has just excluded. Each that held a place has reopened it.
 pub data Recheck is Json { excluded: List<Session> }
 
 // Call this after any change that adds to what a volunteer has seen.
@@ -79,9 +80,11 @@ pub fn recheck(manager: Manager, edit tx: Tx, volunteer_id: Int) -> Recheck {
   claim if succeeds { find_spoiled(_, _, volunteer_id) returned _ }
 
   ids = find_spoiled(manager, edit tx, volunteer_id)
-  excluded = tx.execute_all<Session>(
-    "update {access.sessions(manager)} set excluded = true where id = any({ids}) returning *"
-  )
+  excluded = tx.execute_all<Session>("""
+    update {access.sessions(manager)} set excluded = true, spare = false
+    where id = any({ids}) returning *
+    """)
+  spares.fill(manager, edit tx, excluded.map(session => session.place()))
   Recheck { excluded: excluded.sorted_by(session => session.id.value) }
 }
 

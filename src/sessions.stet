@@ -11,7 +11,8 @@ import server/verbs { Verbs }
 import ./access { Login, Manager, Sessions }
 import ./fields { Paging }
 import ./history { Recheck }
-import ./places
+import ./places { Place }
+import ./spares
 import ./studies { Study }
 import ./volunteers
 
@@ -34,7 +35,10 @@ pub data Session is Json, Row {
   starts_at: Moment,
   attended: Bool,
   excluded: Bool,
+  spare: Bool,
 }
+
+pub fn Session.place(self) -> Place { Place { study_id: @study_id, task_order: @task_order } }
 
 // A code is 80 random bits, so it says nothing about its volunteer or their other codes.
 fn new_code() -> Text { codec.base32(Random.bytes(10)) }
@@ -131,4 +135,5 @@ fn record_attendance(manager: Manager, edit tx: Tx, id: Int, attendance: Attenda
 fn cancel_booking(manager: Manager, edit tx: Tx, id: Int) {
   booking = find_booking(manager, edit tx, id)
   tx.delete(access.sessions(manager), booking)
+  spares.fill(manager, edit tx, [booking.place()])
 }
