@@ -6,7 +6,7 @@ import server/idempotency_sql
 pub type Migrations {}
 
 // At startup the server runs any of these that it hasn't run before. To change a table, add a step
-// at the end, and never edit one that has run.
+// at the end, and never edit one that has run. So a rule here may be dropped further down.
 pub Migrations is db.Schema {
   steps = [
     // Another app has another id, so neither starts on the other's database. Only change it if you
@@ -85,7 +85,6 @@ pub Migrations is db.Schema {
         create index session_by_task_order on session (study_id, task_order)
         """,
     ),
-    // task_order_is_filled_exactly has replaced this.
     db_rules.always(
       "task_order_is_not_overfull",
       "task_order",
@@ -136,7 +135,6 @@ pub Migrations is db.Schema {
           on study_set using hash (picture_set_id)
         """,
     ),
-    // exclusion_follows_a_viewing has replaced this.
     db_rules.on_update(
       "exclusion_has_a_cause",
       "session",
@@ -183,7 +181,7 @@ pub Migrations is db.Schema {
           or not exists (select 1 from volunteer where volunteer.id = old.volunteer_id)
         """,
     ),
-    // With these, and exclusion_is_final, an exclusion can only reopen the place that was booked.
+    // With these, an exclusion can only reopen the place that was booked.
     // They also keep each code with the researcher who was given it.
     db_rules.on_update(
       "session_keeps_its_place_and_code",
@@ -332,5 +330,64 @@ pub Migrations is db.Schema {
       "session",
       "old.spare or old.excluded or not new.spare",
     ),
+    db_rules.drop("exclusion_is_final"),
+    // Earlier versions left some exclusions without a cause. This restores those sessions as
+    // spares, and then gives out the open places as src/spares does.
+    db.step(
+      "restore_sessions_that_nothing_spoils",
+      """
+        update session set excluded = false, spare = true
+        where excluded and not exists (
+          select 1 from study_set needed
+          where needed.study_id = session.study_id and needed.must_be_unfamiliar
+            and (exists (
+              select 1 from exposure seen
+              where seen.volunteer_id = session.volunteer_id
+                and seen.picture_set_id = needed.picture_set_id and seen.seen_at < session.starts_at
+            ) or array(
+              select shown.study_id from study_set shown
+              where shown.picture_set_id = needed.picture_set_id
+            ) && array(
+              select earlier.study_id from session earlier
+              where earlier.volunteer_id = session.volunteer_id and earlier.attended
+                and (earlier.starts_at, earlier.id) < (session.starts_at, session.id))));
+        update session set spare = false
+        where spare and id in (
+          select line.id from study join (
+            select id, study_id, row_number() over (
+              partition by study_id, task_order order by spare, not attended, id) as position
+            from session where not excluded) line on line.study_id = study.id
+          where line.position <= study.places_per_order)
+        """,
+    ),
+    // The whole exposure rule, which stops any route that forgets to recheck a volunteer. An
+    // exposure has no session's id, so it sorts after the sessions at its moment. Don't join
+    // anything by picture set here, or adding a study would recheck everyone who has seen its
+    // pictures.
+    db_rules.always(
+      "session_is_excluded_exactly_if_spoiled",
+      "volunteer",
+      """
+        not exists (
+          select 1 from (
+            select viewing.id, viewing.excluded,
+              viewing.must_be_unfamiliar and bool_or(viewing.attended) over (
+                partition by viewing.picture_set_id order by viewing.starts_at, viewing.id
+                rows between unbounded preceding and 1 preceding) as is_spoiled
+            from (
+              select session.id, session.starts_at, session.attended, session.excluded,
+                study_set.picture_set_id, study_set.must_be_unfamiliar
+              from session left join study_set on study_set.study_id = session.study_id
+              where session.volunteer_id = volunteer.id
+              union all
+              select null, exposure.seen_at, true, false, exposure.picture_set_id, false
+              from exposure where exposure.volunteer_id = volunteer.id) viewing) showing
+          group by showing.id, showing.excluded
+          having showing.excluded <> coalesce(bool_or(showing.is_spoiled), false))
+        """,
+    ),
+    db_rules.drop("no_spoiled_session_counts"),
+    db_rules.drop("no_session_counts_after_an_exposure"),
+    db_rules.drop("exclusion_follows_a_viewing"),
   ]
 }

@@ -10,6 +10,8 @@ import ./helpers {
 with scenarios
 with Keys, keys.KeyChecks = helpers.test_keys()
 
+const exposure_rule: Str = "session_is_excluded_exactly_if_spoiled"
+
 // A merge that doesn't recheck anything.
 fn bare_merge(kept: Int, duplicate: Int) -> List<sql.Statement> {
   [
@@ -49,22 +51,24 @@ test "the database refuses to count a spoiled session" {
     study = add_study(add_researcher("ann"), unfamiliar: [add_set("Faces")])
     for index, name in ["kim", "kimmy"] { _ = take_part(sign_up(name), study, day: index + 1) }
 
-    expect broken_rule(bare_merge(1, 2)) == "no_spoiled_session_counts"
-    expect broken_rule(bare_merge(2, 1)) == "no_spoiled_session_counts"
-    expect broken_rule([add_booking(1, "AB", "AGAIN")]) == "no_spoiled_session_counts"
+    expect broken_rule(bare_merge(1, 2)) == exposure_rule
+    expect broken_rule(bare_merge(2, 1)) == exposure_rule
+    expect broken_rule([add_booking(1, "AB", "AGAIN")]) == exposure_rule
 
     expect broken_rule(bare_merge(1, 2) + [exclude(2)]) is none
   })
 }
 
-test "the database refuses to undo an exclusion, even once the session is moved before its cause" {
+test "the database has an exclusion undone exactly when its cause is gone" {
   with_server(() => {
     study = add_study(add_researcher("ann"), unfamiliar: [add_set("Faces")])
     _ = (take_part(sign_up("kim"), study, day: 1), book(sign_up("kimmy"), study, day: 2))
     expect broken_rule(bare_merge(1, 2) + [exclude(2)]) is none
 
-    expect broken_rule(["update session set starts_at = '2020-01-01Z' where id = 2"]) is none
-    expect broken_rule(["update session set excluded = false"]) == "exclusion_is_final"
+    move: sql.Statement = "update session set starts_at = '2020-01-01Z' where id = 2"
+    restore: sql.Statement = "update session set excluded = false"
+    expect broken_rule([move]) == exposure_rule and broken_rule([restore]) == exposure_rule
+    expect broken_rule([move, restore]) is none
   })
 }
 
@@ -79,9 +83,10 @@ test "the database refuses to exclude a session whose test pictures hadn't been 
     good = take_part(kim, recall, day: 2)
     same_moment = take_part(kim, add_study(ann, also_shows: [faces]), day: 2)
     afterward = take_part(kim, add_study(ann, also_shows: [faces]), day: 3)
+    no_pictures = take_part(kim, add_study(ann), day: 4)
 
-    for session in [someone_elses, other_pictures, good, same_moment, afterward] {
-      expect broken_rule([exclude(session)]) == "exclusion_follows_a_viewing"
+    for session in [someone_elses, other_pictures, good, same_moment, afterward, no_pictures] {
+      expect broken_rule([exclude(session)]) == exposure_rule
     }
   })
 }
@@ -102,7 +107,7 @@ test "the database lets a booking spoil nothing until it has taken place" {
       merged + [mark_attended(both), exclude(both), exclude(last)],
       merged + [mark_attended(first), exclude(both), exclude(last)],
     ] {
-      expect broken_rule(changes) == "exclusion_follows_a_viewing"
+      expect broken_rule(changes) == exposure_rule
     }
 
     expect broken_rule(merged + [mark_attended(first), exclude(both)]) is none
@@ -129,7 +134,7 @@ test "the database has a session excluded if an exposure spoils it, and not othe
       (kim, faces, 3),
     ] {
       expect broken_rule([add_exposure(volunteer, set, day)]) is none
-      expect broken_rule([exclude(session)]) == "exclusion_follows_a_viewing"
+      expect broken_rule([exclude(session)]) == exposure_rule
     }
 
     for changes in [
@@ -137,7 +142,7 @@ test "the database has a session excluded if an exposure spoils it, and not othe
       bare_merge(kim, kimmy),
       [add_booking(kimmy, "BA", "NEW")],
     ] {
-      expect broken_rule(changes) == "no_session_counts_after_an_exposure"
+      expect broken_rule(changes) == exposure_rule
     }
 
     expect broken_rule(bare_merge(kim, kimmy) + [exclude(session)]) is none

@@ -69,49 +69,71 @@ fn Visit.comes_after(self, viewings: Map<Int, Moment>) -> Bool {
   @needs_unfamiliar.any(set => viewings.get(set) is some(first) and first < @starts_at)
 }
 
-// Returns the ids of the visits that still count, and have to be excluded.
+// The ids of the visits whose `excluded` is out of date.
+pub data Verdict { exclude: List<Int>, restore: List<Int> }
+
+spec fn ends_excluded(visit: Visit, verdict: Verdict) -> Bool {
+  verdict.exclude.has(visit.id) or (visit.excluded and not verdict.restore.has(visit.id))
+}
+
+// Picks the visits that count but are spoiled, and those that are excluded but aren't spoiled.
 //
 // Pictures that were seen spoil every later visit, even if the visit that showed them is excluded.
 // A booking may yet be missed, so it spoils nothing.
-pub fn spoiled(visits: [Visit], exposures: [Exposure]) -> List<Int> {
+pub fn judge(visits: [Visit], exposures: [Exposure]) -> Verdict {
   require is_history(visits)
 
   // The rule, exactly.
   claim every visit in visits {
-    result.has(visit.id)
+    result.exclude.has(visit.id)
       == (not visit.excluded
         and (is_exposed(visit, exposures) or any earlier in visits { spoils(earlier, visit) }))
   }
 
-  // It names no other session, and none whose place has been reopened already.
-  claim every id in result {
+  claim every visit in visits {
+    result.restore.has(visit.id)
+      == (visit.excluded
+        and not (is_exposed(visit, exposures) or any earlier in visits { spoils(earlier, visit) }))
+  }
+
+  // It names no other session. No place is reopened twice, and no session that has one loses it by
+  // being restored.
+  claim every id in result.exclude {
     any visit in visits { visit.id == id and not visit.excluded }
+  }
+
+  claim every id in result.restore {
+    any visit in visits { visit.id == id and visit.excluded }
   }
 
   // No study is left counting someone who had seen its test pictures.
   claim every visit in visits {
     every earlier in visits {
-      if earlier.attended and repeats(earlier, visit) { visit.excluded or result.has(visit.id) }
+      if earlier.attended and repeats(earlier, visit) { ends_excluded(visit, result) }
     }
   }
 
   claim every visit in visits {
-    if is_exposed(visit, exposures) { visit.excluded or result.has(visit.id) }
+    if is_exposed(visit, exposures) { ends_excluded(visit, result) }
   }
 
   // No session, booked or attended, is thrown away over pictures that nobody has shown yet.
   claim every visit in visits {
-    if result.has(visit.id) {
+    if ends_excluded(visit, result) {
       is_exposed(visit, exposures)
         or any earlier in visits { earlier.attended and repeats(earlier, visit) }
     }
   }
 
   viewings = first_viewings(exposures)
-  var ids = List<Int>(), seen = Set<Int>()
+  var exclude = List<Int>(), restore = List<Int>(), seen = Set<Int>()
   for at, visit in visits {
-    invariant every id in ids {
+    invariant every id in exclude {
       any i in 0..at { visits[i].id == id and not visits[i].excluded }
+    }
+
+    invariant every id in restore {
+      any i in 0..at { visits[i].id == id and visits[i].excluded }
     }
 
     invariant every set: Int {
@@ -119,19 +141,27 @@ pub fn spoiled(visits: [Visit], exposures: [Exposure]) -> List<Int> {
     }
 
     invariant every j in 0..at {
-      ids.has(visits[j].id)
+      exclude.has(visits[j].id)
         == (not visits[j].excluded
           and (is_exposed(visits[j], exposures) or any i in 0..j { spoils(visits[i], visits[j]) }))
+    }
+
+    invariant every j in 0..at {
+      restore.has(visits[j].id)
+        == (visits[j].excluded
+          and not (is_exposed(visits[j], exposures)
+            or any i in 0..j { spoils(visits[i], visits[j]) }))
     }
 
     is_spoiled = visit.comes_after(viewings) or visit.needs_unfamiliar.any(set => seen.has(set))
     prove is_spoiled
       == (is_exposed(visit, exposures) or any i in 0..at { spoils(visits[i], visit) })
-    if is_spoiled and not visit.excluded { ids.push(visit.id) }
+    if is_spoiled and not visit.excluded { exclude.push(visit.id) }
+    if visit.excluded and not is_spoiled { restore.push(visit.id) }
     if visit.attended { seen.extend(visit.shows) }
   }
 
-  ids
+  Verdict { exclude, restore }
 }
 
 // It's a booking that still counts. Claims use `stands`, so that a slip here can't hide in them.

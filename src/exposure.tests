@@ -13,7 +13,9 @@ fn rated(id: Int, sets: [Int]) -> Visit { Visit { ..attended(id, sets), needs_un
 
 fn excluded(take visit: Visit) -> Visit { Visit { ..visit, excluded: true } }
 
-expect spoiled([], []) == []
+fn spoiled(visits: [Visit], exposures: [Exposure]) -> List<Int> { judge(visits, exposures).exclude }
+
+expect judge([], []) == Verdict { exclude: [], restore: [] }
 
 test "every session after the first exposure is spoiled" {
   expect spoiled(
@@ -75,4 +77,12 @@ test "an exposure spoils what starts strictly after it, in whatever order it was
 
   expect clash(booked(2, [faces]), [booked(3, [faces])], [seen(faces, 1)]) == :already_exposed
   expect clash(booked(2, [faces]), [], [seen(faces, 2), seen(houses, 1)]) is none
+}
+
+test "an excluded session is restored only once nothing spoils it" {
+  later = excluded(attended(2, [faces, houses]))
+  expect judge([booked(1, [faces]), later], [seen(houses, 2)]).restore == [2]
+  expect judge([booked(1, [faces]), later], [seen(houses, 1)]).restore == []
+  expect judge([excluded(attended(1, [faces])), later], []).restore == [1]
+  expect judge([later, booked(3, [faces])], []) == Verdict { exclude: [3], restore: [2] }
 }

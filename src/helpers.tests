@@ -128,6 +128,8 @@ pub fn spare_ids() -> List<Int> {
   listed.filter(session => session.spare).map(session => session.id)
 }
 
+pub fn restored_by(reply: Reply) -> List<Int> { ids_in(reply, "restored") }
+
 // How many places are open in each of the study's task orders.
 pub fn open_places(researcher: TestClient, study: Int) -> List<Int> {
   needs = researcher.get("/studies/{study}/needs")

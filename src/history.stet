@@ -2,7 +2,7 @@
 import json { Json }
 import server/db { Tx }
 import ./access { Manager }
-import ./exposure { Clash, Exposure, Visit }
+import ./exposure { Clash, Exposure, Verdict, Visit }
 import ./sessions { Session }
 import ./spares
 
@@ -43,17 +43,17 @@ spec fn were_loaded(volunteer_id: Int, visits: [Visit], exposures: [Exposure]) -
     }
 }
 
-// Returns the ids of the volunteer's sessions that still count, but are spoiled.
-fn find_spoiled(manager: Manager, edit tx: Tx, volunteer_id: Int) -> List<Int> {
+// Says which of the volunteer's sessions have to be excluded, and which restored.
+fn find_verdict(manager: Manager, edit tx: Tx, volunteer_id: Int) -> Verdict {
   // The answer is the rule's own.
   claim if succeeds {
-    any exposure.spoiled(visits, exposures) returned ids {
-      were_loaded(volunteer_id, visits, exposures) and result == ids
+    any exposure.judge(visits, exposures) returned verdict {
+      were_loaded(volunteer_id, visits, exposures) and result == verdict
     }
   }
 
   visits = load_visits(manager, edit tx, volunteer_id)
-  exposure.spoiled(visits, load_exposures(manager, edit tx, volunteer_id))
+  exposure.judge(visits, load_exposures(manager, edit tx, volunteer_id))
 }
 
 // Says why the volunteer's booking, which has just been saved, has to be taken back, if it does.
@@ -72,24 +72,37 @@ pub fn find_clash(manager: Manager, edit tx: Tx, volunteer_id: Int, booking_id: 
   exposure.clash(booking, visits, load_exposures(manager, edit tx, volunteer_id))
 }
 
-// The sessions that a change has just excluded. Each that held a place has reopened it.
-pub data Recheck is Json { excluded: List<Session> }
+// The sessions that a change has just excluded or restored, in the order booked.
+pub data Recheck is Json { excluded: List<Session> = [], restored: List<Session> = [] }
 
-// Call this after any change that adds to what a volunteer has seen.
+// Call this after any change to what a volunteer has seen, or to when a session of theirs starts.
 pub fn recheck(manager: Manager, edit tx: Tx, volunteer_id: Int) -> Recheck {
-  claim if succeeds { find_spoiled(_, _, volunteer_id) returned _ }
+  claim if succeeds { find_verdict(_, _, volunteer_id) returned _ }
 
-  ids = find_spoiled(manager, edit tx, volunteer_id)
-  excluded = tx.execute_all<Session>("""
-    update {access.sessions(manager)} set excluded = true, spare = false
-    where id = any({ids}) returning *
+  Verdict { exclude, restore } = find_verdict(manager, edit tx, volunteer_id)
+  if exclude.is_empty() and restore.is_empty() { return Recheck {} }
+
+  // A restored session starts as a spare, so that it waits in the same line as the earlier ones.
+  changed = tx.execute_all<Session>("""
+    update {access.sessions(manager)}
+    set excluded = (id = any({exclude})), spare = (id = any({restore}))
+    where id = any({exclude + restore}) returning *
     """)
-  spares.fill(manager, edit tx, excluded.map(session => session.place()))
-  Recheck { excluded: excluded.sorted_by(session => session.id.value) }
+  spares.fill(manager, edit tx, changed.map(session => session.place()))
+  Recheck {
+    excluded: changed.filter(session => session.excluded).sorted_by(session => session.id.value),
+    restored: load_sessions(manager, edit tx, restore),
+  }
+}
+
+// Returns these sessions, in the order booked.
+fn load_sessions(manager: Manager, edit tx: Tx, ids: [Int]) -> List<Session> {
+  if ids.is_empty() { return [] }
+  tx.all<Session>("select * from {access.sessions(manager)} where id = any({ids}) order by id")
 }
 
 // Returns the volunteer's bookings that an earlier booking of theirs will spoil, if it takes place.
 pub fn find_at_risk(manager: Manager, edit tx: Tx, volunteer_id: Int) -> List<Session> {
   ids = exposure.at_risk(load_visits(manager, edit tx, volunteer_id))
-  tx.all<Session>("select * from {access.sessions(manager)} where id = any({ids}) order by id")
+  load_sessions(manager, edit tx, ids)
 }

@@ -6,8 +6,8 @@ import server/test_db
 import ./database { Migrations }
 import ./main
 import ./helpers {
-  add_researcher, add_set, add_study, attend, book, erase, excluded_by, manager, sign_up, statuses,
-  take_part, with_server,
+  add_researcher, add_set, add_study, attend, book, erase, excluded_by, manager, merge, open_places,
+  restored_by, sign_up, spare_ids, statuses, take_part, with_server,
 }
 
 with scenarios
@@ -48,8 +48,39 @@ test "a session that took place early spoils the one that it overtook" {
   })
 }
 
+test "an excluded booking that really started before what spoiled it is restored" {
+  with_server(() => {
+    (ann, kim, kimmy, faces) =
+      (add_researcher("ann"), sign_up("kim"), sign_up("kimmy"), add_set("Faces"))
+    recall = add_study(ann, unfamiliar: [faces], places: 1)
+    names = add_study(ann, unfamiliar: [faces], places: 1)
+    (in_recall, in_names) =
+      (take_part(kim, recall, day: 2), book(kimmy, names, day: 9).int_at("id"))
+    expect excluded_by(merge(kim, kimmy)) == [in_names]
+
+    reply = attend(in_names, day: 1)
+    expect excluded_by(reply) == [in_recall] and restored_by(reply) == [in_names]
+    expect reply.json_at("restored") == manager().get("/sessions?study_id={names}").json_at("items")
+    expect open_places(ann, recall) == [1, 1] and open_places(ann, names) == [0, 1]
+  })
+}
+
+test "a restored session takes the place that the same request reopens" {
+  with_server(() => {
+    (ann, kim, kimmy) = (add_researcher("ann"), sign_up("kim"), sign_up("kimmy"))
+    study = add_study(ann, unfamiliar: [add_set("Faces")], orders: ["AB"])
+    (first, second) = (take_part(kim, study, day: 2), book(kimmy, study, day: 9).int_at("id"))
+    expect excluded_by(merge(kim, kimmy)) == [second]
+    expect book(sign_up("lee"), study, day: 9).status() == 201
+
+    reply = attend(second, day: 1)
+    expect excluded_by(reply) == [first] and restored_by(reply) == [second]
+    expect spare_ids() == [] and open_places(ann, study) == [0]
+  })
+}
+
 // The old version merged volunteer 2 into 1, and excluded session 2 because of booking 1.
-test "an upgrade keeps an exclusion that a booking caused, and doesn't know an id merged before it" {
+test "an upgrade lifts an exclusion that a booking caused, and doesn't know an id merged before it" {
   test_db.run(
     main.main,
     Migrations.steps[..24],
@@ -67,12 +98,46 @@ test "an upgrade keeps an exclusion that a booking caused, and doesn't know an i
         """,
     ],
     () => {
+      expect statuses(manager(), 1) == ["booked", "booked"]
       expect manager().delete("/sessions/1").status() == 204
       expect excluded_by(attend(2, day: 9)) == []
-      expect statuses(manager(), 1) == ["excluded"]
+      expect statuses(manager(), 1) == ["attended"]
 
       expect manager().get("/volunteers/1").json_at("exposures") == "[]"
       expect erase(2).status() == 404 and erase(1).status() == 200
+    },
+  )
+}
+
+// Each volunteer has one session in AB, which has three places, and only 1's isn't excluded. 2's is
+// spoiled by an exposure, and 3's by an attendance in BA. Nothing spoils the others, nor 4's in BA.
+test "an upgrade gives the open places to the sessions that it restores, attended ones first" {
+  test_db.run(
+    main.main,
+    Migrations.steps[..31],
+    inserts: [
+      """
+        insert into picture_set values (1, 'Faces', 'faces');
+        insert into study values (1, 1, 'Recall', 3);
+        insert into study_set values (1, 1, true);
+        insert into task_order values (1, 'AB', 0), (1, 'BA', 1);
+        insert into volunteer select generate_series(1, 6);
+        insert into exposure values (1, 2, 1, '2027-01-02Z'), (2, 4, 1, '2027-01-09Z');
+        insert into session values
+          (2, 2, 1, 'AB', 'B', '2027-01-09Z', true, true),
+          (3, 3, 1, 'AB', 'C', '2027-01-09Z', true, true),
+          (4, 4, 1, 'AB', 'D', '2027-01-09Z', false, true),
+          (5, 5, 1, 'AB', 'E', '2027-01-02Z', false, true),
+          (6, 6, 1, 'AB', 'F', '2027-01-09Z', true, true),
+          (7, 1, 1, 'AB', 'A', '2027-01-09Z', false, false),
+          (8, 3, 1, 'BA', 'G', '2027-01-02Z', true, false),
+          (9, 4, 1, 'BA', 'H', '2027-01-09Z', false, true)
+        """,
+    ],
+    () => {
+      expect spare_ids() == [5] and open_places(manager(), 1) == [0, 1]
+      expect statuses(manager(), 1)
+        == ["attended", "attended", "booked", "booked", "booked", "excluded", "excluded", "spare"]
     },
   )
 }

@@ -3,10 +3,10 @@
 // sessions, and keeps a tally of each task order's open places.
 import json { Json }
 import random { Rng }
-import server/scenarios { TestClient }
+import server/scenarios { Reply, TestClient }
 import ./helpers {
-  add_researcher, add_set, add_study, excluded_by, ids_in, manager, open_places, sign_up,
-  with_server,
+  add_researcher, add_set, add_study, excluded_by, ids_in, manager, open_places, restored_by,
+  sign_up, with_server,
 }
 
 with scenarios
@@ -45,11 +45,16 @@ data ModelSession {
   code: Text = "",
   attended: Bool = false,
   excluded: Bool = false,
+  spare: Bool = false,
 }
 
 fn ModelSession.status(self) -> Text {
-  if @excluded { "excluded" } else if @attended { "attended" } else { "booked" }
+  if @excluded { return "excluded" }
+  if @spare { "spare" } else if @attended { "attended" } else { "booked" }
 }
+
+fn ModelSession.holds_place(self) -> Bool { not @excluded and not @spare }
+fn ModelSession.is_booking_that_counts(self) -> Bool { not @excluded and not @attended }
 
 data ModelSignUp { person: Int, signed_up_as: Int, address: Text }
 data ModelExposure { id: Int, person: Int, set: Int, day: Int }
@@ -87,30 +92,55 @@ fn Lab.is_spoiled(self, session: ModelSession) -> Bool {
       and @studies[session.study].unfamiliar.has(seen.set)
   })
 
-  not session.excluded and (by_session or by_exposure)
+  by_session or by_exposure
 }
 
 fn Lab.is_at_risk(self, session: ModelSession) -> Bool {
-  session.status() == "booked"
-    and @sessions.any(first => first.status() == "booked" and @repeats(first, session))
+  session.is_booking_that_counts()
+    and @sessions.any(first => first.is_booking_that_counts() and @repeats(first, session))
 }
 
 fn Lab.reopen(edit self, session: ModelSession) {
-  if not session.excluded { @studies[session.study].open[session.order] += 1 }
+  if session.holds_place() { @studies[session.study].open[session.order] += 1 }
 }
 
-// Excludes the earliest spoiled session until none is left, and returns their ids.
-fn Lab.recheck(edit self) -> List<Int> {
-  var ids = List<Int>()
-  loop {
-    spoiled = @sessions.filter(session => @is_spoiled(session))
-    next = spoiled.min_by(session => (session.day, session.id)) else return ids.sorted()
-    @reopen(next)
+// Offers a place to each attended spare, and then to each spare booking, in the order booked.
+fn Lab.seat_spares(edit self) {
+  for attended in [true, false] {
     for edit session in @sessions {
-      if session.id == next.id { session.excluded = true }
+      edit open = @studies[session.study].open[session.order]
+      if session.spare and session.attended == attended and open > 0 {
+        session.spare = false
+        open -= 1
+      }
     }
+  }
+}
 
-    ids.push(next.id)
+// Goes over every session in the lab, and returns the ids of those that it excludes and restores.
+fn Lab.recheck(edit self) -> (List<Int>, List<Int>) {
+  var excluded = List<Int>(), restored = List<Int>()
+  for index, session in copy @sessions {
+    if @is_spoiled(session) and not session.excluded {
+      @reopen(session)
+      @sessions[index] = ModelSession { ..copy session, excluded: true, spare: false }
+      excluded.push(session.id)
+    } else if session.excluded and not @is_spoiled(session) {
+      @sessions[index] = ModelSession { ..copy session, excluded: false, spare: true }
+      restored.push(session.id)
+    }
+  }
+
+  @seat_spares()
+  (excluded, restored)
+}
+
+// The reply lists what the model's own recheck changes, and says which of those are spares.
+fn Lab.compare_changes(edit self, reply: Reply) {
+  expect @recheck() == (excluded_by(reply), restored_by(reply))
+  for at, id in restored_by(reply) {
+    is_spare = @sessions.any(session => session.id == id and session.spare)
+    expect reply.json_at("restored.{at}.spare") == "{is_spare}"
   }
 }
 
@@ -136,7 +166,7 @@ fn Lab.book(edit self, person: Int, study: Int, day: Int) {
     expect reply.text_at("code") == "study_full"
   } else if @is_spoiled(booking) or @is_at_risk(booking) {
     expect reply.text_at("code") == "already_exposed"
-  } else if @sessions.any(other => other.status() == "booked" and @repeats(booking, other)) {
+  } else if @sessions.any(other => other.is_booking_that_counts() and @repeats(booking, other)) {
     expect reply.text_at("code") == "would_spoil"
   } else {
     expect reply.text_at("task_order") == @studies[study].orders[order]
@@ -154,14 +184,14 @@ fn Lab.attend(edit self, index: Int, day: Int) {
 
   @sessions[index].attended = true
   @sessions[index].day = day
-  expect excluded_by(reply) == @recheck()
+  @compare_changes(reply)
 }
 
 fn Lab.expose(edit self, person: Int, set: Int, day: Int) {
   reply = helpers.expose(person, set, day)
   expect reply.status() == 201
   @exposures.push(ModelExposure { id: reply.int_at("id"), person, set, day })
-  expect excluded_by(reply) == @recheck()
+  expect @recheck() == (excluded_by(reply), [])
 }
 
 fn Lab.cancel(edit self, index: Int) {
@@ -169,6 +199,7 @@ fn Lab.cancel(edit self, index: Int) {
   expect manager().delete("/sessions/{session.id}").status()
     == if session.attended { 409 } else { 204 }
   if not session.attended { @reopen(@sessions.remove(index)) }
+  @seat_spares()
 }
 
 fn Lab.merge(edit self, kept: Int, duplicate: Int) {
@@ -187,7 +218,7 @@ fn Lab.merge(edit self, kept: Int, duplicate: Int) {
   @people.retain(person => person != duplicate)
   @retired_ids.push(duplicate)
   reply = helpers.merge(kept, duplicate)
-  expect excluded_by(reply) == @recheck()
+  expect @recheck() == (excluded_by(reply), [])
   at_risk = @sessions.filter(session => session.person == kept and @is_at_risk(session))
   expect ids_in(reply, "at_risk") == at_risk.map(session => session.id)
   @erase_retired_ids()
@@ -201,7 +232,7 @@ fn Lab.erase(edit self, leaver: Int) {
     (reply.int_at("reopened.{i}.study_id"), reply.text_at("reopened.{i}.task_order"))
   })
 
-  held = theirs.filter(session => not session.excluded)
+  held = theirs.filter(session => session.holds_place())
   expect reopened == held.map(session => (@studies[session.study].id, @order_of(session))).sorted()
   for session in theirs {
     @reopen(session)
@@ -209,6 +240,7 @@ fn Lab.erase(edit self, leaver: Int) {
   }
 
   @sessions.retain(session => session.person != leaver)
+  @seat_spares()
   @sign_ups.retain(entry => entry.person != leaver)
   @exposures.retain(seen => seen.person != leaver)
   @people.retain(person => person != leaver)
