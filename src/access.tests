@@ -69,8 +69,8 @@ test "no route shows a researcher an identity, or another researcher's study" {
   ])
 }
 
-// The test above can't run its queries around these two, since each works only once.
-test "a researcher who tries to cancel a session or record its attendance changes and learns nothing" {
+// The test above can't run its queries around these, since most work only once.
+test "a researcher who tries to cancel a session or set its attendance changes and learns nothing" {
   with_server(() => {
     (ann, kim, lee) = (add_researcher("ann"), sign_up("kim"), sign_up("lee"))
     (anns, bos) = (add_study(ann), add_study(add_researcher("bo")))
@@ -86,7 +86,13 @@ test "a researcher who tries to cancel a session or record its attendance change
     no_such_session = ann.delete("/sessions/99")
 
     for id in bookings + attended {
-      for reply in [ann.delete("/sessions/{id}"), ann.post("/sessions/{id}/attendance", body)] {
+      attendance = "/sessions/{id}/attendance"
+      for reply in [
+        ann.delete("/sessions/{id}"),
+        ann.post(attendance, body),
+        ann.put(attendance, body),
+        ann.delete(attendance),
+      ] {
         expect reply.status() == 403 and reply.body == no_such_session.body
         expect secrets.all(secret => secret is some(text) and not reply.contains(text))
         expect never_changes().map(query => test_db.rows(query)) == stored
@@ -96,5 +102,7 @@ test "a researcher who tries to cancel a session or record its attendance change
     // The same requests work for the manager.
     expect manager().delete("/sessions/{bookings[0]}").status() == 204
     expect manager().post("/sessions/{bookings[1]}/attendance", body).status() == 200
+    expect manager().put("/sessions/{attended[0]}/attendance", body).status() == 200
+    expect manager().delete("/sessions/{attended[1]}/attendance").status() == 200
   })
 }

@@ -389,5 +389,11 @@ pub Migrations is db.Schema {
     db_rules.drop("no_spoiled_session_counts"),
     db_rules.drop("no_session_counts_after_an_exposure"),
     db_rules.drop("exclusion_follows_a_viewing"),
+    db_rules.on_update(
+      "attendance_is_taken_back_at_its_time",
+      "session",
+      "new.attended or not old.attended or new.starts_at = old.starts_at",
+    ),
+    db_rules.drop("attendance_is_final"),
   ]
 }

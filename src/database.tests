@@ -176,15 +176,17 @@ test "the database lets an exposure move only in a merge, and go only with its v
   })
 }
 
-test "the database refuses to change a recorded attendance" {
+test "the database has an attendance taken back at its recorded time" {
   with_server(() => {
     id = book(sign_up("kim"), add_study(add_researcher("ann")), day: 1).int_at("id")
     moved: sql.Statement = "update session set starts_at = starts_at + interval '1 microsecond'"
     expect broken_rule([moved]) is none
 
     expect attend(id, day: 1).status() == 200
-    expect broken_rule([moved]) == "attendance_is_final"
-    expect broken_rule(["update session set attended = false"]) == "attendance_is_final"
+    expect broken_rule([moved]) is none
+    expect broken_rule(["update session set attended = false, starts_at = now()"])
+      == "attendance_is_taken_back_at_its_time"
+    expect broken_rule(["update session set attended = false"]) is none
   })
 }
 

@@ -99,6 +99,13 @@ pub fn attend(session: Int, day: Int) -> Reply {
   manager().post("/sessions/{session}/attendance", body)
 }
 
+pub fn redate(session: Int, day: Int) -> Reply {
+  body = json.object().put("started_at", start_of(day)).finish()
+  manager().put("/sessions/{session}/attendance", body)
+}
+
+pub fn take_back(session: Int) -> Reply { manager().delete("/sessions/{session}/attendance") }
+
 // Books a session and records that it took place. Returns its id.
 pub fn take_part(volunteer: Int, study: Int, day: Int) -> Int {
   id = book(volunteer, study, day).int_at("id")
@@ -129,6 +136,14 @@ pub fn spare_ids() -> List<Int> {
 }
 
 pub fn restored_by(reply: Reply) -> List<Int> { ids_in(reply, "restored") }
+
+// The ids in a correction's `excluded`, `restored` and `at_risk`.
+pub fn outcome(reply: Reply) -> (List<Int>, List<Int>, List<Int>) {
+  expect reply.status() == 200
+  (excluded_by(reply), restored_by(reply), ids_in(reply, "at_risk"))
+}
+
+pub fn refusal_in(reply: Reply) -> (Int, Text) { (reply.status(), reply.text_at("code")) }
 
 // How many places are open in each of the study's task orders.
 pub fn open_places(researcher: TestClient, study: Int) -> List<Int> {

@@ -106,3 +106,20 @@ pub fn find_at_risk(manager: Manager, edit tx: Tx, volunteer_id: Int) -> List<Se
   ids = exposure.at_risk(load_visits(manager, edit tx, volunteer_id))
   load_sessions(manager, edit tx, ids)
 }
+
+pub data Corrected is Json {
+  excluded: List<Session>,
+  restored: List<Session>,
+  at_risk: List<Session>,
+}
+
+// Every correction ends with this, which also makes its reply.
+pub fn finish_correction(manager: Manager, edit tx: Tx, volunteer_id: Int) -> Corrected {
+  claim if succeeds { recheck(_, _, volunteer_id) returned _ }
+
+  // Whether a booking is at risk depends on what the recheck has excluded and restored.
+  claim before find_at_risk(_, _, whose) { whose == volunteer_id and recheck returned _ }
+
+  Recheck { excluded, restored } = recheck(manager, edit tx, volunteer_id)
+  Corrected { excluded, restored, at_risk: find_at_risk(manager, edit tx, volunteer_id) }
+}

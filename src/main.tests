@@ -187,6 +187,25 @@ fn Lab.attend(edit self, index: Int, day: Int) {
   @compare_changes(reply)
 }
 
+fn Lab.compare_correction(edit self, reply: Reply, people: [Int]) {
+  @compare_changes(reply)
+  at_risk = @sessions.filter(session => people.has(session.person) and @is_at_risk(session))
+  expect ids_in(reply, "at_risk") == at_risk.map(session => session.id)
+}
+
+// Changes an attendance to this day, or with none takes it back.
+fn Lab.correct_attendance(edit self, index: Int, day: Int?) {
+  ModelSession { id, person, attended, .. } = @sessions[index]
+  reply = if day is some(new) { helpers.redate(id, new) } else { helpers.take_back(id) }
+  if not attended {
+    expect helpers.refusal_in(reply) == (409, "not_attended")
+    return
+  }
+
+  if day is some(new) { @sessions[index].day = new } else { @sessions[index].attended = false }
+  @compare_correction(reply, [person])
+}
+
 fn Lab.expose(edit self, person: Int, set: Int, day: Int) {
   reply = helpers.expose(person, set, day)
   expect reply.status() == 201
@@ -252,12 +271,14 @@ fn Lab.erase(edit self, leaver: Int) {
 fn Lab.take_step(edit self, edit rng: Rng) {
   rng.shuffle(edit @people)
   (person, other, day) = (@people[0], @people[1], 1 + rng.below(4))
-  match rng.below(18) {
+  match rng.below(22) {
     0 => @erase(person)
     1..=3 => @merge(person, other)
     4 if not @sessions.is_empty() => @cancel(rng.below(@sessions.size))
     5..=8 if not @sessions.is_empty() => @attend(rng.below(@sessions.size), day)
     9..=10 => @expose(person, @sets[rng.below(@sets.size)], day)
+    11..=12 if not @sessions.is_empty() => @correct_attendance(rng.below(@sessions.size), day)
+    13..=14 if not @sessions.is_empty() => @correct_attendance(rng.below(@sessions.size), none)
     else => @book(person, rng.below(@studies.size), day)
   }
 }
@@ -340,7 +361,7 @@ test "the server agrees with a plain model of the lab" (seed: u64) {
     lab.add_study(bo, unfamiliar: [houses], also_shows: [], orders: ["C", "A", "D", "B"], places: 2)
     lab.add_study(ann, unfamiliar: [], also_shows: [faces], orders: ["BA", "AB"], places: 3)
 
-    for step in 0..56 {
+    for step in 0..68 {
       while lab.people.size < 4 { lab.sign_up("v{step}-{lab.people.size}") }
       lab.take_step(edit rng)
       lab.compare_studies()

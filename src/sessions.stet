@@ -10,7 +10,7 @@ import server/row_ids { Id }
 import server/verbs { Verbs }
 import ./access { Login, Manager, Sessions }
 import ./fields { Paging }
-import ./history { Recheck }
+import ./history { Corrected, Recheck }
 import ./places { Place }
 import ./spares
 import ./studies { Study }
@@ -22,6 +22,8 @@ pub fn add_routes(edit router: http.Router<Login>) {
   router.change("POST /sessions", book_session)
   router.read("GET /sessions", list_sessions)
   router.change("POST /sessions/:id/attendance", record_attendance)
+  router.change("PUT /sessions/:id/attendance", change_attendance)
+  router.change("DELETE /sessions/:id/attendance", take_back_attendance)
   router.change("DELETE /sessions/:id", cancel_booking)
 }
 
@@ -100,7 +102,8 @@ fn list_sessions(manager: Manager, filter: Filter, paging: Paging) -> Page<Sessi
   db.page<Session>(rows, "id", paging.page())
 }
 
-// A session that took place is never changed or canceled, since its pictures can't be unseen.
+// A session that took place can't be canceled or attended again, since its pictures can't be
+// unseen.
 fn find_booking(manager: Manager, edit tx: Tx, id: Int) -> Session {
   session = error.found(tx.find<Session>(access.sessions(manager), id))
   if session.attended {
@@ -130,6 +133,43 @@ fn record_attendance(manager: Manager, edit tx: Tx, id: Int, attendance: Attenda
     where id = {id}
     """)
   history.recheck(manager, edit tx, booking.volunteer_id)
+}
+
+fn find_attended(manager: Manager, edit tx: Tx, id: Int) -> Session {
+  session = error.found(tx.find<Session>(access.sessions(manager), id))
+  if not session.attended {
+    fail error.conflict("That session is only a booking.", code: "not_attended")
+  }
+
+  session
+}
+
+fn change_attendance(manager: Manager, edit tx: Tx, id: Int, attendance: Attendance) -> Corrected {
+  claim if succeeds { has_rechecked_whoever_attended(id) }
+  claim before Tx.must_change(_, _) { history.finish_correction never called }
+
+  session = find_attended(manager, edit tx, id)
+  fields.check_has_come(attendance.started_at)
+  tx.must_change(
+    "update {access.sessions(manager)} set starts_at = {attendance.started_at} where id = {id}"
+  )
+  history.finish_correction(manager, edit tx, session.volunteer_id)
+}
+
+// The session is then a booking for the time that was recorded.
+fn take_back_attendance(manager: Manager, edit tx: Tx, id: Int) -> Corrected {
+  claim if succeeds { has_rechecked_whoever_attended(id) }
+  claim before Tx.must_change(_, _) { history.finish_correction never called }
+
+  session = find_attended(manager, edit tx, id)
+  tx.must_change("update {access.sessions(manager)} set attended = false where id = {id}")
+  history.finish_correction(manager, edit tx, session.volunteer_id)
+}
+
+spec fn has_rechecked_whoever_attended(id: Int) -> Bool {
+  any find_attended(_, _, found) returned session {
+    found == id and history.finish_correction(_, _, session.volunteer_id) returned _
+  }
 }
 
 fn cancel_booking(manager: Manager, edit tx: Tx, id: Int) {

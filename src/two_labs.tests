@@ -53,6 +53,8 @@ const managers_writes: [Str] = [
   "DELETE /volunteers/:id",
   "POST /sessions",
   "POST /sessions/:id/attendance",
+  "PUT /sessions/:id/attendance",
+  "DELETE /sessions/:id/attendance",
   "DELETE /sessions/:id",
 ]
 
