@@ -211,7 +211,7 @@ pub fn former_ids(manager: Manager) -> sql.Writable<FormerIds, sql.Everyone> {
 pub type Exposures {}
 Exposures is tables.Unowned { name = "exposure" }
 
-// A reply that has an exposure's `Id` isn't repeated to a retry once that has been erased.
+// A reply that has an exposure's `Id` isn't repeated to a retry once that has been deleted.
 pub Exposures is row_ids.Table {
   Key = Int
   fn column() -> row_ids.Column { Exposures.whole().ids_in("id") }

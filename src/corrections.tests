@@ -2,8 +2,9 @@
 import keys
 import server/scenarios { TestClient }
 import ./helpers {
-  add_researcher, add_set, add_study, book, excluded_by, manager, merge, open_places, outcome,
-  redate, refusal_in, sign_up, statuses, take_back, take_part, with_server,
+  add_researcher, add_set, add_study, book, excluded_by, expose, ids_in, manager, merge,
+  open_places, outcome, redate, refusal_in, remove_exposure, sign_up, spare_ids, statuses,
+  take_back, take_part, with_server,
 }
 
 with scenarios
@@ -70,5 +71,49 @@ test "correcting an attendance needs a session that took place, and a time that 
     expect refusal_in(take_back(booking)) == (409, "not_attended")
     expect refusal_in(redate(in_recall, day: 61)) == (400, "in_the_future")
     expect manager().get("/sessions").body == before
+  })
+}
+
+test "restored sessions wait in their own task order, and an attended one goes first" {
+  with_server(() => {
+    ann = new_lab()
+    booked = book(1, recall, day: 9).int_at("id")
+    first = expose(1, faces, day: 2)
+    attended = take_part(2, recall, day: 9)
+    second = expose(2, faces, day: 2)
+    expect excluded_by(first) == [booked] and excluded_by(second) == [attended]
+    holder = book(3, recall, day: 9).int_at("id")
+
+    expect outcome(remove_exposure(1, first.int_at("id"))) == ([], [booked], [])
+    expect outcome(remove_exposure(2, second.int_at("id"))) == ([], [attended], [])
+    expect spare_ids() == [booked, attended] and open_places(ann, recall) == [0, 1]
+    expect refusal_in(book(1, recall, day: 16)) == (409, "already_in_study")
+
+    expect manager().delete("/sessions/{holder}").status() == 204
+    expect spare_ids() == [booked] and statuses(ann, recall) == ["attended", "spare"]
+  })
+}
+
+test "a session stays excluded until the last thing that spoils it is gone" {
+  with_server(() => {
+    _ = lab_after_a_merge()
+    seen = [3, 4].map(day => expose(1, faces, day).int_at("id"))
+    expect outcome(remove_exposure(1, seen[0])) == ([], [], [])
+    expect outcome(take_back(in_recall)) == ([], [], [])
+    expect outcome(remove_exposure(1, seen[1])) == ([], [in_names], [])
+  })
+}
+
+test "an exposure is removed once, and only under its own volunteer" {
+  with_server(() => {
+    _ = new_lab()
+    seen = expose(1, faces, day: 2).int_at("id")
+    for (volunteer, exposure) in [(2, seen), (99, seen), (1, 99)] {
+      expect remove_exposure(volunteer, exposure).status() == 404
+    }
+
+    expect ids_in(manager().get("/volunteers/1"), "exposures") == [seen]
+    expect [1, 2].map(_ => remove_exposure(1, seen).status()) == [200, 404]
+    expect ids_in(manager().get("/volunteers/1"), "exposures") == []
   })
 }

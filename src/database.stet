@@ -395,5 +395,12 @@ pub Migrations is db.Schema {
       "new.attended or not old.attended or new.starts_at = old.starts_at",
     ),
     db_rules.drop("attendance_is_final"),
+    // A manager may remove an exposure, but a merge mustn't lose one.
+    db_rules.on_delete(
+      "merge_keeps_exposures",
+      "exposure",
+      "not exists (select 1 from former_id where former_id.id = old.volunteer_id)",
+    ),
+    db_rules.drop("exposure_goes_with_its_volunteer"),
   ]
 }

@@ -146,10 +146,11 @@ test "the database has a session excluded if an exposure spoils it, and not othe
     }
 
     expect broken_rule(bare_merge(kim, kimmy) + [exclude(session)]) is none
+    expect broken_rule(["delete from exposure"]) == exposure_rule
   })
 }
 
-test "the database lets an exposure move only in a merge, and go only with its volunteer" {
+test "the database lets an exposure move only in a merge, which can't drop it" {
   with_server(() => {
     _ = (add_set("Faces"), add_set("Houses"), sign_up("kim"), sign_up("kimmy"))
     expect broken_rule([add_exposure(volunteer: 2, set: 1, day: 1)]) is none
@@ -166,8 +167,7 @@ test "the database lets an exposure move only in a merge, and go only with its v
 
     expect broken_rule(["update exposure set volunteer_id = 1"]) == "exposure_is_final"
     drop: List<sql.Statement> = ["delete from exposure"]
-    expect broken_rule(drop) == "exposure_goes_with_its_volunteer"
-    expect broken_rule(drop + bare_merge(1, 2)) == "exposure_goes_with_its_volunteer"
+    expect broken_rule(drop + bare_merge(1, 2)) == "merge_keeps_exposures"
 
     expect broken_rule(bare_merge(1, 2)) is none
     expect broken_rule(

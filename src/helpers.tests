@@ -119,6 +119,10 @@ pub fn expose(volunteer: Int, set: Int, day: Int, client: TestClient? = none) ->
   (client else manager()).post("/volunteers/{volunteer}/exposures", body)
 }
 
+pub fn remove_exposure(volunteer: Int, exposure: Int) -> Reply {
+  manager().delete("/volunteers/{volunteer}/exposures/{exposure}")
+}
+
 // The ids of the items in one of a reply's lists.
 pub fn ids_in(reply: Reply, list: Str) -> List<Int> {
   List.filled_by(reply.int_at("{list}.size"), i => reply.int_at("{list}.{i}.id"))

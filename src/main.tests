@@ -213,6 +213,11 @@ fn Lab.expose(edit self, person: Int, set: Int, day: Int) {
   expect @recheck() == (excluded_by(reply), [])
 }
 
+fn Lab.remove_exposure(edit self, index: Int) {
+  seen = @exposures.remove(index)
+  @compare_correction(helpers.remove_exposure(seen.person, seen.id), [seen.person])
+}
+
 fn Lab.cancel(edit self, index: Int) {
   session = @sessions[index]
   expect manager().delete("/sessions/{session.id}").status()
@@ -271,7 +276,7 @@ fn Lab.erase(edit self, leaver: Int) {
 fn Lab.take_step(edit self, edit rng: Rng) {
   rng.shuffle(edit @people)
   (person, other, day) = (@people[0], @people[1], 1 + rng.below(4))
-  match rng.below(22) {
+  match rng.below(24) {
     0 => @erase(person)
     1..=3 => @merge(person, other)
     4 if not @sessions.is_empty() => @cancel(rng.below(@sessions.size))
@@ -279,6 +284,7 @@ fn Lab.take_step(edit self, edit rng: Rng) {
     9..=10 => @expose(person, @sets[rng.below(@sets.size)], day)
     11..=12 if not @sessions.is_empty() => @correct_attendance(rng.below(@sessions.size), day)
     13..=14 if not @sessions.is_empty() => @correct_attendance(rng.below(@sessions.size), none)
+    15..=16 if not @exposures.is_empty() => @remove_exposure(rng.below(@exposures.size))
     else => @book(person, rng.below(@studies.size), day)
   }
 }
@@ -361,7 +367,7 @@ test "the server agrees with a plain model of the lab" (seed: u64) {
     lab.add_study(bo, unfamiliar: [houses], also_shows: [], orders: ["C", "A", "D", "B"], places: 2)
     lab.add_study(ann, unfamiliar: [], also_shows: [faces], orders: ["BA", "AB"], places: 3)
 
-    for step in 0..68 {
+    for step in 0..74 {
       while lab.people.size < 4 { lab.sign_up("v{step}-{lab.people.size}") }
       lab.take_step(edit rng)
       lab.compare_studies()

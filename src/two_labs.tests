@@ -50,6 +50,7 @@ const managers_writes: [Str] = [
   "POST /volunteers",
   "POST /volunteers/:id/merge",
   "POST /volunteers/:id/exposures",
+  "DELETE /volunteers/:id/exposures/:exposure_id",
   "DELETE /volunteers/:id",
   "POST /sessions",
   "POST /sessions/:id/attendance",

@@ -1,4 +1,5 @@
-// A manager records an exposure: a volunteer has seen a picture set, outside any recorded session.
+// A manager records or removes an exposure: a viewing of a picture set, outside any recorded
+// session.
 import json { Json }
 import server/db { Tx }
 import server/http { Created }
@@ -7,7 +8,7 @@ import server/row_ids { Id }
 import server/verbs { Verbs }
 import ./access { Exposures, Login, Manager }
 import ./fields
-import ./history
+import ./history { Corrected }
 import ./picture_sets
 import ./sessions { Session }
 import ./volunteers
@@ -16,6 +17,7 @@ pub fn add_routes(edit router: http.Router<Login>) {
   claim before http.Router.adds(_, route, _) { route.entry is :staff }
 
   router.change("POST /volunteers/:id/exposures", record_exposure)
+  router.change("DELETE /volunteers/:id/exposures/:exposure_id", remove_exposure)
 }
 
 data Viewing is Json { picture_set_id: Int, seen_at: Moment }
@@ -36,4 +38,15 @@ fn record_exposure(manager: Manager, edit tx: Tx, id: Int, viewing: Viewing) -> 
     values ({id}, {picture_set_id}, {seen_at}) returning id
     """))
   Created(Recorded { id: added, excluded: history.recheck(manager, edit tx, id).excluded })
+}
+
+// Someone else's exposure gets 404, as an unknown one does.
+fn remove_exposure(manager: Manager, edit tx: Tx, id: Int, exposure_id: Int) -> Corrected {
+  claim if succeeds { history.finish_correction(_, _, id) returned _ }
+  claim before Tx.must_change(_, _) { history.finish_correction never called }
+
+  tx.must_change(
+    "delete from {access.exposures(manager)} where id = {exposure_id} and volunteer_id = {id}"
+  )
+  history.finish_correction(manager, edit tx, id)
 }
