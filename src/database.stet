@@ -402,5 +402,94 @@ pub Migrations is db.Schema {
       "not exists (select 1 from former_id where former_id.id = old.volunteer_id)",
     ),
     db_rules.drop("exposure_goes_with_its_volunteer"),
+    // Earlier merges didn't record what the duplicate brought, so they can't be undone.
+    db.step(
+      "add_former_id_can_unmerge",
+      """
+        alter table former_id
+          add column can_unmerge boolean not null default false, alter can_unmerge set statistics 0,
+          add unique (id, volunteer_id)
+        """,
+    ),
+    // A row's `brought_by` is the merged id that it was entered under, or null if that's its
+    // volunteer's own id. For a former id, it's the id that it was merged into. The foreign keys
+    // keep each row with whoever has that id now.
+    db.step(
+      "add_former_id_brought_by",
+      """
+        alter table former_id
+          add column brought_by bigint, alter brought_by set statistics 0,
+          add constraint former_id_follows_its_id foreign key (brought_by, volunteer_id)
+            references former_id (id, volunteer_id) deferrable initially deferred;
+        create index former_id_by_merged_id on former_id (brought_by, volunteer_id)
+          where brought_by is not null
+        """,
+    ),
+    db.step(
+      "add_sign_up_brought_by",
+      """
+        alter table sign_up
+          add column brought_by bigint, alter brought_by set statistics 0,
+          add constraint sign_up_follows_its_id foreign key (brought_by, volunteer_id)
+            references former_id (id, volunteer_id) deferrable initially deferred;
+        create index sign_up_by_merged_id on sign_up (brought_by, volunteer_id)
+          where brought_by is not null
+        """,
+    ),
+    db.step(
+      "add_session_brought_by",
+      """
+        alter table session
+          add column brought_by bigint, alter brought_by set statistics 0,
+          add constraint session_follows_its_id foreign key (brought_by, volunteer_id)
+            references former_id (id, volunteer_id) deferrable initially deferred;
+        create index session_by_merged_id on session (brought_by, volunteer_id)
+          where brought_by is not null
+        """,
+    ),
+    db.step(
+      "add_exposure_brought_by",
+      """
+        alter table exposure
+          add column brought_by bigint, alter brought_by set statistics 0,
+          add constraint exposure_follows_its_id foreign key (brought_by, volunteer_id)
+            references former_id (id, volunteer_id) deferrable initially deferred;
+        create index exposure_by_merged_id on exposure (brought_by, volunteer_id)
+          where brought_by is not null
+        """,
+    ),
+    // With those keys, these let a row change hands only along with the id that it was entered
+    // under.
+    db_rules.on_insert(
+      "former_id_is_no_volunteer",
+      "former_id",
+      "not exists (select 1 from volunteer where volunteer.id = new.id)",
+    ),
+    db_rules.on_update(
+      "former_id_keeps_its_origin",
+      "former_id",
+      "coalesce(new.brought_by, new.volunteer_id) = coalesce(old.brought_by, old.volunteer_id)",
+    ),
+    db_rules.on_update(
+      "sign_up_keeps_its_origin",
+      "sign_up",
+      "coalesce(new.brought_by, new.volunteer_id) = coalesce(old.brought_by, old.volunteer_id)",
+    ),
+    db_rules.on_update(
+      "session_keeps_its_origin",
+      "session",
+      "coalesce(new.brought_by, new.volunteer_id) = coalesce(old.brought_by, old.volunteer_id)",
+    ),
+    db_rules.on_update(
+      "exposure_stays_as_entered",
+      "exposure",
+      """
+        new.id = old.id and new.picture_set_id = old.picture_set_id and new.seen_at = old.seen_at
+          and coalesce(new.brought_by, new.volunteer_id)
+            = coalesce(old.brought_by, old.volunteer_id)
+        """,
+    ),
+    db_rules.drop("session_moves_only_in_a_merge"),
+    db_rules.drop("exposure_is_final"),
   ]
 }

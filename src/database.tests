@@ -3,8 +3,8 @@ import keys
 import sql
 import server/scenarios
 import ./helpers {
-  add_researcher, add_set, add_study, attend, book, broken_rule, sign_up, start_of, take_part,
-  with_server,
+  add_researcher, add_set, add_study, attend, book, broken_rule, expose, merge, sign_up, start_of,
+  take_part, with_server,
 }
 
 with scenarios
@@ -12,12 +12,12 @@ with Keys, keys.KeyChecks = helpers.test_keys()
 
 const exposure_rule: Str = "session_is_excluded_exactly_if_spoiled"
 
-// A merge that doesn't recheck anything.
+// A duplicate's first merge, which doesn't recheck anything.
 fn bare_merge(kept: Int, duplicate: Int) -> List<sql.Statement> {
   [
-    "update sign_up set volunteer_id = {kept} where volunteer_id = {duplicate}",
-    "update session set volunteer_id = {kept} where volunteer_id = {duplicate}",
-    "update exposure set volunteer_id = {kept} where volunteer_id = {duplicate}",
+    "update sign_up set volunteer_id = {kept}, brought_by = {duplicate} where volunteer_id = {duplicate}",
+    "update session set volunteer_id = {kept}, brought_by = {duplicate} where volunteer_id = {duplicate}",
+    "update exposure set volunteer_id = {kept}, brought_by = {duplicate} where volunteer_id = {duplicate}",
     "insert into former_id values ({duplicate}, {kept})",
     "delete from volunteer where id = {duplicate}",
   ]
@@ -161,11 +161,11 @@ test "the database lets an exposure move only in a merge, which can't drop it" {
       "update exposure set id = 9",
     ]
     for change in changes {
-      expect broken_rule([copy change]) == "exposure_is_final"
-      expect broken_rule([copy change] + bare_merge(1, 2)) == "exposure_is_final"
+      expect broken_rule([copy change]) == "exposure_stays_as_entered"
+      expect broken_rule([copy change] + bare_merge(1, 2)) == "exposure_stays_as_entered"
     }
 
-    expect broken_rule(["update exposure set volunteer_id = 1"]) == "exposure_is_final"
+    expect broken_rule(["update exposure set volunteer_id = 1"]) == "exposure_stays_as_entered"
     drop: List<sql.Statement> = ["delete from exposure"]
     expect broken_rule(drop + bare_merge(1, 2)) == "merge_keeps_exposures"
 
@@ -216,8 +216,31 @@ test "the database refuses a merge that drops a booking, or that leaves the dupl
 
     drop: List<sql.Statement> = ["delete from session"]
     expect broken_rule(drop + merged) == "session_is_canceled_or_withdrawn"
-    expect broken_rule(merged[..2]) == "session_moves_only_in_a_merge"
+    expect broken_rule(merged[1..2]) == "session_follows_its_id"
+    expect broken_rule(merged[..4]) == "former_id_is_no_volunteer"
     expect broken_rule(merged) is none
+  })
+}
+
+test "the database lets nothing that a duplicate brought change hands without its id" {
+  with_server(() => {
+    expect ["kim", "kimmy", "kimberly", "lee"].map(name => sign_up(name)) == [1, 2, 3, 4]
+    _ = (book(3, add_study(add_researcher("ann")), day: 1), expose(3, add_set("Faces"), day: 1))
+    expect merge(2, 3).status() == 200 and merge(1, 2).status() == 200
+
+    refused: List<(sql.Statement, Str)> = [
+      ("update sign_up set volunteer_id = 4 where id = 1", "sign_up_keeps_its_origin"),
+      ("update sign_up set volunteer_id = 4 where id = 3", "sign_up_follows_its_id"),
+      ("update sign_up set brought_by = null", "sign_up_keeps_its_origin"),
+      ("update session set volunteer_id = 4", "session_follows_its_id"),
+      ("update session set volunteer_id = 4, brought_by = null", "session_keeps_its_origin"),
+      ("update session set brought_by = 2", "session_keeps_its_origin"),
+      ("update exposure set volunteer_id = 4", "exposure_follows_its_id"),
+      ("update exposure set brought_by = 2", "exposure_stays_as_entered"),
+      ("update former_id set brought_by = null", "former_id_keeps_its_origin"),
+      ("delete from former_id where id = 2", "former_id_follows_its_id"),
+    ]
+    for (statement, rule) in refused { expect broken_rule([statement]) == rule }
   })
 }
 

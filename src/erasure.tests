@@ -41,6 +41,7 @@ test "erasing a merged id is refused with the volunteer's present id, until they
     }
 
     expect manager().get("/volunteers/1").int_at("sign_ups.size") == 3
+    expect manager().get("/volunteers/1").json_at("merged_ids") == "[2,3]"
     expect erase(1).status() == 200
     expect [1, 2, 3].map(id => erase(id).status()) == [404, 404, 404]
     expect test_db.rows("select * from former_id").is_empty()
@@ -68,15 +69,18 @@ test "nothing is left of any of their sign-ups but a code in each study" {
     for volunteer in [kim, kimmy] { expect expose(volunteer, faces, day: 11).status() == 201 }
     _ = merge(kim, kimmy)
     expect broken_rule(["analyze"]) is none
-    traces = ["kimberly", "Park", "2027-01-17", "2027-01-11", "<volunteer_id>"]
+    traces = ["kimberly", "Park", "2027-01-17", "2027-01-11", "<volunteer_id>", "<brought_by>"]
     expect traces.all(text => is_stored(text))
 
     expect erase(kim).status() == 200
     expect traces.filter(text => is_stored(text) or since.was_logged(text)) == []
     expect test_db.rows("select * from volunteer").is_empty()
-    expect test_db.rows(
-      "select attname from pg_stats where tablename in ('exposure', 'former_id') and (tablename, attname) <> ('exposure', 'id')"
-    ).is_empty()
+    expect test_db.rows("""
+      select attname from pg_stats
+      where (attname = 'brought_by' or tablename in ('exposure', 'former_id'))
+        and (tablename, attname) <> ('exposure', 'id')
+      """)
+      .is_empty()
     expect ann.get("/studies/{study}/sessions").contains(code)
     expect statuses(ann, study) == ["withdrawn", "withdrawn"]
   })

@@ -82,11 +82,12 @@ pub fn book(volunteer: Int, study: Int, day: Int, client: TestClient? = none) ->
   (client else manager()).post("/sessions", body.finish())
 }
 
-// Sends the statements in one transaction, around the server. Returns the name of the rule that the
-// database says they break, or none if it commits them.
+// Sends the statements in one transaction, around the server. Returns the name of the rule or the
+// foreign key that the database says they break, or none if it commits them.
 pub fn broken_rule(statements: [sql.Statement]) -> Text? {
   with db.Pool = db.new_pool(), db.Db = test_db.of_scene() {
     db.transaction(tx => for statement in statements { tx.execute(statement) }) catch e {
+      if e.cause is :foreign_key(name) { return "{name}" }
       return "{e}".strip_prefix("it broke the rule ") else fail e
     }
   }

@@ -1,6 +1,7 @@
 // A manager merges two volunteers who turn out to be one person.
 import error
 import json { Json }
+import sql
 import server/db { Tx }
 import server/http
 import server/verbs { Verbs }
@@ -36,14 +37,28 @@ fn merge_duplicate(manager: Manager, edit tx: Tx, id: Int, request: Merge) -> Me
   volunteers.check_exists(manager, edit tx, id)
   volunteers.check_exists(manager, edit tx, duplicate_id)
 
-  (sign_ups, sessions) = (access.sign_ups(manager), access.sessions(manager))
-  (exposures, former_ids) = (access.exposures(manager), access.former_ids(manager))
-  tx.execute("update {sign_ups} set volunteer_id = {id} where volunteer_id = {duplicate_id}")
-  tx.execute("update {sessions} set volunteer_id = {id} where volunteer_id = {duplicate_id}")
-  tx.execute("update {exposures} set volunteer_id = {id} where volunteer_id = {duplicate_id}")
-  tx.execute("update {former_ids} set volunteer_id = {id} where volunteer_id = {duplicate_id}")
-  tx.execute("insert into {former_ids} (id, volunteer_id) values ({duplicate_id}, {id})")
+  hand_over(edit tx, access.sign_ups(manager), duplicate_id, id)
+  hand_over(edit tx, access.sessions(manager), duplicate_id, id)
+  hand_over(edit tx, access.exposures(manager), duplicate_id, id)
+  hand_over(edit tx, access.former_ids(manager), duplicate_id, id)
+  tx.execute("""
+    insert into {access.former_ids(manager)} (id, volunteer_id, can_unmerge)
+    values ({duplicate_id}, {id}, true)
+    """)
   tx.execute("delete from {access.volunteers(manager)} where id = {duplicate_id}")
   excluded = history.recheck(manager, edit tx, id).excluded
   Merged { excluded, at_risk: history.find_at_risk(manager, edit tx, id) }
+}
+
+// A row that the duplicate got in an earlier merge stays marked with the id that first brought it.
+fn hand_over<T: sql.Named>(
+  edit tx: Tx,
+  rows: sql.Writable<T, sql.Everyone>,
+  duplicate_id: Int,
+  kept_id: Int,
+) {
+  tx.execute("""
+    update {rows} set volunteer_id = {kept_id}, brought_by = coalesce(brought_by, volunteer_id)
+    where volunteer_id = {duplicate_id}
+    """)
 }

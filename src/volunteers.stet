@@ -69,11 +69,19 @@ pub fn check_exists(manager: Manager, edit tx: Tx, id: Int) {
   _ = error.found(tx.one<Int>("select id from {access.volunteers(manager)} where id = {id}"))
 }
 
-data Volunteer is Json { id: Int, sign_ups: List<SignUp>, exposures: List<Exposure> }
+data Volunteer is Json {
+  id: Int,
+  sign_ups: List<SignUp>,
+  exposures: List<Exposure>,
+  merged_ids: List<Int>,
+}
 
 fn show_volunteer(manager: Manager, edit tx: Tx, id: Int) -> Volunteer {
   check_exists(manager, edit tx, id)
   sign_ups =
     tx.all<SignUp>("select * from {access.sign_ups(manager)} where volunteer_id = {id} order by id")
-  Volunteer { id, sign_ups, exposures: history.load_exposures(manager, edit tx, id) }
+  merged_ids = tx.all<Int>(
+    "select id from {access.former_ids(manager)} where volunteer_id = {id} and can_unmerge order by id"
+  )
+  Volunteer { id, sign_ups, exposures: history.load_exposures(manager, edit tx, id), merged_ids }
 }
