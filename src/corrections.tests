@@ -2,9 +2,9 @@
 import keys
 import server/scenarios { TestClient }
 import ./helpers {
-  add_researcher, add_set, add_study, book, excluded_by, expose, ids_in, manager, merge,
-  open_places, outcome, redate, refusal_in, remove_exposure, sign_up, spare_ids, statuses,
-  take_back, take_part, with_server,
+  add_researcher, add_set, add_study, book, erase, excluded_by, expose, ids_in, manager, merge,
+  merged_ids, unmerge, open_places, outcome, redate, refusal_in, remove_exposure, sign_up,
+  spare_ids, statuses, take_back, take_part, with_server,
 }
 
 with scenarios
@@ -115,5 +115,111 @@ test "an exposure is removed once, and only under its own volunteer" {
     expect ids_in(manager().get("/volunteers/1"), "exposures") == [seen]
     expect [1, 2].map(_ => remove_exposure(1, seen).status()) == [200, 404]
     expect ids_in(manager().get("/volunteers/1"), "exposures") == []
+  })
+}
+
+// The ids of the volunteer's sign-ups, sessions and exposures.
+fn belongings(volunteer: Int) -> (List<Int>, List<Int>, List<Int>) {
+  shown = manager().get("/volunteers/{volunteer}")
+  sessions = manager().get("/sessions?volunteer_id={volunteer}")
+  (ids_in(shown, "sign_ups"), ids_in(sessions, "items"), ids_in(shown, "exposures"))
+}
+
+test "an unmerged duplicate has its own record back, which the other's erasure leaves alone" {
+  with_server(() => {
+    ann = lab_after_a_merge()
+    code = ann.get("/studies/{names}/sessions").text_at("items.0.code")
+    expect merged_ids(1) == [2]
+
+    reply = unmerge(1, 2)
+    expect outcome(reply) == ([], [in_names], []) and reply.json_at("restored.0.spare") == "false"
+    expect reply.text_at("restored.0.code") == code and statuses(ann, names) == ["attended"]
+    expect open_places(ann, names) == [0, 1]
+    expect belongings(2) == ([2], [in_names], []) and merged_ids(1) == []
+    expect refusal_in(unmerge(1, 2)) == (409, "not_merged")
+
+    expect erase(1).json_at("reopened") == `[{"study_id":1,"task_order":"AB"}]`
+    expect belongings(2) == ([2], [in_names], []) and statuses(ann, names) == ["attended"]
+  })
+}
+
+// Volunteers 3 and 4 fill Names, and then the merge is undone. Returns their bookings.
+fn fill_names_and_unmerge() -> List<Int> {
+  bookings = [3, 4].map(volunteer => book(volunteer, names, day: 16).int_at("id"))
+  reply = unmerge(1, 2)
+  expect outcome(reply) == ([], [in_names], []) and reply.json_at("restored.0.spare") == "true"
+  bookings
+}
+
+test "a session that's restored to a full task order waits for a place in that order" {
+  with_server(() => {
+    ann = lab_after_a_merge()
+    bookings = fill_names_and_unmerge()
+    expect statuses(ann, names) == ["booked", "booked", "spare"]
+    expect open_places(ann, names) == [0, 0]
+
+    expect manager().delete("/sessions/{bookings[1]}").status() == 204
+    expect statuses(ann, names) == ["booked", "spare"] and open_places(ann, names) == [0, 1]
+    expect manager().delete("/sessions/{bookings[0]}").status() == 204
+    expect statuses(ann, names) == ["attended"] and open_places(ann, names) == [0, 1]
+  })
+}
+
+test "a spare can be excluded and restored again, and takes the place of someone who's erased" {
+  with_server(() => {
+    ann = lab_after_a_merge()
+    _ = fill_names_and_unmerge()
+    seen = expose(2, faces, day: 1)
+    expect excluded_by(seen) == [in_names] and seen.json_at("excluded.0.spare") == "false"
+    expect open_places(ann, names) == [0, 0]
+    expect outcome(remove_exposure(2, seen.int_at("id"))) == ([], [in_names], [])
+    expect spare_ids() == [in_names]
+
+    expect erase(3).json_at("reopened") == `[{"study_id":2,"task_order":"AB"}]`
+    expect statuses(ann, names) == ["attended", "booked", "withdrawn"]
+    expect open_places(ann, names) == [0, 0]
+  })
+}
+
+// Volunteers 1, 2 and 3 each have one exposure. 3 is merged into 2, and then 2 into 1.
+fn merge_a_chain() {
+  _ = new_lab()
+  expect [1, 2, 3].map(volunteer => expose(volunteer, faces, day: 2).int_at("id")) == [1, 2, 3]
+  expect merge(2, 3).status() == 200 and merge(1, 2).status() == 200
+  expect merged_ids(1) == [2, 3]
+}
+
+test "a duplicate returns with the ids that it brought" {
+  with_server(() => {
+    merge_a_chain()
+    expect outcome(unmerge(1, 2)) == ([], [], [])
+    expect belongings(2) == ([2, 3], [], [2, 3]) and merged_ids(2) == [3]
+    expect refusal_in(erase(3)) == (409, "merged") and erase(3).contains("volunteer 2.")
+  })
+}
+
+test "a merge inside a chain can be undone first, and what left doesn't go with the next" {
+  comes_back = each(false, true)
+  with_server(() => {
+    merge_a_chain()
+    expect outcome(unmerge(1, 3)) == ([], [], [])
+    expect belongings(3) == ([3], [], [3])
+    expect belongings(1) == ([1, 2], [], [1, 2]) and merged_ids(1) == [2]
+
+    if comes_back { expect merge(1, 3).status() == 200 }
+    expect outcome(unmerge(1, 2)) == ([], [], [])
+    expect belongings(2) == ([2], [], [2]) and merged_ids(2) == []
+  })
+}
+
+test "only an id that's merged into a present volunteer can be unmerged from them" {
+  with_server(() => {
+    merge_a_chain()
+    for (kept, duplicate) in [(1, 1), (1, 4), (1, 99), (4, 2)] {
+      expect refusal_in(unmerge(kept, duplicate)) == (409, "not_merged")
+    }
+
+    expect unmerge(2, 3).status() == 404 and unmerge(99, 2).status() == 404
+    expect belongings(1) == ([1, 2, 3], [], [1, 2, 3])
   })
 }

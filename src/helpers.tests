@@ -167,4 +167,13 @@ pub fn merge(kept: Int, duplicate: Int, client: TestClient? = none) -> Reply {
   (client else manager()).post("/volunteers/{kept}/merge", body)
 }
 
+pub fn unmerge(kept: Int, duplicate: Int, client: TestClient? = none) -> Reply {
+  body = json.object().put("duplicate_id", duplicate).finish()
+  (client else manager()).post("/volunteers/{kept}/unmerge", body)
+}
+
+pub fn merged_ids(volunteer: Int) -> List<Int> {
+  json.decode<List<Int>>(manager().get("/volunteers/{volunteer}").json_at("merged_ids"))
+}
+
 pub fn erase(volunteer: Int) -> Reply { manager().delete("/volunteers/{volunteer}") }

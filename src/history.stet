@@ -76,10 +76,20 @@ pub fn find_clash(manager: Manager, edit tx: Tx, volunteer_id: Int, booking_id: 
 pub data Recheck is Json { excluded: List<Session> = [], restored: List<Session> = [] }
 
 // Call this after any change to what a volunteer has seen, or to when a session of theirs starts.
-pub fn recheck(manager: Manager, edit tx: Tx, volunteer_id: Int) -> Recheck {
-  claim if succeeds { find_verdict(_, _, volunteer_id) returned _ }
+// Pass all of a request's volunteers at once, so that each exclusion is made before any place is
+// taken.
+pub fn recheck(manager: Manager, edit tx: Tx, volunteer_ids: [Int]) -> Recheck {
+  claim if succeeds {
+    every id in volunteer_ids { find_verdict(_, _, id) returned _ }
+  }
 
-  Verdict { exclude, restore } = find_verdict(manager, edit tx, volunteer_id)
+  var exclude = List<Int>(), restore = List<Int>()
+  for id in volunteer_ids {
+    verdict = find_verdict(manager, edit tx, id)
+    exclude.extend(verdict.exclude)
+    restore.extend(verdict.restore)
+  }
+
   if exclude.is_empty() and restore.is_empty() { return Recheck {} }
 
   // A restored session starts as a spare, so that it waits in the same line as the earlier ones.
@@ -101,9 +111,9 @@ fn load_sessions(manager: Manager, edit tx: Tx, ids: [Int]) -> List<Session> {
   tx.all<Session>("select * from {access.sessions(manager)} where id = any({ids}) order by id")
 }
 
-// Returns the volunteer's bookings that an earlier booking of theirs will spoil, if it takes place.
-pub fn find_at_risk(manager: Manager, edit tx: Tx, volunteer_id: Int) -> List<Session> {
-  ids = exposure.at_risk(load_visits(manager, edit tx, volunteer_id))
+// Returns each volunteer's bookings that an earlier one of theirs will spoil, if it takes place.
+pub fn find_at_risk(manager: Manager, edit tx: Tx, volunteer_ids: [Int]) -> List<Session> {
+  ids = volunteer_ids.flat_map(id => exposure.at_risk(load_visits(manager, edit tx, id)))
   load_sessions(manager, edit tx, ids)
 }
 
@@ -114,12 +124,12 @@ pub data Corrected is Json {
 }
 
 // Every correction ends with this, which also makes its reply.
-pub fn finish_correction(manager: Manager, edit tx: Tx, volunteer_id: Int) -> Corrected {
-  claim if succeeds { recheck(_, _, volunteer_id) returned _ }
+pub fn finish_correction(manager: Manager, edit tx: Tx, volunteer_ids: [Int]) -> Corrected {
+  claim if succeeds { recheck(_, _, volunteer_ids) returned _ }
 
   // Whether a booking is at risk depends on what the recheck has excluded and restored.
-  claim before find_at_risk(_, _, whose) { whose == volunteer_id and recheck returned _ }
+  claim before find_at_risk(_, _, whose) { whose == volunteer_ids and recheck returned _ }
 
-  Recheck { excluded, restored } = recheck(manager, edit tx, volunteer_id)
-  Corrected { excluded, restored, at_risk: find_at_risk(manager, edit tx, volunteer_id) }
+  Recheck { excluded, restored } = recheck(manager, edit tx, volunteer_ids)
+  Corrected { excluded, restored, at_risk: find_at_risk(manager, edit tx, volunteer_ids) }
 }

@@ -6,8 +6,9 @@ import server/test_db
 import ./database { Migrations }
 import ./main
 import ./helpers {
-  add_researcher, add_set, add_study, attend, book, erase, excluded_by, manager, merge, open_places,
-  restored_by, sign_up, spare_ids, statuses, take_part, with_server,
+  add_researcher, add_set, add_study, attend, book, erase, excluded_by, ids_in, manager, merge,
+  merged_ids, refusal_in, unmerge, open_places, restored_by, sign_up, spare_ids, statuses,
+  take_part, with_server,
 }
 
 with scenarios
@@ -138,6 +139,31 @@ test "an upgrade gives the open places to the sessions that it restores, attende
       expect spare_ids() == [5] and open_places(manager(), 1) == [0, 1]
       expect statuses(manager(), 1)
         == ["attended", "attended", "booked", "booked", "booked", "excluded", "excluded", "spare"]
+    },
+  )
+}
+
+// The old version merged volunteer 3 into 2.
+test "a merge from before the upgrade can't be undone, but its id goes back with a later one" {
+  test_db.run(
+    main.main,
+    Migrations.steps[..31],
+    inserts: [
+      """
+        insert into volunteer values (1), (2);
+        insert into sign_up values
+          (1, 1, 'Lee', 'lee@a', 'lee@a'), (2, 2, 'Kim', 'kim@a', 'kim@a'), (3, 2, 'K', 'k@a', 'k@a');
+        insert into former_id values (3, 2)
+        """,
+    ],
+    () => {
+      expect merged_ids(2) == [] and refusal_in(unmerge(2, 3)) == (409, "not_merged")
+      expect merge(1, 2).status() == 200
+      expect merged_ids(1) == [2] and refusal_in(unmerge(1, 3)) == (409, "not_merged")
+
+      expect unmerge(1, 2).status() == 200
+      expect ids_in(manager().get("/volunteers/2"), "sign_ups") == [2, 3]
+      expect merged_ids(2) == [] and erase(3).contains("volunteer 2.")
     },
   )
 }

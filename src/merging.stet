@@ -1,4 +1,4 @@
-// A manager merges two volunteers who turn out to be one person.
+// A manager merges two volunteers who turn out to be one person, or undoes that.
 import error
 import json { Json }
 import sql
@@ -6,7 +6,7 @@ import server/db { Tx }
 import server/http
 import server/verbs { Verbs }
 import ./access { Login, Manager }
-import ./history
+import ./history { Corrected }
 import ./sessions { Session }
 import ./volunteers
 
@@ -14,6 +14,7 @@ pub fn add_routes(edit router: http.Router<Login>) {
   claim before http.Router.adds(_, route, _) { route.entry is :staff }
 
   router.change("POST /volunteers/:id/merge", merge_duplicate)
+  router.change("POST /volunteers/:id/unmerge", unmerge_duplicate)
 }
 
 data Merge is Json { duplicate_id: Int }
@@ -23,11 +24,11 @@ data Merged is Json { excluded: List<Session>, at_risk: List<Session> }
 // keeps its code, since a researcher's data is filed under that.
 fn merge_duplicate(manager: Manager, edit tx: Tx, id: Int, request: Merge) -> Merged {
   // It ends by rechecking the volunteer who is kept.
-  claim if succeeds { history.recheck(_, _, id) returned _ }
+  claim if succeeds { history.recheck(_, _, [id]) returned _ }
   claim before Tx.execute(_, _) { history.recheck never called }
 
   // A booking that the merge excludes is neither at risk, nor a risk to others.
-  claim before history.find_at_risk(_, _, whose) { whose == id and history.recheck returned _ }
+  claim before history.find_at_risk(_, _, whose) { whose == [id] and history.recheck returned _ }
 
   Merge { duplicate_id } = request
   if duplicate_id == id {
@@ -46,8 +47,8 @@ fn merge_duplicate(manager: Manager, edit tx: Tx, id: Int, request: Merge) -> Me
     values ({duplicate_id}, {id}, true)
     """)
   tx.execute("delete from {access.volunteers(manager)} where id = {duplicate_id}")
-  excluded = history.recheck(manager, edit tx, id).excluded
-  Merged { excluded, at_risk: history.find_at_risk(manager, edit tx, id) }
+  excluded = history.recheck(manager, edit tx, [id]).excluded
+  Merged { excluded, at_risk: history.find_at_risk(manager, edit tx, [id]) }
 }
 
 // A row that the duplicate got in an earlier merge stays marked with the id that first brought it.
@@ -60,5 +61,58 @@ fn hand_over<T: sql.Named>(
   tx.execute("""
     update {rows} set volunteer_id = {kept_id}, brought_by = coalesce(brought_by, volunteer_id)
     where volunteer_id = {duplicate_id}
+    """)
+}
+
+data Unmerge is Json { duplicate_id: Int }
+
+// The duplicate returns with all that was entered under its id, or under one that it brought.
+fn unmerge_duplicate(manager: Manager, edit tx: Tx, id: Int, request: Unmerge) -> Corrected {
+  // It ends by rechecking both.
+  claim if succeeds {
+    history.finish_correction(_, _, [id, request.duplicate_id]) returned _
+  }
+
+  claim before Tx.execute(_, _) { history.finish_correction never called }
+
+  Unmerge { duplicate_id } = request
+  volunteers.check_exists(manager, edit tx, id)
+  leaving = find_leaving_ids(manager, edit tx, id, duplicate_id)
+  if leaving.is_empty() {
+    fail error.conflict("That id can't be unmerged from this volunteer.", code: "not_merged")
+  }
+
+  tx.execute("insert into {access.volunteers(manager)} (id) values ({duplicate_id})")
+  hand_back(edit tx, access.sign_ups(manager), leaving, duplicate_id)
+  hand_back(edit tx, access.sessions(manager), leaving, duplicate_id)
+  hand_back(edit tx, access.exposures(manager), leaving, duplicate_id)
+  hand_back(edit tx, access.former_ids(manager), leaving, duplicate_id)
+  tx.execute("delete from {access.former_ids(manager)} where id = {duplicate_id}")
+  history.finish_correction(manager, edit tx, [id, duplicate_id])
+}
+
+// Returns the duplicate's id, and each that it brought which hasn't left since. There are none if
+// it can't be unmerged from this volunteer.
+fn find_leaving_ids(manager: Manager, edit tx: Tx, kept_id: Int, duplicate_id: Int) -> List<Int> {
+  former_ids = access.former_ids(manager)
+  tx.all<Int>("""
+    with recursive leaving as (
+      select id from {former_ids}
+      where id = {duplicate_id} and volunteer_id = {kept_id} and can_unmerge
+      union
+      select former_id.id from {former_ids} join leaving on former_id.brought_by = leaving.id)
+    select id from leaving
+    """)
+}
+
+fn hand_back<T: sql.Named>(
+  edit tx: Tx,
+  rows: sql.Writable<T, sql.Everyone>,
+  leaving: [Int],
+  duplicate_id: Int,
+) {
+  tx.execute("""
+    update {rows} set volunteer_id = {duplicate_id}, brought_by = nullif(brought_by, {duplicate_id})
+    where brought_by = any({leaving})
     """)
 }

@@ -120,7 +120,7 @@ fn record_attendance(manager: Manager, edit tx: Tx, id: Int, attendance: Attenda
   // It ends by rechecking the volunteer whose session it is.
   claim if succeeds {
     any find_booking(_, _, found) returned session {
-      found == id and history.recheck(_, _, session.volunteer_id) returned _
+      found == id and history.recheck(_, _, [session.volunteer_id]) returned _
     }
   }
 
@@ -132,7 +132,7 @@ fn record_attendance(manager: Manager, edit tx: Tx, id: Int, attendance: Attenda
     update {access.sessions(manager)} set attended = true, starts_at = {attendance.started_at}
     where id = {id}
     """)
-  history.recheck(manager, edit tx, booking.volunteer_id)
+  history.recheck(manager, edit tx, [booking.volunteer_id])
 }
 
 fn find_attended(manager: Manager, edit tx: Tx, id: Int) -> Session {
@@ -153,7 +153,7 @@ fn change_attendance(manager: Manager, edit tx: Tx, id: Int, attendance: Attenda
   tx.must_change(
     "update {access.sessions(manager)} set starts_at = {attendance.started_at} where id = {id}"
   )
-  history.finish_correction(manager, edit tx, session.volunteer_id)
+  history.finish_correction(manager, edit tx, [session.volunteer_id])
 }
 
 // The session is then a booking for the time that was recorded.
@@ -163,12 +163,12 @@ fn take_back_attendance(manager: Manager, edit tx: Tx, id: Int) -> Corrected {
 
   session = find_attended(manager, edit tx, id)
   tx.must_change("update {access.sessions(manager)} set attended = false where id = {id}")
-  history.finish_correction(manager, edit tx, session.volunteer_id)
+  history.finish_correction(manager, edit tx, [session.volunteer_id])
 }
 
 spec fn has_rechecked_whoever_attended(id: Int) -> Bool {
   any find_attended(_, _, found) returned session {
-    found == id and history.finish_correction(_, _, session.volunteer_id) returned _
+    found == id and history.finish_correction(_, _, [session.volunteer_id]) returned _
   }
 }
 

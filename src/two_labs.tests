@@ -49,6 +49,7 @@ const managers_writes: [Str] = [
   "POST /picture-sets",
   "POST /volunteers",
   "POST /volunteers/:id/merge",
+  "POST /volunteers/:id/unmerge",
   "POST /volunteers/:id/exposures",
   "DELETE /volunteers/:id/exposures/:exposure_id",
   "DELETE /volunteers/:id",

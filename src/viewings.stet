@@ -25,7 +25,7 @@ data Recorded is Json { id: Id<Exposures>, excluded: List<Session> }
 
 fn record_exposure(manager: Manager, edit tx: Tx, id: Int, viewing: Viewing) -> Created<Recorded> {
   // It ends by rechecking the volunteer.
-  claim if succeeds { history.recheck(_, _, id) returned _ }
+  claim if succeeds { history.recheck(_, _, [id]) returned _ }
   claim before Tx.execute_one<Id<Exposures>>(_, _) { history.recheck never called }
 
   Viewing { picture_set_id, seen_at } = viewing
@@ -37,16 +37,16 @@ fn record_exposure(manager: Manager, edit tx: Tx, id: Int, viewing: Viewing) -> 
     insert into {access.exposures(manager)} (volunteer_id, picture_set_id, seen_at)
     values ({id}, {picture_set_id}, {seen_at}) returning id
     """))
-  Created(Recorded { id: added, excluded: history.recheck(manager, edit tx, id).excluded })
+  Created(Recorded { id: added, excluded: history.recheck(manager, edit tx, [id]).excluded })
 }
 
 // Someone else's exposure gets 404, as an unknown one does.
 fn remove_exposure(manager: Manager, edit tx: Tx, id: Int, exposure_id: Int) -> Corrected {
-  claim if succeeds { history.finish_correction(_, _, id) returned _ }
+  claim if succeeds { history.finish_correction(_, _, [id]) returned _ }
   claim before Tx.must_change(_, _) { history.finish_correction never called }
 
   tx.must_change(
     "delete from {access.exposures(manager)} where id = {exposure_id} and volunteer_id = {id}"
   )
-  history.finish_correction(manager, edit tx, id)
+  history.finish_correction(manager, edit tx, [id])
 }
