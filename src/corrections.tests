@@ -223,3 +223,53 @@ test "only an id that's merged into a present volunteer can be unmerged from the
     expect belongings(1) == ([1, 2, 3], [], [1, 2, 3])
   })
 }
+
+test "a session that was entered after the merge goes to the duplicate only if it's named" {
+  is_named = each(true, false)
+  with_server(() => {
+    ann = lab_after_a_merge()
+    (theirs, strangers) = (book(1, scenes, day: 16), book(3, scenes, day: 16).int_at("id"))
+    in_scenes = theirs.int_at("id")
+    for named in [[strangers, strangers], [in_scenes, strangers], [in_scenes, 99]] {
+      expect refusal_in(unmerge(1, 2, named)) == (400, "unknown_session")
+      expect statuses(ann, names) == ["excluded"] and merged_ids(1) == [2]
+    }
+
+    expect outcome(if is_named { unmerge(1, 2, [in_scenes]) } else { unmerge(1, 2) })
+      == ([], [in_names], [])
+    owner = if is_named { 2 } else { 1 }
+    expect manager().get("/sessions?study_id={scenes}").json_at("items.0")
+      == theirs.body.replace(`"volunteer_id":1`, "\"volunteer_id\":{owner}")
+  })
+}
+
+test "an unmerge rechecks each person with the sessions that they end up with" {
+  with_server(() => {
+    _ = lab_after_a_merge()
+    expect outcome(unmerge(1, 2, [in_recall, in_names, in_recall])) == ([], [], [])
+    expect belongings(1) == ([1], [], []) and belongings(2) == ([2], [in_recall, in_names], [])
+  })
+}
+
+test "an unmerge lists both people's bookings at risk, in the order booked" {
+  with_server(() => {
+    _ = new_lab()
+    bookings = [(2, recall, 2), (4, names, 9), (1, recall, 2), (3, names, 9)]
+    for (volunteer, study, day) in bookings { expect book(volunteer, study, day).status() == 201 }
+    expect merge(1, 3).status() == 200 and merge(2, 4).status() == 200
+    expect ids_in(merge(1, 2), "at_risk") == [2, 3, 4]
+    expect outcome(unmerge(1, 2)) == ([], [], [2, 4])
+  })
+}
+
+test "naming a session that the duplicate brought doesn't take it from an id inside the chain" {
+  with_server(() => {
+    _ = new_lab()
+    brought = book(3, recall, day: 2).int_at("id")
+    expect merge(2, 3).status() == 200 and merge(1, 2).status() == 200
+    later = book(1, scenes, day: 9).int_at("id")
+
+    expect unmerge(1, 2, [brought, later]).status() == 200 and unmerge(2, 3).status() == 200
+    expect belongings(2).1 == [later] and belongings(3).1 == [brought]
+  })
+}

@@ -475,10 +475,15 @@ pub Migrations is db.Schema {
       "sign_up",
       "coalesce(new.brought_by, new.volunteer_id) = coalesce(old.brought_by, old.volunteer_id)",
     ),
+    // An unmerge may first mark more sessions with the id that's about to be a volunteer's again.
     db_rules.on_update(
       "session_keeps_its_origin",
       "session",
-      "coalesce(new.brought_by, new.volunteer_id) = coalesce(old.brought_by, old.volunteer_id)",
+      """
+        coalesce(new.brought_by, new.volunteer_id) = coalesce(old.brought_by, old.volunteer_id)
+          or (new.volunteer_id = old.volunteer_id
+            and exists (select 1 from volunteer where volunteer.id = new.brought_by))
+        """,
     ),
     db_rules.on_update(
       "exposure_stays_as_entered",

@@ -235,6 +235,7 @@ test "the database lets nothing that a duplicate brought change hands without it
       ("update session set volunteer_id = 4", "session_follows_its_id"),
       ("update session set volunteer_id = 4, brought_by = null", "session_keeps_its_origin"),
       ("update session set brought_by = 2", "session_keeps_its_origin"),
+      ("update session set brought_by = 4", "session_follows_its_id"),
       ("update exposure set volunteer_id = 4", "exposure_follows_its_id"),
       ("update exposure set brought_by = 2", "exposure_stays_as_entered"),
       ("update former_id set brought_by = null", "former_id_keeps_its_origin"),

@@ -167,8 +167,16 @@ pub fn merge(kept: Int, duplicate: Int, client: TestClient? = none) -> Reply {
   (client else manager()).post("/volunteers/{kept}/merge", body)
 }
 
-pub fn unmerge(kept: Int, duplicate: Int, client: TestClient? = none) -> Reply {
-  body = json.object().put("duplicate_id", duplicate).finish()
+data Unmerge is Json { duplicate_id: Int, session_ids: List<Int>? }
+
+pub fn unmerge(
+  kept: Int,
+  duplicate: Int,
+  sessions: [Int] = [],
+  client: TestClient? = none,
+) -> Reply {
+  session_ids: List<Int>? = if sessions.is_empty() { none } else { copy sessions }
+  body = json.encode(Unmerge { duplicate_id: duplicate, session_ids })
   (client else manager()).post("/volunteers/{kept}/unmerge", body)
 }
 

@@ -64,9 +64,10 @@ fn hand_over<T: sql.Named>(
     """)
 }
 
-data Unmerge is Json { duplicate_id: Int }
+data Unmerge is Json { duplicate_id: Int, session_ids: List<Int>? = none }
 
-// The duplicate returns with all that was entered under its id, or under one that it brought.
+// The duplicate returns with all that was entered under its id, or under one that it brought, and
+// with the sessions in `session_ids`.
 fn unmerge_duplicate(manager: Manager, edit tx: Tx, id: Int, request: Unmerge) -> Corrected {
   // It ends by rechecking both.
   claim if succeeds {
@@ -75,11 +76,25 @@ fn unmerge_duplicate(manager: Manager, edit tx: Tx, id: Int, request: Unmerge) -
 
   claim before Tx.execute(_, _) { history.finish_correction never called }
 
-  Unmerge { duplicate_id } = request
+  Unmerge { duplicate_id, session_ids } = request
   volunteers.check_exists(manager, edit tx, id)
   leaving = find_leaving_ids(manager, edit tx, id, duplicate_id)
   if leaving.is_empty() {
     fail error.conflict("That id can't be unmerged from this volunteer.", code: "not_merged")
+  }
+
+  if session_ids is some(named) {
+    sessions = access.sessions(manager).where("volunteer_id = {id} and id = any({named})")
+    if tx.all<Int>("select id from {sessions}").size != Set.of(named).size {
+      fail error.bad_request("A session isn't this volunteer's.", code: "unknown_session")
+    }
+
+    // One that's leaving anyway keeps its mark, so that a merge inside the chain can still be
+    // undone.
+    tx.execute("""
+      update {sessions} set brought_by = {duplicate_id}
+      where (brought_by is null or brought_by <> all({leaving}))
+      """)
   }
 
   tx.execute("insert into {access.volunteers(manager)} (id) values ({duplicate_id})")
