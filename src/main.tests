@@ -59,6 +59,9 @@ fn ModelSession.is_booking_that_counts(self) -> Bool { not @excluded and not @at
 data ModelSignUp { person: Int, signed_up_as: Int, address: Text }
 data ModelExposure { id: Int, person: Int, set: Int, day: Int }
 
+// What a duplicate had when it was merged, less what has left since. `ids` has its own id too.
+data ModelMerge { duplicate: Int, ids: List<Int>, sessions: List<Int>, exposures: List<Int> }
+
 data Lab {
   sets: List<Int>,
   studies: List<ModelStudy> = [],
@@ -67,6 +70,7 @@ data Lab {
   sign_ups: List<ModelSignUp> = [],
   sessions: List<ModelSession> = [],
   exposures: List<ModelExposure> = [],
+  merges: List<ModelMerge> = [],
 }
 
 fn Lab.order_of(self, session: ModelSession) -> Text {
@@ -226,19 +230,42 @@ fn Lab.cancel(edit self, index: Int) {
   @seat_spares()
 }
 
-fn Lab.merge(edit self, kept: Int, duplicate: Int) {
+fn Lab.ids_of(self, person: Int) -> List<Int> {
+  @sign_ups.filter(entry => entry.person == person).map(entry => entry.signed_up_as)
+}
+
+fn Lab.sessions_of(self, person: Int) -> List<Int> {
+  @sessions.filter(session => session.person == person).map(session => session.id)
+}
+
+fn Lab.exposures_of(self, person: Int) -> List<Int> {
+  @exposures.filter(seen => seen.person == person).map(seen => seen.id)
+}
+
+fn Lab.give(edit self, brought: ModelMerge, person: Int) {
   for edit session in @sessions {
-    if session.person == duplicate { session.person = kept }
+    if brought.sessions.has(session.id) { session.person = person }
   }
 
   for edit entry in @sign_ups {
-    if entry.person == duplicate { entry.person = kept }
+    if brought.ids.has(entry.signed_up_as) { entry.person = person }
   }
 
   for edit seen in @exposures {
-    if seen.person == duplicate { seen.person = kept }
+    if brought.exposures.has(seen.id) { seen.person = person }
+  }
+}
+
+fn Lab.merge(edit self, kept: Int, duplicate: Int) {
+  brought = ModelMerge {
+    duplicate,
+    ids: @ids_of(duplicate),
+    sessions: @sessions_of(duplicate),
+    exposures: @exposures_of(duplicate),
   }
 
+  @give(brought, kept)
+  @merges.push(brought)
   @people.retain(person => person != duplicate)
   @retired_ids.push(duplicate)
   reply = helpers.merge(kept, duplicate)
@@ -249,7 +276,32 @@ fn Lab.merge(edit self, kept: Int, duplicate: Int) {
   @compare_register()
 }
 
+// Undoes one of the merges, and names some of the volunteer's sessions.
+fn Lab.unmerge(edit self, edit rng: Rng) {
+  var leaving = @merges.remove(rng.below(@merges.size))
+  duplicate = leaving.duplicate
+  kept = @people.filter(person => @ids_of(person).has(duplicate))[0]
+  named = @sessions_of(kept).filter(_ => rng.below(4) == 0)
+  leaving.sessions.extend(named)
+  @give(leaving, duplicate)
+
+  for edit staying in @merges {
+    if leaving.ids.has(staying.duplicate) { continue }
+    staying.ids.retain(id => not leaving.ids.has(id))
+    staying.sessions.retain(id => not leaving.sessions.has(id))
+    staying.exposures.retain(id => not leaving.exposures.has(id))
+  }
+
+  @people.push(duplicate)
+  @retired_ids.retain(id => id != duplicate)
+  @compare_correction(helpers.unmerge(kept, duplicate, named), [kept, duplicate])
+  @erase_retired_ids()
+  @compare_register()
+}
+
 fn Lab.erase(edit self, leaver: Int) {
+  ids = @ids_of(leaver)
+  @merges.retain(brought => not ids.has(brought.duplicate))
   theirs = @sessions.filter(session => session.person == leaver)
   reply = helpers.erase(leaver)
   reopened = List.filled_by(reply.int_at("reopened.size"), i => {
@@ -276,7 +328,7 @@ fn Lab.erase(edit self, leaver: Int) {
 fn Lab.take_step(edit self, edit rng: Rng) {
   rng.shuffle(edit @people)
   (person, other, day) = (@people[0], @people[1], 1 + rng.below(4))
-  match rng.below(24) {
+  match rng.below(26) {
     0 => @erase(person)
     1..=3 => @merge(person, other)
     4 if not @sessions.is_empty() => @cancel(rng.below(@sessions.size))
@@ -285,6 +337,7 @@ fn Lab.take_step(edit self, edit rng: Rng) {
     11..=12 if not @sessions.is_empty() => @correct_attendance(rng.below(@sessions.size), day)
     13..=14 if not @sessions.is_empty() => @correct_attendance(rng.below(@sessions.size), none)
     15..=16 if not @exposures.is_empty() => @remove_exposure(rng.below(@exposures.size))
+    17..=18 if not @merges.is_empty() => @unmerge(edit rng)
     else => @book(person, rng.below(@studies.size), day)
   }
 }
@@ -314,13 +367,14 @@ fn Lab.erase_retired_ids(self) {
   }
 }
 
-// The manager sees whose each address, code and exposure is.
+// The manager sees whose each address, code, exposure and merged id is.
 fn Lab.compare_register(self) {
   expect owners("/sign-ups", "address") == @sign_ups.map(entry => (entry.person, entry.address))
   expect owners("/sessions", "code") == @sessions.map(session => (session.person, session.code))
   for person in @people {
-    theirs = @exposures.filter(seen => seen.person == person)
-    expect ids_in(manager().get("/volunteers/{person}"), "exposures") == theirs.map(seen => seen.id)
+    shown = manager().get("/volunteers/{person}")
+    expect ids_in(shown, "exposures") == @exposures_of(person)
+    expect shown.json_at("merged_ids") == json.encode(@ids_of(person).filter(id => id != person))
   }
 }
 
@@ -354,6 +408,14 @@ fn Lab.add_study(
   })
 }
 
+fn Lab.run(edit self, edit rng: Rng, steps: Int) {
+  for step in 0..steps {
+    while @people.size < 4 { @sign_up("v{step}-{@people.size}") }
+    @take_step(edit rng)
+    @compare_studies()
+  }
+}
+
 test "the server agrees with a plain model of the lab" (seed: u64) {
   set_time_limit(5m)
   with_server(() => {
@@ -367,10 +429,29 @@ test "the server agrees with a plain model of the lab" (seed: u64) {
     lab.add_study(bo, unfamiliar: [houses], also_shows: [], orders: ["C", "A", "D", "B"], places: 2)
     lab.add_study(ann, unfamiliar: [], also_shows: [faces], orders: ["BA", "AB"], places: 3)
 
-    for step in 0..74 {
-      while lab.people.size < 4 { lab.sign_up("v{step}-{lab.people.size}") }
-      lab.take_step(edit rng)
-      lab.compare_studies()
+    lab.run(edit rng, steps: 80)
+  })
+}
+
+// Spares are rare in the lab above. This one starts with two full task orders, each of which has
+// four excluded sessions that are easy to restore.
+test "the server agrees with the model in a lab that's short of places" (seed: u64) {
+  set_time_limit(5m)
+  with_server(() => {
+    (ann, faces) = (add_researcher("ann"), add_set("Faces"))
+    var lab = Lab { sets: [faces] }, rng = random.new(seed)
+    for study in 0..2 {
+      lab.add_study(ann, unfamiliar: [faces], also_shows: [], orders: ["AB"], places: 2)
+      for i in 0..6 {
+        lab.sign_up("s{study}-{i}")
+        newest = lab.people.size - 1
+        lab.book(lab.people[newest], study, day: 2)
+        if rng.below(2) == 0 { lab.attend(newest, day: 2) }
+        if i < 4 { lab.expose(lab.people[newest], faces, day: 1) }
+      }
     }
+
+    for _ in 0..4 { lab.remove_exposure(rng.below(lab.exposures.size)) }
+    lab.run(edit rng, steps: 30)
   })
 }
