@@ -3,13 +3,13 @@ import server/scenarios
 import server/test_db
 import ./helpers {
   add_researcher, add_set, add_study, book, erase, expose, manager, merge, sign_up, study_json,
-  take_part, with_server,
+  take_part, unmerge, with_server,
 }
 
 with scenarios
 with Keys, keys.KeyChecks = helpers.test_keys()
 
-// What's hidden from the researcher whose only study is this one.
+// What's hidden from the researcher whose only study with sessions is this one.
 fn never_sees(study: Int) -> List<Sql> {
   [
     "select name, address from sign_up",
@@ -24,11 +24,12 @@ fn never_changes() -> List<Sql> {
     "select * from sign_up",
     "select * from withdrawn_code",
     "select * from exposure",
+    "select * from former_id",
   ]
 }
 
-// Gives a researcher a study that has a session with each status. Some of its volunteers are in a
-// colleague's study too.
+// Gives a researcher a study that has a session with each status but `spare`. Some of its
+// volunteers are in a colleague's study too.
 fn set_up_researcher(name: Str) -> Customer {
   researcher = add_researcher(name)
   design =
@@ -46,6 +47,13 @@ fn set_up_researcher(name: Str) -> Customer {
   colleagues_study = add_study(add_researcher("{name} colleague"))
   for i in 1..3 { _ = take_part(people[i], colleagues_study, day: 9) }
   expect merge(people[0], people[1]).status() == 200 and erase(people[2]).status() == 200
+
+  // Each list needs a second page.
+  _ = add_study(researcher)
+  for list in ["/studies", "/picture-sets"] {
+    after = researcher.get("{list}?limit=1").text_at("next")
+    expect researcher.get("{list}?after={after}").status() == 200
+  }
 
   next = researcher.get("/studies/{study}/sessions?limit=1").text_at("next")
   expect researcher.get("/studies/{study}/sessions?after={next}").int_at("items.size") == 3
@@ -104,5 +112,18 @@ test "a researcher who tries to cancel a session or set its attendance changes a
     expect manager().post("/sessions/{bookings[1]}/attendance", body).status() == 200
     expect manager().put("/sessions/{attended[0]}/attendance", body).status() == 200
     expect manager().delete("/sessions/{attended[1]}/attendance").status() == 200
+  })
+}
+
+test "a researcher can't undo a merge or remove an exposure" {
+  with_server(() => {
+    (ann, kim, kimmy) = (add_researcher("ann"), sign_up("kim"), sign_up("kimmy"))
+    seen = expose(kim, add_set("Faces"), day: 1).int_at("id")
+    expect merge(kim, kimmy).status() == 200
+    stored = never_changes().map(query => test_db.rows(query))
+
+    expect unmerge(kim, kimmy, client: ann).status() == 403
+    expect ann.delete("/volunteers/{kim}/exposures/{seen}").status() == 403
+    expect never_changes().map(query => test_db.rows(query)) == stored
   })
 }

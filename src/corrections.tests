@@ -1,6 +1,7 @@
 // Scenes in which the manager puts the record right.
 import keys
-import server/scenarios { TestClient }
+import tasks
+import server/scenarios { Reply, TestClient }
 import ./helpers {
   add_researcher, add_set, add_study, book, erase, excluded_by, expose, ids_in, manager, merge,
   merged_ids, unmerge, open_places, outcome, redate, refusal_in, remove_exposure, sign_up,
@@ -271,5 +272,76 @@ test "naming a session that the duplicate brought doesn't take it from an id ins
 
     expect unmerge(1, 2, [brought, later]).status() == 200 and unmerge(2, 3).status() == 200
     expect belongings(2).1 == [later] and belongings(3).1 == [brought]
+  })
+}
+
+// Sends two requests at once, in many orders of the server's tasks.
+fn at_once(first: concurrent fn() -> Reply, second: concurrent fn() -> Reply) -> List<Reply> {
+  simulate(only: [], () => tasks.map_index(2, i => if i == 0 { first() } else { second() }))
+}
+
+test "a restored session and a new booking that race for a place don't both get it" {
+  with_server(() => {
+    ann = lab_after_a_merge()
+    replies = at_once(() => unmerge(1, 2), () => book(3, names, day: 16))
+    if replies[0].json_at("restored.0.spare") == "true" {
+      expect replies[1].text_at("task_order") == "AB" and open_places(ann, names) == [0, 1]
+    } else {
+      expect replies[1].text_at("task_order") == "BA" and open_places(ann, names) == [0, 0]
+    }
+  })
+}
+
+test "a session that's restored just as a place reopens isn't left waiting" {
+  with_server(() => {
+    ann = lab_after_a_merge()
+    holder = book(3, names, day: 16).int_at("id")
+    replies =
+      at_once(() => redate(in_recall, day: 10), () => manager().delete("/sessions/{holder}"))
+    expect outcome(replies[0]) == ([in_recall], [in_names], []) and replies[1].status() == 204
+    expect statuses(ann, names) == ["attended"] and open_places(ann, names) == [0, 1]
+  })
+}
+
+test "when a session's two causes are corrected at once, one of the corrections restores it" {
+  with_server(() => {
+    _ = lab_after_a_merge()
+    seen = expose(1, faces, day: 3).int_at("id")
+    replies = at_once(() => take_back(in_recall), () => remove_exposure(1, seen))
+    expect outcome(replies[0]).1 + outcome(replies[1]).1 == [in_names]
+  })
+}
+
+test "an erasure that races an unmerge takes the duplicate only if the unmerge is refused" {
+  with_server(() => {
+    ann = lab_after_a_merge()
+    replies = at_once(() => unmerge(1, 2), () => erase(1))
+    expect replies[1].status() == 200
+    if replies[0].status() == 200 {
+      expect belongings(2) == ([2], [in_names], []) and statuses(ann, names) == ["attended"]
+    } else {
+      expect replies[0].status() == 404 and erase(2).status() == 404
+      expect statuses(ann, names) == ["withdrawn"]
+    }
+  })
+}
+
+test "when a merge is undone twice at once, the second is refused" {
+  with_server(() => {
+    _ = lab_after_a_merge()
+    replies = at_once(() => unmerge(1, 2), () => unmerge(1, 2)).sorted_by(reply => reply.status())
+    expect outcome(replies[0]) == ([], [in_names], [])
+    expect refusal_in(replies[1]) == (409, "not_merged")
+  })
+}
+
+test "whatever fails during an unmerge, a retry leaves the duplicate with its own record" {
+  set_time_limit(5m)
+  with_server(() => {
+    ann = lab_after_a_merge()
+    client = manager().with_header("idempotency-key", "unmerge-kit")
+    _ = simulate(() => unmerge(1, 2, client: client))
+    expect outcome(unmerge(1, 2, client: client)) == ([], [in_names], [])
+    expect belongings(2) == ([2], [in_names], []) and open_places(ann, names) == [0, 1]
   })
 }

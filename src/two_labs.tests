@@ -6,7 +6,8 @@ import server/scenarios { TestClient }
 import server/two_worlds
 import ./helpers {
   add_researcher, add_set, add_study, attend, book, erase, excluded_by, expose, manager, merge,
-  sign_up, take_part, with_server,
+  redate, remove_exposure, restored_by, sign_up, spare_ids, take_back, take_part, unmerge,
+  with_server,
 }
 
 with scenarios
@@ -68,6 +69,7 @@ type Elsewhere =
   | merge_keeping_theirs
   | erasure
   | exposure
+  | unmerging
 
 test "a researcher can't tell what happens in someone else's study" {
   set_time_limit(5m)
@@ -82,6 +84,7 @@ test "a researcher can't tell what happens in someone else's study" {
     for volunteer in [kim, lee] { _ = take_part(volunteer, bos, day: 3) }
     kimmys = take_part(kimmy, anns, day: 4)
     lees = book(lee, anns, day: 2).int_at("id")
+    if event is :unmerging { expect excluded_by(merge(kim, kimmy)) == [kimmys] }
 
     reply = worlds.secretly(owner: manager(), outsiders: [bo], () => match event {
       :booking => book(max, anns, day: 1)
@@ -91,11 +94,13 @@ test "a researcher can't tell what happens in someone else's study" {
       :merge_keeping_theirs => merge(kimmy, kim)
       :erasure => erase(kimmy)
       :exposure => expose(lee, houses, day: 1)
+      :unmerging => unmerge(kim, kimmy)
     })
 
     match event {
       :attendance | :exposure => { expect excluded_by(reply) == [lees] }
       :merge_keeping_mine | :merge_keeping_theirs => { expect excluded_by(reply) == [kimmys] }
+      :unmerging => { expect restored_by(reply) == [kimmys] }
       else => { expect reply.status() < 300 }
     }
 
@@ -145,5 +150,39 @@ test "a researcher can't tell when a session was, which codes are one person's, 
     }
 
     expect count_pages(bo, recall) == 2 and count_pages(bo, survey) == 2
+  }, except: managers_writes)
+}
+
+type Correction = new_time | attendance_taken_back | exposure_removed
+
+test "a researcher can't tell which correction restored a session" {
+  set_time_limit(5m)
+  correction = each(Correction.all)
+  two_worlds.run(with_server, worlds => {
+    (ann, bo, faces) = (add_researcher("ann"), add_researcher("bo"), add_set("Faces"))
+    (kim, lee) = (sign_up("kim"), sign_up("lee"))
+    recall = add_study(bo, unfamiliar: [faces], orders: ["AB"], places: 1)
+    spoiled = take_part(kim, recall, day: 2)
+    cause = if correction is :exposure_removed {
+      expose(lee, faces, day: 1).int_at("id")
+    } else {
+      take_part(lee, add_study(ann, also_shows: [faces]), day: 1)
+    }
+
+    expect excluded_by(merge(kim, lee)) == [spoiled]
+    expect book(sign_up("max"), recall, day: 3).status() == 201
+
+    _ = worlds.secretly_either(
+      manager(),
+      [bo],
+      () => unmerge(kim, lee),
+      () => match correction {
+        :new_time => redate(cause, day: 4)
+        :attendance_taken_back => take_back(cause)
+        :exposure_removed => remove_exposure(kim, cause)
+      },
+    )
+
+    expect spare_ids() == [spoiled] and count_pages(bo, recall) == 2
   }, except: managers_writes)
 }
