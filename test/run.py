@@ -89,6 +89,11 @@ def merge(kept, duplicate, copy=0):
     return reply["excluded"]
 
 
+def unmerge(kept, duplicate, session_ids=(), copy=0):
+    body = {"duplicate_id": duplicate, "session_ids": list(session_ids)}
+    return call("POST", f"/volunteers/{kept}/unmerge", body, copy=copy)["restored"]
+
+
 def open_places(study):
     needs = call("GET", f"/studies/{study}/needs")["task_orders"]
     return Counter({need["task_order"]: need["open"] for need in needs if need["open"]})
@@ -128,6 +133,7 @@ def test_the_largest_study(researcher):
     assert [session["task_order"] for session in merge(*pair)] == [orders[1]]
     assert call("GET", f"/studies/{study}/needs", token=researcher)["open"] == 720 * 100_000 - 1
     assert [session["task_order"] for session in expose(pair[0], sets[99])] == [orders[0]]
+    assert [session["task_order"] for session in unmerge(*pair)] == [orders[1]]
 
 
 def test_a_long_history(researcher, length=100):
@@ -157,6 +163,68 @@ def test_many_exposures_and_bookings(researcher, length=100):
     assert call("DELETE", f"/volunteers/{kept}")["reopened"] == []
 
 
+def test_a_rush_of_corrections(researcher):
+    study = add_study(researcher, [add_set("Cars")], ["AB"], 40)
+    pairs = [(sign_up(f"twin{i}a"), sign_up(f"twin{i}b")) for i in range(20)]
+    for pair in pairs:
+        for person in pair:
+            take_part(person, study)
+        merge(*pair)
+    holders = [call("POST", "/sessions", booking(sign_up(f"holder{i}"), study)) for i in range(20)]
+
+    with ThreadPoolExecutor(16) as pool:
+        jobs = []
+        for i, pair in enumerate(pairs):
+            jobs.append(pool.submit(unmerge, *pair, copy=i % 2))
+            if i < 15:
+                jobs.append(pool.submit(call, "DELETE", f"/sessions/{holders[i]['id']}", copy=1 - i % 2))
+        for job in jobs:
+            job.result()
+
+    codes = call("GET", f"/studies/{study}/sessions", token=researcher)["items"]
+    assert Counter(code["status"] for code in codes) == {"attended": 35, "booked": 5, "spare": 5}
+    assert open_places(study) == {}
+
+
+def test_correcting_a_long_history(researcher, length=100):
+    kept, duplicate, holder = sign_up("fixed1"), sign_up("fixed2"), sign_up("fixed3")
+    sets = [add_set(f"Fixed {i}") for i in range(length)]
+    studies = [add_study(researcher, [each], ["AB"], 2) for each in sets]
+    for study in studies:
+        for person in [kept, duplicate]:
+            take_part(person, study)
+    spoiled = [session["id"] for session in merge(kept, duplicate)]
+    for study in studies:
+        call("POST", "/sessions", booking(holder, study))
+
+    restored = unmerge(kept, duplicate, spoiled)
+    assert [(each["id"], each["spare"]) for each in restored] == [(id, True) for id in spoiled]
+    assert len(call("DELETE", f"/volunteers/{holder}")["reopened"]) == length
+    assert not any(each["spare"] for each in call("GET", f"/sessions?volunteer_id={duplicate}")["items"])
+
+    # One session with as many sets as a study can have spoils that many others.
+    rating = call("POST", "/sessions", booking(
+        kept, add_study(researcher, sets[:100], ["AB"], 1), "2019-01-01T09:00:00Z"))
+    path = f"/sessions/{rating['id']}/attendance"
+    for method, started_at, change in [
+        ("POST", "2019-01-01T09:00:00Z", "excluded"), ("PUT", "2021-01-01T09:00:00Z", "restored"),
+        ("PUT", "2019-01-01T09:00:00Z", "excluded"), ("DELETE", None, "restored"),
+    ]:
+        assert len(call(method, path, started_at and {"started_at": started_at})[change]) == 100
+
+
+def test_a_long_chain_of_merges(researcher, length=100):
+    ids = [sign_up(f"chain{i}") for i in range(length)]
+    for i in reversed(range(1, length)):
+        merge(ids[i - 1], ids[i])
+    middle = length // 2
+    unmerge(ids[0], ids[middle])
+    for part in [ids[:middle], ids[middle:]]:
+        shown = call("GET", f"/volunteers/{part[0]}")
+        assert shown["merged_ids"] == part[1:] and len(shown["sign_ups"]) == len(part)
+        call("DELETE", f"/volunteers/{part[0]}")
+
+
 def test_odd_input(researcher):
     study = add_study(researcher, [], ["AB"], 9)
     for i, moment in enumerate(["0000-01-01T00:00:00Z", "9999-12-31T23:59:59.999999Z"]):
@@ -164,6 +232,8 @@ def test_odd_input(researcher):
         assert session["starts_at"][:19] == moment[:19], session
     assert send("POST", "/sessions", booking(sign_up("odd"), study, "tomorrow"))[0] == 400
     assert send("POST", "/sessions", booking(2**63 - 1, study))[0] == 404
+    assert send("POST", f"/volunteers/{session['volunteer_id']}/unmerge",
+                {"duplicate_id": -2**63, "session_ids": None})[0] == 409
     assert send("POST", "/volunteers", {"name": "a\0b", "address": "nul@uni.example"})[0] == 400
     assert send("POST", "/studies", design([], ["a\0b"], 1), token=researcher)[0] == 400
 
@@ -173,7 +243,8 @@ try:
     account = call("POST", "/accounts", {"name": "Ann", "role": "researcher"})["id"]
     ann = call("POST", f"/accounts/{account}/token")["token"]
     for test in [test_a_rush_on_both_copies, test_the_largest_study, test_a_long_history,
-                 test_many_exposures_and_bookings, test_odd_input]:
+                 test_many_exposures_and_bookings, test_a_rush_of_corrections,
+                 test_correcting_a_long_history, test_a_long_chain_of_merges, test_odd_input]:
         began = time.monotonic()
         test(ann)
         print(f"{test.__name__}: {time.monotonic() - began:.1f} s")
