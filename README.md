@@ -4,6 +4,8 @@ A research lab's volunteer register, as an HTTP service on Postgres, written in 
 
 Researchers describe their studies: the picture sets shown, which of those must be unfamiliar, and the task orders to fill. The lab manager books volunteers into them. When two sign-ups turn out to be one person, the manager merges them, and the service excludes the sessions spoiled by earlier exposure and reopens their places. A booking spoils nothing until it has taken place, so the merge only warns of two that clash. Pictures that were seen in some other way can be recorded as an exposure, which spoils later sessions too. Erasing a volunteer reopens every place that they held. Researchers know volunteers only by random codes, which differ from study to study.
 
+The manager can put a mistake right: change or take back an attendance, remove an exposure, or undo a merge. A session that nothing spoils any more is then restored. If its task order has filled in the meantime it's a spare, and waits for a place there to reopen.
+
 NOTES.md has the rules.
 
 ## Running it
@@ -37,10 +39,11 @@ api $M POST /sessions '{"volunteer_id": 2, "study_id": 1, "starts_at": "2026-11-
 api $M POST /sessions/1/attendance '{"started_at": "2026-11-02T09:05:00Z"}'
 api $M POST /sessions/2/attendance '{"started_at": "2026-11-09T09:00:00Z"}'
 
-api $M POST /volunteers/1/merge '{"duplicate_id": 2}'  # Session 2 is excluded.
-api $ANN GET /studies/1/needs                          # BA has a place open again.
-api $ANN GET /studies/1/sessions                       # One code is attended, and one excluded.
-api $M DELETE /volunteers/1                            # AB's place reopens too.
+api $M POST /volunteers/1/merge '{"duplicate_id": 2}'    # Session 2 is excluded.
+api $ANN GET /studies/1/needs                            # BA has a place open again.
+api $ANN GET /studies/1/sessions                         # One code is attended, and one excluded.
+api $M POST /volunteers/1/unmerge '{"duplicate_id": 2}'  # Session 2 is restored.
+api $M DELETE /volunteers/1                              # AB's place reopens, and volunteer 2 stays.
 ```
 
 ## Routes
@@ -54,19 +57,27 @@ api $M DELETE /volunteers/1                            # AB's place reopens too.
 | `POST /studies` | researcher | Adds a study of their own |
 | `GET /studies`, `GET /studies/:id` | its researcher, manager | Lists studies, or shows one's design |
 | `GET /studies/:id/needs` | its researcher, manager | Counts each task order's `filled` and `open` places |
-| `GET /studies/:id/sessions` | its researcher, manager | Lists codes, each `booked`, `attended`, `excluded` or `withdrawn` |
-| `POST /volunteers`, `GET /volunteers/:id` | manager | Registers a sign-up, or shows a volunteer's `sign_ups` and `exposures` |
+| `GET /studies/:id/sessions` | its researcher, manager | Lists codes, each `booked`, `attended`, `spare`, `excluded` or `withdrawn` |
+| `POST /volunteers`, `GET /volunteers/:id` | manager | Registers a sign-up, or shows a volunteer's `sign_ups`, `exposures` and `merged_ids` |
 | `GET /sign-ups?search=` | manager | Searches names and addresses |
 | `POST /volunteers/:id/exposures` | manager | Records that they saw `picture_set_id` at `seen_at`, outside any recorded session. Gives its `id`, and lists the sessions newly `excluded` |
+| `DELETE /volunteers/:id/exposures/:exposure_id` | manager | A correction: removes an exposure |
 | `POST /volunteers/:id/merge` | manager | Merges `duplicate_id` into `:id`. Lists the sessions newly `excluded`, and the bookings `at_risk` |
+| `POST /volunteers/:id/unmerge` | manager | A correction: undoes the merge of `duplicate_id`, who also gets any `session_ids` |
 | `DELETE /volunteers/:id` | manager | Erases a volunteer, and lists the places `reopened` |
 | `POST /sessions` | manager | Books a volunteer, and assigns a task order and a code |
-| `GET /sessions?volunteer_id=&study_id=&code=` | manager | Lists sessions, with whose they are |
-| `POST /sessions/:id/attendance` | manager | Records when it took place, and lists the sessions newly `excluded` |
+| `GET /sessions?volunteer_id=&study_id=&code=` | manager | Lists sessions, with whose they are, and whether each is a `spare` |
+| `POST /sessions/:id/attendance` | manager | Records when it took place, and lists the sessions newly `excluded` and `restored` |
+| `PUT /sessions/:id/attendance` | manager | A correction: changes the recorded time to `started_at` |
+| `DELETE /sessions/:id/attendance` | manager | A correction: makes the session a booking again |
 | `DELETE /sessions/:id` | manager | Cancels a booking |
 | `GET /healthz` | anyone | Says that the server is up |
 
 A list has up to 100 `items`; pass its `next` as `?after=` for more. A refusal is `{"error": …}`, often with a `code`. A booking's are `already_in_study`, `study_full`, `already_exposed` and `would_spoil`, each with status 409. An exposure's are `unknown_picture_set` and `in_the_future`, with 400.
+
+A correction lists the sessions newly `excluded` and `restored`, and the bookings `at_risk`, in the order booked. Its refusals are `not_attended` and `not_merged`, with 409, and `in_the_future` and `unknown_session`, with 400.
+
+**A merge from before the migration `add_former_id_can_unmerge` can't be undone.** Its id isn't in `merged_ids`, and gets `not_merged`. That upgrade also restores each session that an earlier version left excluded without a cause. No reply lists those, so look over the bookings afterward. Stop the earlier version before you upgrade, since it doesn't keep the database's new rules.
 
 Erasing an id that was merged changes nothing, and gets 409 `merged`, whose `error` gives the volunteer's present id. **An id that was merged before the migration `create_former_id` still gets 404,** as if it had been erased, so after a 404 for an old id, search for the address.
 
@@ -77,28 +88,31 @@ A write that's sent again with the same `Idempotency-Key` header gets its first 
 A proof sees which statements are sent, but not what they do to the rows. So the decisions are proved, the database checks what's saved, and tests cover the SQL in between.
 
 **Proved, for every input:**
-- Given a volunteer's sessions and exposures, the recheck picks exactly those that the exposure rule in NOTES.md spoils. It misses none whose test pictures had been seen, picks one, booked or attended, only if they had been, and never picks one that's already excluded. Loading them and saving the exclusions are only tested, and partly checked by the database, as below.
-- A merge, an attendance or an exposure succeeds only once its volunteer has been rechecked. That all of its changes are made before that recheck is only tested.
+- Given a volunteer's sessions and exposures, the recheck excludes and restores just what's needed for a session, booked or attended, to end up excluded exactly if its test pictures had been seen. It never excludes one that's already excluded, or restores one that isn't. Loading them and saving the changes are only tested, and checked by the database, as below.
+- A merge, an attendance, an exposure or a correction succeeds only once its volunteer has been rechecked, and an unmerge once both have. That all of its changes are made before that recheck is only tested.
 - Given a volunteer's sessions and exposures, a new booking is found to be `already_exposed` or `would_spoil` exactly as NOTES.md says, and it's only taken if it's neither. Which refusal is sent, and that a booking with no clash is taken, are only tested.
-- Given a volunteer's sessions, exactly the bookings that NOTES.md calls at risk are picked, and a merge asks for them only after its recheck. Loading them and listing them in the reply are only tested.
-- Given true counts of a task order's sessions and exclusions, each newly excluded session reopens exactly one place in its own order, and none in any other. The query that counts them, and sending the answer, are only tested.
+- Given a volunteer's sessions, exactly the bookings that NOTES.md calls at risk are picked, and a merge or a correction asks for them only after its recheck. Loading them and listing them in the reply are only tested.
+- Given true counts of a task order's sessions, exclusions and spares, each newly excluded session that held a place reopens exactly one in its own order, and none in any other. A spare fills none and reopens none. The query that counts them, and sending the answer, are only tested.
+- Given a task order's spares and its number of open places, as many spares are chosen as can be: attended ones first, and then those booked first. Loading them, saving the choice, and doing that after all of a request's exclusions are only tested.
 - Given a study's open places, a booking is offered the first listed of the task orders with the most, and is offered none only if all are full. Listing them in the researcher's order, and saving the one offered, are only tested.
 - Every route is declared as being for managers only, apart from `/healthz`, reading the catalog, and the five under `/studies`. Signing in, checking the token again as a request runs, and the library's check of a role are only tested.
 - Of the routes that a researcher can call, only one lists codes. For a researcher, it asks only for the rows under their own studies, and replies with a page of those. The compiler keeps sessions' rows from their other routes, which get only counts. The SQL that picks the rows and their columns is only tested, so it isn't proved that no reply depends on someone else's study.
 
 **Checked by the database before each commit,** whichever route made the change:
-- No session counts after its volunteer attended one that showed its test pictures, or after an exposure to them.
-- A session that counts only becomes excluded if an earlier attendance or exposure of its volunteer's spoils it, and no exclusion is undone.
-- An exposure keeps its set and its time. It only passes to another volunteer if its own leaves the register, and is only deleted along with them. No exposure or former id outlasts its volunteer.
-- A recorded attendance isn't changed. A session that took place is only deleted along with its volunteer, and each session that goes with its volunteer leaves its code.
-- A session keeps its study, its task order and its code. It only passes to another volunteer if its own leaves the register, as in a merge.
-- No task order is overfull. A study's researcher and number of places never change, and none of its picture sets is changed or removed.
+- A session is excluded exactly if an earlier attendance or exposure of its volunteer's showed its test pictures.
+- An exposure keeps its set and its time, and a merge doesn't delete one. No exposure or former id outlasts its volunteer.
+- A sign-up, session, exposure or former id is with whoever now has the id that it was entered under. The exception is a session that the same request first marks for someone else, as an unmerge does with `session_ids`. That the right ids and sessions leave in an unmerge is only tested.
+- Taking back an attendance keeps its time. A session that's recorded as attended is only deleted along with its volunteer, and each session that goes with its volunteer leaves its code.
+- A session keeps its study, its task order and its code.
+- No task order is overfull, or has an open place while one of its spares waits. A session that holds a place doesn't become a spare.
+- A study's researcher and number of places never change, and none of its picture sets is changed or removed.
 
 **Only tested:**
-- The whole service agrees with a plain model of the lab, in random runs with two researchers. That compares every open place, code and status after each step, and whose each address, code and exposure is after a merge or an erasure. It then also tries to erase by every id that has left the register.
-- Researchers see no identity and no code from someone else's study. One test tries the routes for that, and a scene does the same for canceling and attendance.
-- A researcher's replies, including each page's `next`, are the same in two labs that differ only in a booking, a cancellation, an attendance, an exposure, a merge or an erasure that concerns someone else's study. So they are if the labs differ in who took part, when, which codes are one person's, or what spoiled a session. How long a reply takes isn't compared.
+- The whole service agrees with a plain model of the lab, in random runs of two labs, one with two researchers and one that's short of places. That compares every open place, code and status after each step, and whose each address, code, exposure and merged id is after a merge, an unmerge or an erasure. It then also tries to erase by every id that has left the register.
+- Researchers see no identity and no code from someone else's study. One test tries the routes for that, and a scene does the same for canceling, and for recording or correcting attendance.
+- A researcher's replies, including each page's `next`, are the same in two labs that differ only in a booking, a cancellation, an attendance, an exposure, a merge, an unmerge or an erasure that concerns someone else's study. So they are if the labs differ in who took part, when, which codes are one person's, what spoiled a session, or which correction restored it. How long a reply takes isn't compared.
 - A merge loses no address or exposure, and an erasure leaves only codes with their task orders, apart from what NOTES.md lists. The test searches every table, and Postgres's samples of them.
+- An upgrade restores the sessions that nothing spoils, and gives them the open places in the right order.
 - A search finds a name or an address however it's typed.
 - A token that's ended while its request is arriving, or racing with the ending, gives no access afterward.
-- Bookings, attendances, cancellations, exposures, merges and erasures that race, and a merge that's cut off by a crash or a lost reply.
+- Bookings, attendances, cancellations, exposures, merges, corrections and erasures that race, and a merge or an unmerge that's cut off by a crash or a lost reply.

@@ -181,8 +181,8 @@ pub Migrations is db.Schema {
           or not exists (select 1 from volunteer where volunteer.id = old.volunteer_id)
         """,
     ),
-    // With these, an exclusion can only reopen the place that was booked.
-    // They also keep each code with the researcher who was given it.
+    // With these, an exclusion can only reopen the place that was booked. They also keep each code
+    // with the researcher who was given it.
     db_rules.on_update(
       "session_keeps_its_place_and_code",
       "session",
