@@ -1,7 +1,7 @@
 # Notes
 
 ## Open questions about the spec
-None.
+- What should a researcher get for a reason's `code`, when the earliest session that showed the set is in someone else's study? The ticket asks for that session's code, which SPEC.md and rule 5 forbid. For now they get null, even if a later session of their own also showed the set, since that one isn't the earliest. A manager gets the code.
 
 ## Rules that must always hold
 1. No session counts in my study if its volunteer had already seen pictures that I need to be unfamiliar, whether that's recorded as an attendance or an exposure, under any of the sign-ups merged into theirs.
@@ -13,6 +13,8 @@ None.
 7. A merge loses none of my addresses, sessions or exposures, and changes none of my codes.
 8. Undoing a merge gives each of us back what was ours, and erasing one of us then removes nothing of the other's.
 9. Whatever is corrected, a session keeps its study, its task order and its code.
+10. Every excluded session has a reason, and no other session has one.
+11. A reason is true of the record as it now stands.
 
 ## Other rules
 Exposure:
@@ -33,7 +35,13 @@ Sessions:
 - A new booking gets `already_exposed` if it would be spoiled, or if an earlier booking that counts shows its test pictures. Otherwise it gets `would_spoil` if it shows the test pictures of a later booking that counts. A clash between two other bookings doesn't refuse it.
 - Attendance is recorded for a time that has come, even for an excluded booking. A session that's recorded as attended can't be canceled, or attended again, unless that's taken back first.
 - Canceling a booking deletes it and its code.
-- A code belongs to a session, so someone who was in a study under two sign-ups keeps both codes. A researcher isn't told which codes are one person's, when a session was, or why its status changed.
+- A code belongs to a session, so someone who was in a study under two sign-ups keeps both codes. Beyond what a `reason` shows, a researcher isn't told which codes are one person's, when a session was, or why its status changed.
+
+Reasons:
+- A reason's `picture_set_id` is the lowest id among the sets that the session's study needs unfamiliar, and that its volunteer had seen before it, in any study or by an exposure.
+- Its `code` is that of the volunteer's earliest attended session, before this one, that showed that set. That session may be excluded itself, and an exposure may be earlier still.
+- The `code` is null if only an exposure records the viewing. For a researcher it's also null if that session is in someone else's study, and the two look the same. It may be from another study of their own.
+- A reason can change while its session stays excluded, and no reply lists that. A withdrawn code has none.
 
 Spares:
 - A restored session takes a place in its own task order. If that's full it's a spare, even if another order has room. A spare fills no place, and pushes nobody out.
