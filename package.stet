@@ -12,4 +12,7 @@ limits src/main.stet
   // The library's callers go by a sign-in that may be seconds old. Take one from src/access.
   nobody may use http.SignedIn.admit, http.Staff.admit, http.MaybeStaff.admit, verbs.HasRole.admit
 
+  // A reason rests on what its volunteer saw in anyone's study.
+  only src/access may use owned.Whole.any_owner_read
+
   nobody may use other opt-outs

@@ -291,9 +291,40 @@ pub type Status = booked | attended | spare | excluded | withdrawn
 pub Status is Json
 pub Status is Row
 
+// Why a session is excluded.
+pub data Reason is Json { picture_set_id: Int }
+
 // All that a researcher learns of a session. Its id or its time could be matched with another
 // study's, or with who was seen in the lab.
-pub data CodedSession is Json, Row { code: Text, task_order: Text, status: Status }
+pub data CodedSession is Row {
+  code: Text,
+  task_order: Text,
+  status: Status,
+  reason: json.AsText<Reason>?,
+} where (status is :excluded) == (reason is not none)
+
+pub CodedSession is Json { writes_null = true }
+
+data AttendedSession is Row { id: Int, volunteer_id: Int, study_id: Int, starts_at: Moment }
+data ShownSet is Row { study_id: Int, picture_set_id: Int }
+data ExposedSet is Row { volunteer_id: Int, picture_set_id: Int, seen_at: Moment }
+
+// One time that a volunteer saw a picture set. An exposure has no session.
+data Viewing is Row { volunteer_id: Int, picture_set_id: Int, seen_at: Moment, session_id: Int? }
+
+// A session can be spoiled by anyone's study, so these are the whole lab's, whoever is calling.
+// Keep codes out of the records above, so that a code can only come from the caller's own rows.
+fn viewings() -> sql.Rows<Viewing> {
+  attended = Sessions.whole(Studies.whole()).any_owner_read<AttendedSession>("attended")
+  shown = StudySets.whole(Studies.whole()).any_owner_read<ShownSet>("true")
+  exposed = Exposures.whole().any_owner_read<ExposedSet>("true")
+  """
+    select volunteer_id, picture_set_id, starts_at as seen_at, id as session_id
+    from {attended} join {shown} using (study_id)
+    union all
+    select volunteer_id, picture_set_id, seen_at, null from {exposed}
+    """
+}
 
 spec fn is_caller(owner: auth.Owner, user: User) -> Bool {
   any SignedIn<Login>.owner(caller) returned me {
@@ -301,18 +332,34 @@ spec fn is_caller(owner: auth.Owner, user: User) -> Bool {
   }
 }
 
+// A reason is worked out as it's read, so it's never out of date. It's outside the union so that
+// Postgres only does that for one page. An exposure's null `session_id` keeps it from coming before
+// a session at the same moment.
 pub fn coded_sessions(user: User, study_id: Int) -> sql.Rows<CodedSession> {
-  // For a researcher, it never takes a whole table, or the studies of anyone else.
+  // For a researcher, it takes no whole table but `viewings`, and the studies of nobody else.
   claim if user.staff is none { owned.Whole.for_staff never called }
   claim before tables.OfMember.as_parents<Studies>(owner, _) { is_caller(owner, user) }
 
   withdrawn = WithdrawnCodes.under(visible_parents(user)).readable()
   """
-    select code, task_order,
-      case when excluded then 'excluded' when spare then 'spare' when attended then 'attended'
-        else 'booked' end as status
-    from {visible_sessions(user)} where study_id = {study_id}
-    union all
-    select code, task_order, 'withdrawn' from {withdrawn} where study_id = {study_id}
+    select code, task_order, status,
+      case when status = 'excluded' then (
+        select jsonb_build_object('picture_set_id', seen.picture_set_id)
+        from {viewings()} seen
+        where seen.volunteer_id = listed.volunteer_id
+          and (seen.seen_at, seen.session_id) < (listed.starts_at, listed.id)
+          and seen.picture_set_id in (
+            select picture_set_id from {visible_study_sets(user)}
+            where study_id = {study_id} and must_be_unfamiliar)
+        order by seen.picture_set_id
+        limit 1) end as reason
+    from (
+      select code, task_order, id, volunteer_id, starts_at,
+        case when excluded then 'excluded' when spare then 'spare' when attended then 'attended'
+          else 'booked' end as status
+      from {visible_sessions(user)} where study_id = {study_id}
+      union all
+      select code, task_order, null, null, null, 'withdrawn'
+      from {withdrawn} where study_id = {study_id}) listed
     """
 }

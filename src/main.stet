@@ -9,6 +9,7 @@ import system
 import server/config
 import server/db { Db }
 import server/http
+import server/owned
 import server/tables
 import ./access { Login, Role }
 import ./accounts
@@ -22,8 +23,8 @@ import ./studies
 import ./viewings
 import ./volunteers
 
-// Without a `Manager`, `under` is the only way to a session or a code. Of the functions
-// that use it, only coded_sessions gives out codes, and only to one route.
+// Without a `Manager`, `under` is the only way to a code. Of the functions that use it, only
+// coded_sessions gives out codes, and only to one route.
 claim never uses tables.OfParent.under except [
   access.coded_sessions,
   access.visible_tallies,
@@ -32,6 +33,9 @@ claim never uses tables.OfParent.under except [
   access.Researcher.study_sets,
   access.Researcher.task_orders,
 ]
+
+// Nothing else reads from other researchers' studies.
+claim never uses owned.Whole.any_owner_read except [access.coded_sessions]
 
 claim never uses access.coded_sessions except [progress.list_coded_sessions]
 

@@ -12,8 +12,11 @@ import ./helpers {
 with scenarios
 with Keys, keys.KeyChecks = helpers.test_keys()
 
+data Reason { picture_set_id: Int }
+
 // A session as its study's researcher sees it.
-data Coded is Json { code: Text, task_order: Text, status: Text }
+data Coded { code: Text, task_order: Text, status: Text, reason: Reason? = none }
+Coded is Json { writes_null = true }
 
 data ModelStudy {
   id: Int,
@@ -86,6 +89,27 @@ fn Lab.repeats(self, first: ModelSession, second: ModelSession) -> Bool {
   first.person == second.person
     and (first.day, first.id) < (second.day, second.id)
     and @studies[first.study].shows.any(set => @studies[second.study].unfamiliar.has(set))
+}
+
+// The person's attended sessions that showed the set before this one.
+fn Lab.showings(self, set: Int, session: ModelSession) -> List<ModelSession> {
+  @sessions.filter(first => {
+    first.attended
+      and first.person == session.person
+      and (first.day, first.id) < (session.day, session.id)
+      and @studies[first.study].shows.has(set)
+  })
+}
+
+fn Lab.reason(self, session: ModelSession) -> Reason? {
+  if not session.excluded { return none }
+  familiar = @studies[session.study].unfamiliar.filter(set => {
+    not @showings(set, session).is_empty() or @exposures.any(seen => {
+      seen.person == session.person and seen.set == set and seen.day < session.day
+    })
+  })
+
+  Reason { picture_set_id: familiar.min() else panic("an excluded session is spoiled") }
 }
 
 fn Lab.is_spoiled(self, session: ModelSession) -> Bool {
@@ -348,7 +372,11 @@ fn Lab.compare_studies(self) {
     expect open_places(study.researcher, study.id) == study.open
 
     current = @sessions.filter(session => session.study == index)
-    expected = study.withdrawn + current.map(session => @coded(session, session.status()))
+    expected = study.withdrawn + current.map(session => Coded {
+      ..@coded(session, session.status()),
+      reason: @reason(session),
+    })
+
     expect study.researcher.get("/studies/{study.id}/sessions").json_at("items")
       == json.encode(expected.sorted_by(coded => coded.code[..]))
   }

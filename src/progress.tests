@@ -21,7 +21,7 @@ test "a researcher sees what each task order still needs" {
   })
 }
 
-test "a researcher sees a session's code, task order and status, and nothing more" {
+test "a researcher sees a session's code, task order, status and reason, and nothing more" {
   with_server(() => {
     ann = add_researcher("ann")
     study = add_study(ann)
@@ -30,6 +30,7 @@ test "a researcher sees a session's code, task order and status, and nothing mor
       .put("code", session.text_at("code"))
       .put("task_order", "AB")
       .put("status", "booked")
+      .raw("reason", "null")
     expect ann.get("/studies/{study}/sessions").json_at("items") == "[{expected.finish()}]"
 
     _ = attend(session.int_at("id"), day: 1)
