@@ -291,8 +291,10 @@ pub type Status = booked | attended | spare | excluded | withdrawn
 pub Status is Json
 pub Status is Row
 
-// Why a session is excluded.
-pub data Reason is Json { picture_set_id: Int }
+// Why a session is excluded. `code` is that of the first session that showed the set. It's none if
+// no session did, or if that one is in a study that the caller may not see.
+pub data Reason { picture_set_id: Int, code: Text? }
+pub Reason is Json { writes_null = true }
 
 // All that a researcher learns of a session. Its id or its time could be matched with another
 // study's, or with who was seen in the lab.
@@ -344,14 +346,16 @@ pub fn coded_sessions(user: User, study_id: Int) -> sql.Rows<CodedSession> {
   """
     select code, task_order, status,
       case when status = 'excluded' then (
-        select jsonb_build_object('picture_set_id', seen.picture_set_id)
+        select jsonb_build_object(
+          'picture_set_id', seen.picture_set_id,
+          'code', (select session.code from {visible_sessions(user)} where session.id = seen.session_id))
         from {viewings()} seen
         where seen.volunteer_id = listed.volunteer_id
           and (seen.seen_at, seen.session_id) < (listed.starts_at, listed.id)
           and seen.picture_set_id in (
             select picture_set_id from {visible_study_sets(user)}
             where study_id = {study_id} and must_be_unfamiliar)
-        order by seen.picture_set_id
+        order by seen.picture_set_id, seen.session_id is null, seen.seen_at, seen.session_id
         limit 1) end as reason
     from (
       select code, task_order, id, volunteer_id, starts_at,

@@ -12,7 +12,8 @@ import ./helpers {
 with scenarios
 with Keys, keys.KeyChecks = helpers.test_keys()
 
-data Reason { picture_set_id: Int }
+data Reason { picture_set_id: Int, code: Text? }
+Reason is Json { writes_null = true }
 
 // A session as its study's researcher sees it.
 data Coded { code: Text, task_order: Text, status: Text, reason: Reason? = none }
@@ -101,7 +102,8 @@ fn Lab.showings(self, set: Int, session: ModelSession) -> List<ModelSession> {
   })
 }
 
-fn Lab.reason(self, session: ModelSession) -> Reason? {
+// The reason that someone gets who may see the codes in these studies, given by their indexes.
+fn Lab.reason(self, session: ModelSession, visible: [Int]) -> Reason? {
   if not session.excluded { return none }
   familiar = @studies[session.study].unfamiliar.filter(set => {
     not @showings(set, session).is_empty() or @exposures.any(seen => {
@@ -109,7 +111,13 @@ fn Lab.reason(self, session: ModelSession) -> Reason? {
     })
   })
 
-  Reason { picture_set_id: familiar.min() else panic("an excluded session is spoiled") }
+  picture_set_id = familiar.min() else panic("an excluded session is spoiled")
+  showings = @showings(picture_set_id, session)
+  if showings.min_by(first => (first.day, first.id)) is some(first) and visible.has(first.study) {
+    return Reason { picture_set_id, code: first.code }
+  }
+
+  Reason { picture_set_id, code: none }
 }
 
 fn Lab.is_spoiled(self, session: ModelSession) -> Bool {
@@ -366,19 +374,26 @@ fn Lab.take_step(edit self, edit rng: Rng) {
   }
 }
 
-// Each researcher sees their study's open places and its own codes, in the order of the codes.
+// The study's list, in the order of its codes, as someone gets it who may see the `visible` ones.
+fn Lab.list(self, study: Int, visible: [Int]) -> Text {
+  current = @sessions.filter(session => session.study == study).map(session => Coded {
+    ..@coded(session, session.status()),
+    reason: @reason(session, visible),
+  })
+
+  json.encode((@studies[study].withdrawn + current).sorted_by(coded => coded.code[..]))
+}
+
+// Each researcher sees their study's open places, and only their own studies' codes.
 fn Lab.compare_studies(self) {
+  all = List.filled_by(@studies.size, index => index)
   for index, study in @studies {
     expect open_places(study.researcher, study.id) == study.open
 
-    current = @sessions.filter(session => session.study == index)
-    expected = study.withdrawn + current.map(session => Coded {
-      ..@coded(session, session.status()),
-      reason: @reason(session),
-    })
-
-    expect study.researcher.get("/studies/{study.id}/sessions").json_at("items")
-      == json.encode(expected.sorted_by(coded => coded.code[..]))
+    path = "/studies/{study.id}/sessions"
+    own = all.filter(other => @studies[other].researcher.name == study.researcher.name)
+    expect study.researcher.get(path).json_at("items") == @list(index, own)
+    expect manager().get(path).json_at("items") == @list(index, all)
   }
 }
 

@@ -3,8 +3,8 @@ import json { Json }
 import keys
 import server/scenarios { Reply, TestClient }
 import ./helpers {
-  add_researcher, add_set, add_study, attend, book, expose, manager, merge, remove_exposure,
-  sign_up, statuses, take_part, with_server,
+  add_researcher, add_set, add_study, attend, book, expose, manager, merge, remove_exposure, redate,
+  take_back, unmerge, sign_up, statuses, with_server,
 }
 
 with scenarios
@@ -50,14 +50,32 @@ fn reason(reader: TestClient, session: Booked) -> Text {
   page.json_at("items.{codes.find(session.code) else panic("it's listed")}.reason")
 }
 
-fn saw(set: Int) -> Text { json.object().put("picture_set_id", set).finish() }
+fn saw(set: Int, source: Booked? = none) -> Text {
+  json.object().put("picture_set_id", set).opt_text("code", source?.code).finish()
+}
+
+test "a merge gives the later session a reason that points to the earlier one, until it's undone" {
+  with_server(() => {
+    ann = new_lab()
+    (earlier, later) = (attended(1, recall, day: 2), attended(2, recall, day: 9))
+    expect reason(ann, earlier) == "null" and reason(ann, later) == "null"
+
+    expect merge(1, 2).status() == 200
+    expect reason(ann, earlier) == "null" and reason(ann, later) == saw(faces, earlier)
+    expect manager().get("/studies/{recall}/sessions").body
+      == ann.get("/studies/{recall}/sessions").body
+
+    expect unmerge(1, 2).status() == 200
+    expect reason(ann, earlier) == "null" and reason(ann, later) == "null"
+  })
+}
 
 test "an excluded booking has a reason, until its exposure is removed" {
   with_server(() => {
     ann = new_lab()
     booking = booked(1, recall, day: 9)
     seen = expose(1, faces, day: 2).int_at("id")
-    expect reason(ann, booking) == saw(faces)
+    expect reason(ann, booking) == `{"picture_set_id":1,"code":null}`
 
     expect remove_exposure(1, seen).status() == 200
     expect statuses(ann, recall) == ["booked"] and reason(ann, booking) == "null"
@@ -67,9 +85,9 @@ test "an excluded booking has a reason, until its exposure is removed" {
 test "a reason has the lowest set that had been seen, and not the one that was seen first" {
   with_server(() => {
     ann = new_lab()
-    (_, later) = (attended(1, scenes, day: 2), attended(2, mixed, day: 16))
+    (earlier, later) = (attended(1, scenes, day: 2), attended(2, mixed, day: 16))
     expect merge(1, 2).status() == 200
-    expect reason(ann, later) == saw(houses)
+    expect reason(ann, later) == saw(houses, earlier)
 
     expect expose(1, faces, day: 9).status() == 201
     expect reason(ann, later) == saw(faces)
@@ -90,5 +108,63 @@ test "a reason passes over a lower set that didn't spoil the session" {
 
     expect reason(ann, session) == saw(houses)
     expect reason(ann, lenient) == saw(3)
+  })
+}
+
+test "a reason follows a change of time, while its session stays excluded" {
+  with_server(() => {
+    ann = new_lab()
+    (in_recall, in_names) = (attended(1, recall, day: 2), attended(2, names, day: 9))
+    in_mixed = attended(3, mixed, day: 16)
+    expect merge(1, 2).status() == 200 and merge(1, 3).status() == 200
+    for session in [in_names, in_mixed] { expect reason(ann, session) == saw(faces, in_recall) }
+
+    expect redate(in_recall.id, day: 10).status() == 200
+    expect reason(ann, in_names) == "null"
+    for session in [in_recall, in_mixed] { expect reason(ann, session) == saw(faces, in_names) }
+  })
+}
+
+test "of two sessions at one moment, a reason points to the one that was booked first" {
+  with_server(() => {
+    ann = new_lab()
+    (in_rating, in_recall) = (booked(2, rating, day: 2), booked(1, recall, day: 2))
+    for session in [in_recall, in_rating] { expect attend(session.id, day: 2).status() == 200 }
+    in_names = booked(3, names, day: 9)
+    expect merge(1, 2).status() == 200 and merge(1, 3).status() == 200
+
+    for session in [in_recall, in_names] { expect reason(ann, session) == saw(faces, in_rating) }
+    expect reason(ann, in_rating) == "null"
+  })
+}
+
+test "a reason points to an attended session even if it's excluded, and an exposure came first" {
+  with_server(() => {
+    ann = new_lab()
+    (in_recall, in_names) = (attended(1, recall, day: 2), booked(2, names, day: 9))
+    expect merge(1, 2).status() == 200 and expose(1, faces, day: 1).status() == 201
+    expect reason(ann, in_recall) == saw(faces) and reason(ann, in_names) == saw(faces, in_recall)
+
+    expect take_back(in_recall.id).status() == 200
+    for session in [in_recall, in_names] {
+      expect statuses(ann, session.study_id) == ["excluded"] and reason(ann, session) == saw(faces)
+    }
+  })
+}
+
+test "only a manager gets a reason's code if that's in someone else's study" {
+  with_server(() => {
+    (ann, bo) = (new_lab(), add_researcher("bo"))
+    (in_recall, in_rating) = (attended(1, recall, day: 9), attended(2, rating, day: 5))
+    bos = attended(3, add_study(bo, also_shows: [faces]), day: 2)
+    expect merge(1, 3).status() == 200
+    expect reason(ann, in_recall) == saw(faces) and reason(manager(), in_recall) == saw(faces, bos)
+
+    // Ann's own session doesn't stand in for Bo's, since it isn't the earliest.
+    expect merge(1, 2).status() == 200
+    expect reason(ann, in_recall) == saw(faces) and reason(manager(), in_recall) == saw(faces, bos)
+
+    expect redate(bos.id, day: 6).status() == 200
+    for reader in [ann, manager()] { expect reason(reader, in_recall) == saw(faces, in_rating) }
   })
 }

@@ -116,9 +116,10 @@ test "a researcher can't tell what happens in someone else's study" {
   }, except: managers_writes)
 }
 
-type AboutMine = when_it_was | whose_codes | what_spoiled_it | merge_or_exposure
+type AboutMine = when_it_was | whose_codes | whose_study_spoiled_it | merge_or_exposure
 
-test "a researcher can't tell when a session was, which codes are one person's, or what spoiled one" {
+// A reason does link two of a researcher's own codes, if one of those sessions spoiled the other.
+test "a researcher can't tell when a session was, whose codes are whose, or what spoiled one elsewhere" {
   set_time_limit(5m)
   secret = each(AboutMine.all)
   two_worlds.run(with_server, worlds => {
@@ -128,6 +129,8 @@ test "a researcher can't tell when a session was, which codes are one person's, 
     (noor, omar) = (sign_up("noor"), sign_up("omar"))
     _ = (take_part(kim, recall, day: 2), take_part(lee, recall, day: 3))
     _ = take_part(max, add_study(ann, also_shows: [faces]), day: 1)
+    pat = sign_up("pat")
+    _ = take_part(pat, add_study(add_researcher("cy"), unfamiliar: [faces]), day: 2)
     _ = take_part(noor, survey, day: 5)
     omars = book(omar, survey, day: 5).int_at("id")
 
@@ -139,8 +142,8 @@ test "a researcher can't tell when a session was, which codes are one person's, 
         () => attend(omars, day: 6),
       )
       :whose_codes => worlds.secretly(manager(), [bo], () => merge(noor, omar))
-      :what_spoiled_it =>
-        worlds.secretly_either(manager(), [bo], () => merge(lee, kim), () => merge(lee, max))
+      :whose_study_spoiled_it =>
+        worlds.secretly_either(manager(), [bo], () => merge(lee, pat), () => merge(lee, max))
       :merge_or_exposure => worlds.secretly_either(
         manager(),
         [bo],
