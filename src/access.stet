@@ -334,9 +334,11 @@ spec fn is_caller(owner: auth.Owner, user: User) -> Bool {
   }
 }
 
-// A reason is worked out as it's read, so it's never out of date. It's outside the union so that
-// Postgres only does that for one page. An exposure's null `session_id` keeps it from coming before
-// a session at the same moment.
+// A reason is worked out as it's read, so it's never out of date. An exposure's null `session_id`
+// keeps it from coming before a session at the same moment.
+//
+// The reason is outside the union so that Postgres only works out one page's. The `is true` stops
+// it from joining by picture set, which can read a volunteer's viewings again for each needed set.
 pub fn coded_sessions(user: User, study_id: Int) -> sql.Rows<CodedSession> {
   // For a researcher, it takes no whole table but `viewings`, and the studies of nobody else.
   claim if user.staff is none { owned.Whole.for_staff never called }
@@ -352,9 +354,9 @@ pub fn coded_sessions(user: User, study_id: Int) -> sql.Rows<CodedSession> {
         from {viewings()} seen
         where seen.volunteer_id = listed.volunteer_id
           and (seen.seen_at, seen.session_id) < (listed.starts_at, listed.id)
-          and seen.picture_set_id in (
+          and (seen.picture_set_id in (
             select picture_set_id from {visible_study_sets(user)}
-            where study_id = {study_id} and must_be_unfamiliar)
+            where study_id = {study_id} and must_be_unfamiliar)) is true
         order by seen.picture_set_id, seen.session_id is null, seen.seen_at, seen.session_id
         limit 1) end as reason
     from (

@@ -99,6 +99,16 @@ def open_places(study):
     return Counter({need["task_order"]: need["open"] for need in needs if need["open"]})
 
 
+def reasons(researcher, study):
+    """Returns the reason for each of the study's codes, from all of its pages."""
+    path, found, query = f"/studies/{study}/sessions", {}, ""
+    while query is not None:
+        page = call("GET", path + query, token=researcher)
+        found.update((item["code"], item["reason"]) for item in page["items"])
+        query = f"?after={page['next']}" if page.get("next") else None
+    return found
+
+
 def test_a_rush_on_both_copies(researcher):
     study = add_study(researcher, [add_set("Faces")], ["ABC", "BCA", "CAB"], 20)
     people = [sign_up(f"rush{i}") for i in range(80)]
@@ -225,6 +235,21 @@ def test_a_long_chain_of_merges(researcher, length=100):
         call("DELETE", f"/volunteers/{part[0]}")
 
 
+def test_more_than_a_page_of_reasons(researcher, length=120):
+    sets = [add_set(f"Repeated {i}") for i in range(100)]
+    study = add_study(researcher, sets, ["AB"], length)
+    people = [sign_up(f"again{i}") for i in range(length)]
+    sessions = [call("POST", "/sessions", booking(person, study)) for person in people]
+    for session in sessions:
+        attend(session)
+    for person in people[1:]:
+        merge(people[0], person)
+
+    first, *later = [session["code"] for session in sessions]
+    reason = {"picture_set_id": sets[0], "code": first}
+    assert reasons(researcher, study) == {first: None, **{code: reason for code in later}}
+
+
 def test_odd_input(researcher):
     study = add_study(researcher, [], ["AB"], 9)
     for i, moment in enumerate(["0000-01-01T00:00:00Z", "9999-12-31T23:59:59.999999Z"]):
@@ -244,7 +269,8 @@ try:
     ann = call("POST", f"/accounts/{account}/token")["token"]
     for test in [test_a_rush_on_both_copies, test_the_largest_study, test_a_long_history,
                  test_many_exposures_and_bookings, test_a_rush_of_corrections,
-                 test_correcting_a_long_history, test_a_long_chain_of_merges, test_odd_input]:
+                 test_correcting_a_long_history, test_a_long_chain_of_merges,
+                 test_more_than_a_page_of_reasons, test_odd_input]:
         began = time.monotonic()
         test(ann)
         print(f"{test.__name__}: {time.monotonic() - began:.1f} s")
