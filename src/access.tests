@@ -2,8 +2,8 @@ import server/access_test { Customer }
 import server/scenarios
 import server/test_db
 import ./helpers {
-  add_researcher, add_set, add_study, book, erase, expose, manager, merge, sign_up, study_json,
-  take_part, unmerge, with_server,
+  add_researcher, add_set, add_study, attend, book, erase, excluded_by, expose, manager, merge,
+  sign_up, study_json, take_part, unmerge, with_server,
 }
 
 with scenarios
@@ -29,14 +29,14 @@ fn never_changes() -> List<Sql> {
 }
 
 // Gives a researcher a study that has a session with each status but `spare`. Some of its
-// volunteers are in a colleague's study too.
+// volunteers are in a colleague's study too, which spoiled one of their sessions.
 fn set_up_researcher(name: Str) -> Customer {
   researcher = add_researcher(name)
-  design =
-    study_json(unfamiliar: [add_set("{name} faces")], orders: ["{name} AB"], places: 9, name: name)
+  faces = add_set("{name} faces")
+  design = study_json(unfamiliar: [faces], orders: ["{name} AB"], places: 9, name: name)
   study = researcher.post("/studies", design).int_at("id")
 
-  people = List.filled_by(4, i => sign_up("{name}-volunteer-{i}"))
+  people = List.filled_by(5, i => sign_up("{name}-volunteer-{i}"))
   for i in 0..3 { _ = take_part(people[i], study, day: i + 1) }
   canceled = book(people[3], study, day: 89).int_at("id")
   expect manager().delete("/sessions/{canceled}").status() == 204
@@ -44,8 +44,11 @@ fn set_up_researcher(name: Str) -> Customer {
 
   expect expose(people[0], add_set("{name} houses"), day: 1).status() == 201
 
-  colleagues_study = add_study(add_researcher("{name} colleague"))
+  colleagues_study = add_study(add_researcher("{name} colleague"), also_shows: [faces])
   for i in 1..3 { _ = take_part(people[i], colleagues_study, day: 9) }
+  spoiled = take_part(people[4], study, day: 4)
+  cause = book(people[4], colleagues_study, day: 9).int_at("id")
+  expect excluded_by(attend(cause, day: 1)) == [spoiled]
   expect merge(people[0], people[1]).status() == 200 and erase(people[2]).status() == 200
 
   // Each list needs a second page.
@@ -56,7 +59,7 @@ fn set_up_researcher(name: Str) -> Customer {
   }
 
   next = researcher.get("/studies/{study}/sessions?limit=1").text_at("next")
-  expect researcher.get("/studies/{study}/sessions?after={next}").int_at("items.size") == 3
+  expect researcher.get("/studies/{study}/sessions?after={next}").int_at("items.size") == 4
 
   Customer {
     people: [researcher],

@@ -1,10 +1,15 @@
 // Scenes in which a study's list says why a session was excluded.
 import json { Json }
 import keys
-import server/scenarios { Reply, TestClient }
+import tasks
+import server/db { Schema }
+import server/scenarios { TestClient }
+import server/test_db
+import ./database { Migrations }
+import ./main
 import ./helpers {
-  add_researcher, add_set, add_study, attend, book, expose, manager, merge, remove_exposure, redate,
-  take_back, unmerge, sign_up, statuses, with_server,
+  add_researcher, add_set, add_study, attend, book, erase, expose, manager, merge, remove_exposure,
+  redate, take_back, unmerge, sign_up, statuses, with_server,
 }
 
 with scenarios
@@ -167,4 +172,54 @@ test "only a manager gets a reason's code if that's in someone else's study" {
     expect redate(bos.id, day: 6).status() == 200
     for reader in [ann, manager()] { expect reason(reader, in_recall) == saw(faces, in_rating) }
   })
+}
+
+test "an erasure leaves no reason to link the codes that it withdraws" {
+  with_server(() => {
+    ann = new_lab()
+    (earlier, later) = (attended(1, recall, day: 2), attended(2, names, day: 9))
+    expect merge(1, 2).status() == 200 and reason(ann, later) == saw(faces, earlier)
+
+    expect erase(1).status() == 200 and statuses(ann, names) == ["withdrawn"]
+    for reader in [ann, manager()] { expect reason(reader, later) == "null" }
+  })
+}
+
+test "a list that races a correction has the reason from before it, or from after it" {
+  with_server(() => {
+    ann = new_lab()
+    (in_scenes, in_mixed) = (attended(1, scenes, day: 2), attended(2, mixed, day: 16))
+    in_recall = attended(3, recall, day: 9)
+    expect merge(1, 2).status() == 200 and merge(1, 3).status() == 200
+
+    results = simulate(only: [], () => tasks.map_index(2, i => {
+      if i == 0 { reason(ann, in_mixed) } else { "{unmerge(1, 3).status()}" }
+    }))
+
+    expect [saw(faces, in_recall), saw(houses, in_scenes)].has(results[0]) and results[1] == "200"
+    expect reason(ann, in_mixed) == saw(houses, in_scenes)
+  })
+}
+
+test "a session that an earlier version excluded has a reason" {
+  test_db.run(
+    main.main,
+    Migrations.steps[..24],
+    inserts: [
+      """
+        insert into picture_set values (1, 'Faces', 'faces');
+        insert into study values (1, 1, 'Recall', 2);
+        insert into study_set values (1, 1, true);
+        insert into task_order values (1, 'AB', 0);
+        insert into volunteer values (1);
+        insert into session values
+          (1, 1, 1, 'AB', 'FIRST', '2027-01-02Z', true, false),
+          (2, 1, 1, 'AB', 'SECOND', '2027-01-09Z', true, true)
+        """,
+    ],
+    () => {
+      expect reason(manager(), Booked { id: 2, study_id: 1, code: "SECOND" })
+        == `{"picture_set_id":1,"code":"FIRST"}`
+    },
+  )
 }
