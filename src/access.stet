@@ -342,6 +342,7 @@ spec fn is_caller(owner: auth.Owner, user: User) -> Bool {
 pub fn coded_sessions(user: User, study_id: Int) -> sql.Rows<CodedSession> {
   // For a researcher, it takes no whole table but `viewings`, and the studies of nobody else.
   claim if user.staff is none { owned.Whole.for_staff never called }
+  claim never uses owned.Whole.any_owner_read except [viewings]
   claim before tables.OfMember.as_parents<Studies>(owner, _) { is_caller(owner, user) }
 
   withdrawn = WithdrawnCodes.under(visible_parents(user)).readable()
