@@ -1,7 +1,7 @@
 # Notes
 
 ## Open questions about the spec
-- What should a researcher get for a reason's `code`, when the earliest session that showed the set is in someone else's study? The ticket asks for that session's code, which SPEC.md and rule 5 forbid. For now they get null, even if a later session of their own also showed the set, since that one isn't the earliest. A manager gets the code.
+- What should a researcher get for a reason's `code`, when the earliest session that showed the set is in someone else's study? The ticket asks for that session's code, which SPEC.md and rule 5 forbid. For now they get null, even if a later session of their own also showed the set, since that one isn't the earliest. So a code that turns null can hint that the volunteer was in another study, though not which. A manager gets the code.
 
 ## Rules that must always hold
 1. No session counts in my study if its volunteer had already seen pictures that I need to be unfamiliar, whether that's recorded as an attendance or an exposure, under any of the sign-ups merged into theirs.

@@ -2,7 +2,7 @@
 
 A research lab's volunteer register, as an HTTP service on Postgres, written in Stet.
 
-Researchers describe their studies: the picture sets shown, which of those must be unfamiliar, and the task orders to fill. The lab manager books volunteers into them. When two sign-ups turn out to be one person, the manager merges them, and the service excludes the sessions spoiled by earlier exposure and reopens their places. A booking spoils nothing until it has taken place, so the merge only warns of two that clash. Pictures that were seen in some other way can be recorded as an exposure, which spoils later sessions too. Erasing a volunteer reopens every place that they held. Researchers know volunteers only by random codes, which differ from study to study.
+Researchers describe their studies: the picture sets shown, which of those must be unfamiliar, and the task orders to fill. The lab manager books volunteers into them. When two sign-ups turn out to be one person, the manager merges them, and the service excludes the sessions spoiled by earlier exposure and reopens their places. A booking spoils nothing until it has taken place, so the merge only warns of two that clash. Pictures that were seen in some other way can be recorded as an exposure, which spoils later sessions too. Erasing a volunteer reopens every place that they held. Researchers know volunteers only by random codes, which differ from study to study. Each excluded code comes with a reason.
 
 The manager can put a mistake right: change or take back an attendance, remove an exposure, or undo a merge. A session that nothing spoils any more is then restored. If its task order has filled in the meantime it's a spare, and waits for a place there to reopen.
 
@@ -41,7 +41,7 @@ api $M POST /sessions/2/attendance '{"started_at": "2026-11-09T09:00:00Z"}'
 
 api $M POST /volunteers/1/merge '{"duplicate_id": 2}'    # Session 2 is excluded.
 api $ANN GET /studies/1/needs                            # BA has a place open again.
-api $ANN GET /studies/1/sessions                         # One code is attended, and one excluded.
+api $ANN GET /studies/1/sessions                         # One code is excluded, and its reason has the other.
 api $M POST /volunteers/1/unmerge '{"duplicate_id": 2}'  # Session 2 is restored.
 api $M DELETE /volunteers/1                              # AB's place reopens, and volunteer 2 stays.
 ```
@@ -57,7 +57,7 @@ api $M DELETE /volunteers/1                              # AB's place reopens, a
 | `POST /studies` | researcher | Adds a study of their own |
 | `GET /studies`, `GET /studies/:id` | its researcher, manager | Lists studies, or shows one's design |
 | `GET /studies/:id/needs` | its researcher, manager | Counts each task order's `filled` and `open` places |
-| `GET /studies/:id/sessions` | its researcher, manager | Lists codes, each `booked`, `attended`, `spare`, `excluded` or `withdrawn` |
+| `GET /studies/:id/sessions` | its researcher, manager | Lists codes, each `booked`, `attended`, `spare`, `excluded` or `withdrawn`, with a `reason` if it's excluded |
 | `POST /volunteers`, `GET /volunteers/:id` | manager | Registers a sign-up, or shows a volunteer's `sign_ups`, `exposures` and `merged_ids` |
 | `GET /sign-ups?search=` | manager | Searches names and addresses |
 | `POST /volunteers/:id/exposures` | manager | Records that they saw `picture_set_id` at `seen_at`, outside any recorded session. Gives its `id`, and lists the sessions newly `excluded` |
@@ -74,6 +74,8 @@ api $M DELETE /volunteers/1                              # AB's place reopens, a
 | `GET /healthz` | anyone | Says that the server is up |
 
 A list has up to 100 `items`; pass its `next` as `?after=` for more. A refusal is `{"error": …}`, often with a `code`. A booking's are `already_in_study`, `study_full`, `already_exposed` and `would_spoil`, each with status 409. An exposure's are `unknown_picture_set` and `in_the_future`, with 400.
+
+A `reason` is null unless the session is excluded. Then its `picture_set_id` is the lowest of the sets that had to be unfamiliar but had been seen, and its `code` is that of the earliest attended session that showed that set. The `code` is null if only an exposure records the viewing. **For a researcher it's also null if that session is in someone else's study,** since they never learn those codes. A manager gets it.
 
 A correction lists the sessions newly `excluded` and `restored`, and the bookings `at_risk`, in the order booked. Its refusals are `not_attended` and `not_merged`, with 409, and `in_the_future` and `unknown_session`, with 400.
 
@@ -96,7 +98,7 @@ A proof sees which statements are sent, but not what they do to the rows. So the
 - Given a task order's spares and its number of open places, as many spares are chosen as can be: attended ones first, and then those booked first. Loading them, saving the choice, and doing that after all of a request's exclusions are only tested.
 - Given a study's open places, a booking is offered the first listed of the task orders with the most, and is offered none only if all are full. Listing them in the researcher's order, and saving the one offered, are only tested.
 - Every route is declared as being for managers only, apart from `/healthz`, reading the catalog, and the five under `/studies`. Signing in, checking the token again as a request runs, and the library's check of a role are only tested.
-- Of the routes that a researcher can call, only one lists codes. For a researcher, it asks only for the rows under their own studies, and replies with a page of those. The compiler keeps sessions' rows from their other routes, which get only counts. The SQL that picks the rows and their columns is only tested, so it isn't proved that no reply depends on someone else's study.
+- Of the routes that a researcher can call, only one lists codes. For a researcher, it asks only for the rows under their own studies, and for the whole lab's viewings, from which it works out reasons. It replies with a page of what that query gives. The compiler keeps sessions' rows and the viewings from their other routes, which get only counts. The SQL that picks the rows and their columns is only tested, so it isn't proved that a reply has no code from someone else's study.
 
 **Checked by the database before each commit,** whichever route made the change:
 - A session is excluded exactly if an earlier attendance or exposure of its volunteer's showed its test pictures.
@@ -107,10 +109,13 @@ A proof sees which statements are sent, but not what they do to the rows. So the
 - No task order is overfull, or has an open place while one of its spares waits. A session that holds a place doesn't become a spare.
 - A study's researcher and number of places never change, and none of its picture sets is changed or removed.
 
+**Checked on every call:** a listed session has a reason exactly if it's excluded. Otherwise the request fails.
+
 **Only tested:**
-- The whole service agrees with a plain model of the lab, in random runs of two labs, one with two researchers and one that's short of places. That compares every open place, code and status after each step, and whose each address, code, exposure and merged id is after a merge, an unmerge or an erasure. It then also tries to erase by every id that has left the register.
+- A reason has the right set and the right code. It's worked out from the record each time it's read, and isn't stored.
+- The whole service agrees with a plain model of the lab, in random runs of two labs, one with two researchers and one that's short of places. That compares every open place, code, status and reason after each step, both a researcher's and the manager's, and whose each address, code, exposure and merged id is after a merge, an unmerge or an erasure. It then also tries to erase by every id that has left the register.
 - Researchers see no identity and no code from someone else's study. One test tries the routes for that, and a scene does the same for canceling, and for recording or correcting attendance.
-- A researcher's replies, including each page's `next`, are the same in two labs that differ only in a booking, a cancellation, an attendance, an exposure, a merge, an unmerge or an erasure that concerns someone else's study. So they are if the labs differ in who took part, when, which codes are one person's, what spoiled a session, or which correction restored it. How long a reply takes isn't compared.
+- A researcher's replies, including each page's `next`, are the same in two labs that differ only in a booking, a cancellation, an attendance, an exposure, a merge, an unmerge or an erasure that concerns someone else's study, and changes no status or reason in theirs. With the same exception, so they are if the labs differ in who took part, when, or which codes are one person's. They can't tell which correction restored a session. For a set that no earlier session of their own showed, they can't tell whose study did, or whether it was an exposure. How long a reply takes isn't compared.
 - A merge loses no address or exposure, and an erasure leaves only codes with their task orders, apart from what NOTES.md lists. The test searches every table, and Postgres's samples of them.
 - An upgrade restores the sessions that nothing spoils, and gives them the open places in the right order.
 - A search finds a name or an address however it's typed.
