@@ -87,18 +87,20 @@ A write that's sent again with the same `Idempotency-Key` header gets its first 
 
 ## What's proved, and what isn't
 
-A proof sees which statements are sent, but not what they do to the rows. So the decisions are proved, the database checks what's saved, and tests cover the SQL in between.
+The decisions are proved, the database checks what's saved, and tests cover the SQL in between. A proof can't see what SQL does. So each rule below takes it that the right rows were loaded or counted, and stops at the decision. **Loading the rows, saving the decision and putting it in the reply are only tested,** apart from the database's checks further down.
 
 **Proved, for every input:**
-- Given a volunteer's sessions and exposures, the recheck excludes and restores just what's needed for a session, booked or attended, to end up excluded exactly if its test pictures had been seen. It never excludes one that's already excluded, or restores one that isn't. Loading them and saving the changes are only tested, and checked by the database, as below.
-- A merge, an attendance, an exposure or a correction succeeds only once its volunteer has been rechecked, and an unmerge once both have. That all of its changes are made before that recheck is only tested.
-- Given a volunteer's sessions and exposures, a new booking is found to be `already_exposed` or `would_spoil` exactly as NOTES.md says, and it's only taken if it's neither. Which refusal is sent, and that a booking with no clash is taken, are only tested.
-- Given a volunteer's sessions, exactly the bookings that NOTES.md calls at risk are picked, and a merge or a correction asks for them only after its recheck. Loading them and listing them in the reply are only tested.
-- Given true counts of a task order's sessions, exclusions and spares, each newly excluded session that held a place reopens exactly one in its own order, and none in any other. A spare fills none and reopens none. The query that counts them, and sending the answer, are only tested.
-- Given a task order's spares and its number of open places, as many spares are chosen as can be: attended ones first, and then those booked first. Loading them, saving the choice, and doing that after all of a request's exclusions are only tested.
-- Given a study's open places, a booking is offered the first listed of the task orders with the most, and is offered none only if all are full. Listing them in the researcher's order, and saving the one offered, are only tested.
-- Every route is declared as being for managers only, apart from `/healthz`, reading the catalog, and the five under `/studies`. Signing in, checking the token again as a request runs, and the library's check of a role are only tested.
-- Of the routes that a researcher can call, only one lists codes. For a researcher, it asks only for the rows under their own studies, and for the whole lab's viewings, from which it works out reasons. It replies with a page of what that query gives. The compiler keeps sessions' rows and the viewings from their other routes, which get only counts. The SQL that picks the rows and their columns is only tested, so it isn't proved that a reply has no code from someone else's study.
+- Rechecking a volunteer finds a session spoiled exactly if they had seen its test pictures before it, whether it's booked or attended. It picks the spoiled sessions that still count to be excluded, and the excluded ones that aren't spoiled to be restored, and no others.
+- A merge, an attendance, an exposure or a correction succeeds only once its volunteer has been rechecked, and an unmerge once both have. That all of its changes come before the recheck is only tested.
+- A new booking is found to be `already_exposed` or `would_spoil` exactly as NOTES.md says, and it's only taken if it's neither. That a booking with no clash is taken is only tested.
+- The bookings picked as `at_risk` are exactly those that NOTES.md describes. A merge or a correction picks them only after its recheck.
+- Excluding a session that held a place reopens exactly one place in its own task order, and none in any other. A waiting spare may take that place at once. Excluding a spare reopens none.
+- When a task order's open places are given out, as many spares get one as can: attended ones first, and then those booked first. That this happens whenever a place reopens, and after all of a request's exclusions, is only tested.
+- The task order chosen for a booking is the one with the most open places, or the first listed in a tie. None is chosen only if all are full.
+- Every route is marked as for managers only, apart from `/healthz`, reading the catalog, and the five under `/studies`. That a caller's token and role are checked correctly is only tested.
+- When a researcher lists a study's sessions, the query is given only their own studies' rows, and a record of who saw which set when across the lab, for working out reasons. No other route gets that record.
+
+**It isn't proved that a researcher never learns who a volunteer is, or their code in someone else's study.** That depends on the SQL behind each of their routes, including the counts in `/needs`, and is only tested.
 
 **Checked by the database before each commit,** whichever route made the change:
 - A session is excluded exactly if an earlier attendance or exposure of its volunteer's showed its test pictures.
@@ -118,6 +120,6 @@ A proof sees which statements are sent, but not what they do to the rows. So the
 - A researcher's replies, including each page's `next`, are the same in two labs that differ only in a booking, a cancellation, an attendance, an exposure, a merge, an unmerge or an erasure that concerns someone else's study, and changes no status or reason in theirs. With the same exception, so they are if the labs differ in who took part, when, or which codes are one person's. They can't tell which correction restored a session. For a set that no earlier session of their own showed, they can't tell whose study did, or whether it was an exposure. How long a reply takes isn't compared.
 - A merge loses no address or exposure, and an erasure leaves only codes with their task orders, apart from what NOTES.md lists. The test searches every table, and Postgres's samples of them.
 - An upgrade restores the sessions that nothing spoils, and gives them the open places in the right order.
-- A search finds a name or an address however it's typed.
+- A search ignores case, spaces at its ends, and whether an accented letter was typed as one character or two. Accents still count, so `jose` doesn't find José. Nor does `YILMAZ` find Yılmaz, which is a bug in REVIEWS.md.
 - A token that's ended while its request is arriving, or racing with the ending, gives no access afterward.
 - Bookings, attendances, cancellations, exposures, merges, corrections and erasures that race, and a merge or an unmerge that's cut off by a crash or a lost reply.
