@@ -31,3 +31,37 @@ README.md or NOTES.md names each of these. Each was tried, and could hurt someon
 8. **An id merged before `create_former_id` looks erased.** Erasing it got 404, while its name and address were still in the register.
 9. **Whoever runs the database can link an erased volunteer's codes.** Both withdrawn codes had the same `xmin`.
 10. **A researcher can add studies without limit,** and nobody can delete them. One added 1,000.
+
+## 2027-01-08, at 12db444
+
+A second look at the same code, where the review above didn't go. Two small bugs. Again none was found in exclusions, places, spares, reasons or access.
+
+### Bug: looking up a merged id's sessions says that there are none
+- **Input:** register volunteers 1 and 2, book 2 into a study, and merge 2 into 1. Then call `GET /sessions?volunteer_id=2`.
+- **Right answer:** 404. NOTES.md says that a duplicate's id gets 404, except in an erasure or as the one to unmerge, and `GET /volunteers/2` does. A manager who still has the old id would otherwise take it that this person has no booking to attend or cancel.
+- **What it did:** 200 with `{"items": []}`, while the booking still held its place under volunteer 1.
+
+### Bug: a reply that's kept for a retry can stay long after its day, even after an erasure
+- **Input:** book a volunteer with an `Idempotency-Key`, and erase them. To stand in for the wait, move that row's `at` and `until_ms` in `acted_once` back three days. Then go on using the service without that header.
+- **Right answer:** the row goes. NOTES.md allows it as an exception to an erasure only "until it expires after a day". It holds the volunteer's id, code and session time, encrypted.
+- **What it did:** the row was still there after 30 bookings, a restart and 12 more minutes of sign-ups. It only went on a later write that had a key: in eight trials, after 1 to 39 of those.
+
+### What was tried
+All of it ran against the built server.
+- A lab of 100,000 volunteers, 2,000 studies and 300,000 sessions, loaded by SQL, with almost 100,000 in one task order. Bookings, merges, unmerges, erasures, searches, needs and pages of reasons each took under 0.3 s.
+- Four callers on two copies of the server, for about 60,000 requests with retries, while the database's connections were cut every second. Nobody got 500, and no code was lost or made twice. Undoing every merge afterward gave each address and session back to its own volunteer. The deadlocks noted above came up with four callers too.
+- 64 callers booking into one study, and a researcher adding 8,000 studies while the manager worked. Nothing was refused, and the task orders filled evenly.
+- A dump and a restore, after which the lists were the same, and the database still refused a wrong exclusion.
+- An upgrade from d385965, with a retry across it.
+- One idempotency key from several accounts, and repeats after an unmerge or a cancellation.
+- Empty and repeated filters, odd paths and methods, repeated JSON fields, time zones and a leap second. Searches in Greek, Korean, Hindi and Vietnamese, and for `%`, `_` and `\`. README.md's example, as written.
+
+### For the owner to decide
+README.md or NOTES.md names each of these, and the list above doesn't. Each was tried, and could hurt someone.
+1. **The same pictures under two names hide a repeat.** The catalog took both `Faces A` and the same name with two spaces. One volunteer then counted in a study of each. A set can't be renamed or merged, and a study's design can't be changed.
+2. **Restoring a backup undoes erasures and brings back ended tokens.** An erased name and address returned, a replaced token worked again, and an id that had been given out since went to someone else.
+3. **A merge from before `add_former_id_can_unmerge` is final.** Undoing one got `not_merged`, so two people who were merged by mistake can only be erased together.
+4. **An earlier version still starts on the upgraded database, and gives wrong answers.** It showed a spare as `attended`, and -1 places open. A merge and an erasure through it got 500.
+5. **A code can vanish without being marked `withdrawn`.** Taking back an attendance and then canceling removed a code that its researcher had seen as `attended`. Erasing that volunteer afterward left the researcher no sign of which data to destroy.
+6. **Nobody is told when a spare gets a place.** An erasure listed a place as `reopened`, but a spare booking had already taken it. A manager who had told that volunteer not to come wouldn't know to ask them back.
+7. **The time that a list of codes takes hints at other studies.** With one excluded session listed, it took about 1.6 ms, and 0.1 ms more if that volunteer had attended ten of someone else's studies. That showed in the median of 1,000 calls on the same machine.
