@@ -1,7 +1,10 @@
 import keys
 import tasks
-import server/scenarios { anonymous, wait }
-import ./helpers { add_researcher, add_study, add_user, manager, sign_up, with_server }
+import server/scenarios { anonymous, start, wait }
+import ./helpers {
+  add_researcher, add_study, add_user, manager, refusal_in, sign_up, with_server, with_token,
+  with_upgrade,
+}
 
 with scenarios
 with Keys, keys.KeyChecks = helpers.test_keys()
@@ -15,6 +18,40 @@ test "only a manager hands out tokens, and a new token ends the last one" {
     expect manager().post("/accounts/3/token", "").status() == 404
     expect manager().post("/accounts/2/token", "").status() == 201
     expect ann.post("/accounts/2/token", "").status() == 401
+  })
+}
+
+test "no manager gets a token for account 1, and asking for one ends nothing" {
+  with_server(() => {
+    managers = [add_user("max", "manager").1, manager()]
+    for client in managers {
+      expect refusal_in(client.post("/accounts/1/token", "")) == (409, "fixed_token")
+    }
+
+    for client in managers { expect client.get("/sign-ups").status() == 200 }
+    expect add_researcher("ann").post("/accounts/1/token", "").status() == 403
+  })
+}
+
+test "a token that was issued for account 1 ends with the upgrade, and no other does" {
+  issued: Sql = """
+    update account set token_hash = sha256('11111111111111111111111111111111');
+    insert into account (name, role, token_hash)
+      values ('max', 'manager', sha256('22222222222222222222222222222222'))
+    """
+  with_upgrade([issued], () => {
+    expect with_token("max", "2".repeat(32)).get("/sign-ups").status() == 200
+    expect manager().get("/sign-ups").status() == 200
+    expect with_token("leaver", "1".repeat(32)).get("/sign-ups").status() == 401
+  })
+}
+
+test "changing MANAGER_TOKEN ends the last one" {
+  with_server(() => {
+    Keys.put("MANAGER_TOKEN", "the next manager's token".bytes)
+    start([])
+    expect with_token("next", "the next manager's token").get("/sign-ups").status() == 200
+    expect manager().get("/sign-ups").status() == 401
   })
 }
 

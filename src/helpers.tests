@@ -18,7 +18,13 @@ pub fn test_keys() -> FakeKeys {
 
 pub fn with_server(scene: fn()) { test_db.run(main.main, database.Migrations.steps, scene) }
 
-fn with_token(name: Str, token: Str) -> TestClient {
+// Upgrades a database that has these rows, from the version that issued tokens for account 1, and
+// compared names by `name_key` alone.
+pub fn with_upgrade(inserts: [Sql], scene: fn()) {
+  test_db.run(main.main, database.Migrations.steps[..57], inserts: inserts, scene)
+}
+
+pub fn with_token(name: Str, token: Str) -> TestClient {
   as_user(name).with_header("authorization", "Bearer {token}")
 }
 
