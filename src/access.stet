@@ -27,6 +27,8 @@ const first_manager_id = 1
 
 // How a request signed in. There's no hash for MANAGER_TOKEN, which lasts as long as the server.
 pub type Login { account_id: Int, token_hash: [u8; 32]? }
+  // MANAGER_TOKEN signs in as the first manager, and nothing else does.
+  claim (@account_id == first_manager_id) == (@token_hash is none)
 
 fn Login.account(self) -> Text { "{@account_id}" }
 
