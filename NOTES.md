@@ -15,6 +15,7 @@
 9. Whatever is corrected, a session keeps its study, its task order and its code.
 10. Every excluded session has a reason, and no other session has one.
 11. A reason is true of the record as it now stands.
+12. Only the present `MANAGER_TOKEN` signs in as account 1.
 
 ## Other rules
 Exposure:
@@ -78,6 +79,5 @@ Studies and accounts:
 - A researcher sees each change at once. So one who keeps looking can tell roughly when a session was recorded, and that two of their own codes were withdrawn together.
 - A researcher has no quota of studies, and none can be deleted.
 - A manager can't have a study, since they see every code.
-- `MANAGER_TOKEN` always signs in as account 1. To end it, change the setting.
 - An ended token gets 401, even in a request that had begun to arrive. One whose work had already started counts as coming first.
-- Ending a manager's token doesn't end the tokens that they issued, even one for account 1.
+- Ending a manager's token doesn't end the tokens that they issued.

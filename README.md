@@ -46,12 +46,22 @@ api $M POST /volunteers/1/unmerge '{"duplicate_id": 2}'  # Session 2 is restored
 api $M DELETE /volunteers/1                              # AB's place reopens, and volunteer 2 stays.
 ```
 
+## When a manager leaves
+
+Account 1 signs in by `MANAGER_TOKEN` alone, and a token that an earlier version issued for it gets 401. Any other token works until it's replaced, whoever issued it. So end all of these:
+
+1. **`MANAGER_TOKEN`,** if they could have known it. Change it, and restart every copy of the service.
+2. **Their own token,** by `POST /accounts/:id/token`. Give the new one to nobody.
+3. **Every token that they issued or saw,** in the same way, managers' first. That includes researchers' tokens, and those of accounts that they added. `GET /accounts` doesn't say who issued what, so if in doubt, replace them all.
+
+Until the last manager's token that they hold is ended, they can issue more. So afterward, check that each new token still works, and that no account has been added. If either check fails, go round again.
+
 ## Routes
 
 | Route | Who | What it does |
 |-|-|-|
 | `POST /accounts`, `GET /accounts` | manager | Adds a `researcher` or a `manager`, or lists them |
-| `POST /accounts/:id/token` | manager | Issues a bearer token, which ends the last one issued |
+| `POST /accounts/:id/token` | manager | Issues a bearer token, which ends the last one issued. Account 1 gets 409 `fixed_token` |
 | `POST /picture-sets` | manager | Adds a set to the lab's catalog |
 | `GET /picture-sets` | any account | Lists the catalog |
 | `POST /studies` | researcher | Adds a study of their own |
@@ -98,6 +108,7 @@ The decisions are proved, the database checks what's saved, and tests cover the 
 - When a task order's open places are given out, as many spares get one as can: attended ones first, and then those booked first. That this happens whenever a place reopens, and after all of a request's exclusions, is only tested.
 - The task order chosen for a booking is the one with the most open places, or the first listed in a tie. None is chosen only if all are full.
 - Every route is marked as for managers only, apart from `/healthz`, reading the catalog, and the five under `/studies`. That a caller's token and role are checked correctly is only tested.
+- No issued token signs in as account 1. That the present `MANAGER_TOKEN` does, and an earlier one doesn't, is only tested.
 - When a researcher lists a study's sessions, the query is given only their own studies' rows, and a record of who saw which set when across the lab, for working out reasons. No other route gets that record.
 
 **It isn't proved that a researcher never learns who a volunteer is, or their code in someone else's study.** That depends on the SQL behind each of their routes, including the counts in `/needs`, and is only tested.

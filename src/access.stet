@@ -23,7 +23,7 @@ pub Role is Json
 pub Role is Row
 
 // The first migration adds this account.
-const first_manager_id = 1
+pub const first_manager_id = 1
 
 // How a request signed in. There's no hash for MANAGER_TOKEN, which lasts as long as the server.
 pub type Login { account_id: Int, token_hash: [u8; 32]? }
@@ -53,6 +53,7 @@ pub fn sign_in(request: http.SignInRequest, manager_token: keys.Key) -> auth.Sig
     request.bearer(),
     hash => {
       owner = Accounts.whole().find_by_token<TokenOwner>("token_hash", hash) else return :unknown
+      if owner.id == first_manager_id { return :unknown }
       :found(Login { account_id: owner.id, token_hash: hash }, Int(owner.role))
     },
     login => login.account(),

@@ -1,9 +1,10 @@
 import keys
 import tasks
 import server/scenarios { anonymous, start, wait }
+import server/test_db
 import ./helpers {
-  add_researcher, add_study, add_user, manager, refusal_in, sign_up, with_server, with_token,
-  with_upgrade,
+  add_researcher, add_study, add_user, broken_rule, manager, refusal_in, sign_up, with_server,
+  with_token, with_upgrade,
 }
 
 with scenarios
@@ -42,7 +43,15 @@ test "a token that was issued for account 1 ends with the upgrade, and no other 
   with_upgrade([issued], () => {
     expect with_token("max", "2".repeat(32)).get("/sign-ups").status() == 200
     expect manager().get("/sign-ups").status() == 200
-    expect with_token("leaver", "1".repeat(32)).get("/sign-ups").status() == 401
+    leaver = with_token("leaver", "1".repeat(32))
+    expect leaver.get("/sign-ups").status() == 401
+    expect test_db.rows("select id from account where token_hash is not null").size == 1
+
+    // A copy of the earlier version that's still running could issue it again.
+    expect broken_rule([
+      "update account set token_hash = sha256({"1".repeat(32).bytes}) where id = 1",
+    ]) is none
+    expect leaver.get("/sign-ups").status() == 401
   })
 }
 

@@ -496,5 +496,8 @@ pub Migrations is db.Schema {
     ),
     db_rules.drop("session_moves_only_in_a_merge"),
     db_rules.drop("exposure_is_final"),
+    // Such a token is refused anyway, but an earlier version would take it.
+    db.step("end_token_issued_for_account_1", "update account set token_hash = null where id = 1")
+      .ignorable(),
   ]
 }
