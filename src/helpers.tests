@@ -39,9 +39,11 @@ pub fn add_user(name: Str, role: Str) -> (Int, TestClient) {
 
 pub fn add_researcher(name: Str) -> TestClient { add_user(name, "researcher").1 }
 
-pub fn add_set(name: Str) -> Int {
-  manager().post("/picture-sets", json.object().put("name", name).finish()).int_at("id")
+pub fn try_add_set(name: Str) -> Reply {
+  manager().post("/picture-sets", json.object().put("name", name).finish())
 }
+
+pub fn add_set(name: Str) -> Int { try_add_set(name).int_at("id") }
 
 data SetUse is Json { picture_set_id: Int, must_be_unfamiliar: Bool }
 
@@ -72,9 +74,16 @@ pub fn add_study(
   researcher.post("/studies", study_json(unfamiliar, also_shows, orders, places)).int_at("id")
 }
 
-pub fn sign_up(name: Str) -> Int {
-  body = json.object().put("name", "{name} Park").put("address", "{name}@uni.example").finish()
-  manager().post("/volunteers", body).int_at("id")
+pub fn add_sign_up(name: Str, address: Str) -> Reply {
+  manager().post("/volunteers", json.object().put("name", name).put("address", address).finish())
+}
+
+pub fn sign_up(name: Str) -> Int { add_sign_up("{name} Park", "{name}@uni.example").int_at("id") }
+
+// The ids of the volunteers that a search finds.
+pub fn search(text: Str) -> List<Int> {
+  page = manager().get("/sign-ups?search={text.percent_encode()}")
+  List.filled_by(page.int_at("items.size"), i => page.int_at("items.{i}.volunteer_id"))
 }
 
 // Days count from 2027-01-01, so the first 59 are over when a scene starts.

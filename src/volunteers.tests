@@ -1,21 +1,10 @@
-import json
 import keys
 import unicode
-import server/scenarios { Reply }
-import ./helpers { add_researcher, broken_rule, manager, sign_up, with_server }
+import server/scenarios
+import ./helpers { add_researcher, add_sign_up, broken_rule, manager, search, sign_up, with_server }
 
 with scenarios
 with Keys, keys.KeyChecks = helpers.test_keys()
-
-fn add_sign_up(name: Str, address: Str) -> Reply {
-  manager().post("/volunteers", json.object().put("name", name).put("address", address).finish())
-}
-
-// The ids of the volunteers that a search finds.
-fn search(text: Str) -> List<Int> {
-  page = manager().get("/sign-ups?search={text.percent_encode()}")
-  List.filled_by(page.int_at("items.size"), i => page.int_at("items.{i}.volunteer_id"))
-}
 
 test "an address signs up once, however it's capitalized" {
   with_server(() => {
