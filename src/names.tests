@@ -1,10 +1,13 @@
 // One rule says when two names are the same, in a search and in the catalog.
 import keys
+import random { Rng }
 import sql
-import server/scenarios
+import tasks
+import unicode
+import server/scenarios { start }
 import ./helpers {
-  add_researcher, add_set, add_sign_up, manager, refusal_in, search, study_json, try_add_set,
-  with_server, with_upgrade,
+  add_researcher, add_set, add_sign_up, broken_rule, manager, refusal_in, search, study_json,
+  try_add_set, with_server, with_upgrade,
 }
 
 with scenarios
@@ -58,5 +61,93 @@ test "the rule isn't for addresses or task orders" {
     expect search("yılmaz@") == [1] and search("YILMAZ@") == [2]
     design = study_json(orders: ["A B", "A  B", "ı", "i"])
     expect add_researcher("ann").post("/studies", design).status() == 201
+  })
+}
+
+// Each row has ways to type one thing, and no two rows are the same thing. The first is a space.
+const alphabet: List<List<Text>> = [
+  [" ", "  ", "\t", "\u{a0}", " \n\u{2003}", "\u{202f}\u{3000}"],
+  ["i", "I", "ı", "İ", "I\u{307}", "i\u{307}", "ı\u{307}"],
+  ["í", "Í", "i\u{301}", "ı\u{301}", "İ\u{301}"],
+  ["ị", "Ị", "ı\u{323}", "İ\u{323}", "I\u{323}\u{307}"],
+  ["z", "Z"],
+  ["ż", "Ż", "z\u{307}"],
+  ["σ", "ς", "Σ"],
+  ["_"],
+]
+
+// Returns a few rows of the alphabet, with no space at an end or beside another.
+fn draw_name(edit rng: Rng) -> List<Int> {
+  var rows = List<Int>()
+  for at in 0..(1 + rng.below(3)) {
+    if at > 0 and rng.below(2) == 0 { rows.push(0) }
+    rows.push(1 + rng.below(alphabet.size - 1))
+  }
+
+  rows
+}
+
+// Types the name in any of its ways, perhaps with space around it.
+fn spell(rows: [Int], edit rng: Rng) -> Text {
+  var typed = ""
+  for row in List.filled(rng.below(2), 0) + rows + List.filled(rng.below(2), 0) {
+    typed.add(alphabet[row][rng.below(alphabet[row].size)])
+  }
+
+  typed
+}
+
+fn has_part(name: [Int], part: [Int]) -> Bool {
+  for at in 0..=(name.size - part.size) {
+    if name[at..(at + part.size)] == part { return true }
+  }
+
+  false
+}
+
+// Saves a sign-up and a set as the version before this rule did, or as an older one.
+fn save_as_before(name: Str, address: Str, has_key: Bool) {
+  key = unicode.name_key(name)
+  expect broken_rule([
+    "insert into volunteer values (default)",
+    """
+      insert into sign_up (volunteer_id, name, name_key, address, address_key)
+      select max(id), {name}, case when {has_key} then {key} end, {address}, {address} from volunteer
+      """,
+    "insert into picture_set (name, name_key) values ({name}, {key}) on conflict do nothing",
+  ]) is none
+}
+
+// An earlier version may have saved a name before this one started, or while it runs.
+test "every spelling of a name finds it and is taken, and no other name does" (seed: u64) {
+  set_time_limit(2m)
+  with_server(() => {
+    var rng = random.new(seed), names = List<List<Int>>()
+    for step in 0..30 {
+      if step == 15 { start([]) }
+      is_repeat = step > 0 and rng.below(2) == 0
+      name = if is_repeat { names[rng.below(names.size)] } else { draw_name(edit rng) }
+      (typed, address) = (spell(name, edit rng), "{step}@a.example")
+      if rng.below(3) == 0 {
+        save_as_before(typed, address, has_key: rng.below(2) == 0)
+      } else {
+        expect add_sign_up(typed, address).status() == 201
+        expect try_add_set(typed).status() == if names.has(name) { 409 } else { 201 }
+      }
+
+      names.push(name)
+      expect manager().get("/volunteers/{names.size}").text_at("sign_ups.0.name") == typed
+      wanted = names[rng.below(names.size)]
+      ids = List.filled_by(names.size, index => index + 1)
+      expect search(spell(wanted, edit rng)) == ids.filter(id => has_part(names[id - 1], wanted))
+    }
+  })
+}
+
+test "of several spellings that are added to the catalog at once, one is taken" {
+  with_server(() => {
+    typed = ["Işık A", "IŞIK A", "işik  a"]
+    results = simulate(only: [], () => tasks.map_index(3, i => try_add_set(typed[i]).status()))
+    expect results.sorted() == [201, 409, 409]
   })
 }
