@@ -16,6 +16,7 @@
 10. Every excluded session has a reason, and no other session has one.
 11. A reason is true of the record as it now stands.
 12. Only the present `MANAGER_TOKEN` signs in as account 1.
+13. A search finds a name in every spelling that README.md's rule calls the same, and the catalog refuses a new set in each.
 
 ## Other rules
 Exposure:
@@ -61,9 +62,9 @@ Corrections:
 
 The register:
 - The manager enters sign-ups and sessions. Volunteers don't call the service.
-- An address signs up once. Addresses, picture sets' names and a study's task orders are compared without regard to case.
+- An address signs up once. Addresses, in a search too, and a study's task orders are compared without regard to case, white space at their ends or how an accent was typed. The rule for names doesn't apply to them, so `ı` isn't `i` there.
 - Until a merge is undone, the duplicate's id gets 404, except in an erasure or as the one to unmerge. A search for either address finds the volunteer.
-- A search ignores case, spaces at its ends and how an accent was typed. A name that was entered before the migration `add_sign_up_name_key` only has its case ignored, as far as the database's locale does that.
+- In a name, a dot above an i never counts, even beside another accent, unless it sits on top of that accent.
 
 Erasure:
 - An erasure withdraws every session, spoiled or not. Each place that the volunteer held is listed as `reopened`, even if a spare takes it. Each study keeps only the code and its task order, marked `withdrawn`.

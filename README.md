@@ -85,6 +85,10 @@ Until the last manager's token that they hold is ended, they can issue more. So 
 
 A list has up to 100 `items`; pass its `next` as `?after=` for more. A refusal is `{"error": …}`, often with a `code`. A booking's are `already_in_study`, `study_full`, `already_exposed` and `would_spoil`, each with status 409. An exposure's are `unknown_picture_set` and `in_the_future`, with 400.
 
+One rule compares names, both in a search and when a new picture set gets 409 `name_taken`. It ignores case, white space at the ends, and whether an accented letter was typed as one character or two. `I`, `i`, `İ` and `ı` are one letter, and any run of white space, including tabs and no-break spaces, is one space. Other accents count, so `jose` doesn't find José. The rule covers names that earlier versions saved, and a name is always shown as it was typed.
+
+**Any other spelling makes a different set,** such as `FacesA` or `Faces-A` beside `Faces A`, and someone who has seen one counts as new to the other. Two sets that an earlier version took also stay two sets, even if the rule calls their names the same.
+
 A `reason` is null unless the session is excluded. Then its `picture_set_id` is the lowest of the sets that had to be unfamiliar but had been seen, and its `code` is that of the earliest attended session that showed that set. The `code` is null if only an exposure records the viewing. **For a researcher it's also null if that session is in someone else's study,** since they never learn those codes. A manager gets it.
 
 A correction lists the sessions newly `excluded` and `restored`, and the bookings `at_risk`, in the order booked. Its refusals are `not_attended` and `not_merged`, with 409, and `in_the_future` and `unknown_session`, with 400.
@@ -131,6 +135,6 @@ The decisions are proved, the database checks what's saved, and tests cover the 
 - A researcher's replies, including each page's `next`, are the same in two labs that differ only in a booking, a cancellation, an attendance, an exposure, a merge, an unmerge or an erasure that concerns someone else's study, and changes no status or reason in theirs. With the same exception, so they are if the labs differ in who took part, when, or which codes are one person's. They can't tell which correction restored a session. For a set that no earlier session of their own showed, they can't tell whose study did, or whether it was an exposure. How long a reply takes isn't compared.
 - A merge loses no address or exposure, and an erasure leaves only codes with their task orders, apart from what NOTES.md lists. The test searches every table, and Postgres's samples of them.
 - An upgrade restores the sessions that nothing spoils, and gives them the open places in the right order.
-- A search ignores case, spaces at its ends, and whether an accented letter was typed as one character or two. Accents still count, so `jose` doesn't find José. Nor does `YILMAZ` find Yılmaz, which is a bug in REVIEWS.md.
+- A search finds a name in every spelling that the rule calls the same, and the catalog refuses a new set in each, whichever version saved the name. Spellings are drawn from a table of letters and spaces.
 - A token that's ended while its request is arriving, or racing with the ending, gives no access afterward.
 - Bookings, attendances, cancellations, exposures, merges, corrections and erasures that race, and a merge or an unmerge that's cut off by a crash or a lost reply.

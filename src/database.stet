@@ -1,4 +1,5 @@
 // The tables, and the rules that the database itself checks before each commit.
+import sql
 import server/db
 import server/db_rules
 import server/idempotency_sql
@@ -499,5 +500,33 @@ pub Migrations is db.Schema {
     // Such a token is refused anyway, but an earlier version would take it.
     db.step("end_token_issued_for_account_1", "update account set token_hash = null where id = 1")
       .ignorable(),
+    // These hold the keys of src/names. `name_key` is still written, for an earlier version.
+    db.step(
+      "add_sign_up_spelling_key",
+      """
+        alter table sign_up add column spelling_key text, alter spelling_key set statistics 0;
+        update sign_up {set_plain_spelling_keys};
+        create index sign_up_without_key on sign_up (id) where spelling_key is null
+        """,
+    ).ignorable(),
+    // Two sets from before may have the same key, so it can't be unique.
+    db.step(
+      "add_picture_set_spelling_key",
+      """
+        alter table picture_set add column spelling_key text;
+        update picture_set {set_plain_spelling_keys};
+        create index picture_set_by_key on picture_set (spelling_key, id)
+        """,
+    ).ignorable(),
   ]
 }
+
+// Gives a row the key that `names.key` would, so that requests needn't work it out. It passes over
+// the few whose `name_key` is null, or has a loose accent other than an İ's dot.
+const set_plain_spelling_keys: Sql = """
+  set spelling_key = regexp_replace(
+    regexp_replace(name_key, 'i\\u0307|\\u0131', 'i', 'g'),
+    '[\\t-\\r \\u0085\\u00a0\\u1680\\u2000-\\u200a\\u2028\\u2029\\u202f\\u205f\\u3000]+', ' ', 'g')
+  where getdatabaseencoding() = 'UTF8'
+    and regexp_replace(name_key, 'i\\u0307', 'i', 'g') !~ '[\\u0300-\\u036f]'
+  """

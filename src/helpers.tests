@@ -78,7 +78,9 @@ pub fn add_sign_up(name: Str, address: Str) -> Reply {
   manager().post("/volunteers", json.object().put("name", name).put("address", address).finish())
 }
 
-pub fn sign_up(name: Str) -> Int { add_sign_up("{name} Park", "{name}@uni.example").int_at("id") }
+pub fn sign_up(name: Str) -> Int {
+  add_sign_up("{name} Park", "{name}@uni.example").int_at("id")
+}
 
 // The ids of the volunteers that a search finds.
 pub fn search(text: Str) -> List<Int> {

@@ -4,7 +4,11 @@ import random { Rng }
 import sql
 import tasks
 import unicode
-import server/scenarios { start }
+import server/db { Schema }
+import server/scenarios { becomes_true, start }
+import server/test_db
+import ./database { Migrations }
+import ./main
 import ./helpers {
   add_researcher, add_set, add_sign_up, broken_rule, manager, refusal_in, search, study_json,
   try_add_set, with_server, with_upgrade,
@@ -49,6 +53,19 @@ test "the rule covers names from before the upgrade, and two sets stay two" {
     expect manager().get("/picture-sets").json_at("items")
       == `[{"id":1,"name":"Faces A"},{"id":2,"name":"Faces  A"}]`
     expect is_taken("Faces   A")
+  })
+}
+
+test "a search finds a name among many that have no key" {
+  with_server(() => {
+    expect broken_rule([
+      "insert into volunteer select generate_series(1, 2001)",
+      """
+        insert into sign_up (volunteer_id, name, address, address_key)
+        select id, 'İpek  ' || id, id || '@a', id || '@a' from volunteer order by id
+        """,
+    ]) is none
+    for id in [1000, 1001, 2001] { expect search("ipek {id}") == [id] }
   })
 }
 
@@ -140,6 +157,46 @@ test "every spelling of a name finds it and is taken, and no other name does" (s
       wanted = names[rng.below(names.size)]
       ids = List.filled_by(names.size, index => index + 1)
       expect search(spell(wanted, edit rng)) == ids.filter(id => has_part(names[id - 1], wanted))
+    }
+  })
+}
+
+test "an upgrade gives a name the key that a new one would get, unless it has a loose accent" {
+  pieces = alphabet.flat_map(row => copy row)
+  spaces = List
+    .filled_by(0x3001, code => code)
+    .filter_map(code => Char.of(u32(code)))
+    .filter(char => char.is_space() or char == '\u{200b}')
+  typed = pieces.flat_map(first => pieces.map(second => "a{first}{second}b"))
+    + spaces.map(space => "c{space}d")
+  old_keys = typed.map(name => unicode.name_key(name))
+
+  test_db.run(main.main, Migrations.steps[..57], autostart: false, () => {
+    expect broken_rule([
+      """
+        insert into picture_set (name, name_key)
+        select * from unnest({typed}::text[], {old_keys}::text[]) on conflict do nothing
+        """,
+      "insert into volunteer values (1)",
+      """
+        insert into sign_up (volunteer_id, name, name_key, address, address_key)
+        select 1, name, name_key, id, id from picture_set
+        """,
+    ]) is none
+    start([])
+    expect becomes_true(10s, () => manager().get("/healthz").end is :status(200))
+
+    for row in test_db.rows(
+      "select name, spelling_key from sign_up union all select name, spelling_key from picture_set"
+    ) {
+      [some(name), saved] = row else panic("a row has a name")
+      if saved is some(made) {
+        expect made == key(name)
+      } else {
+        expect unicode.name_key(name)
+          .replace("i\u{307}", "i").chars
+          .any(char => char is '\u{300}'..='\u{36f}')
+      }
     }
   })
 }

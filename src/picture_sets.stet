@@ -5,9 +5,11 @@ import json { Json }
 import unicode
 import server/db { Page, Tx }
 import server/http { Created }
+import server/row
 import server/verbs { Verbs }
 import ./access { Login, Manager, PictureSet, User }
 import ./fields { Added, Name, Paging }
+import ./names
 
 pub fn add_routes(edit router: http.Router<Login>) {
   router.read("GET /picture-sets", list_sets)
@@ -21,12 +23,17 @@ fn list_sets(_: User, paging: Paging) -> Page<PictureSet> {
 data NewSet is Json { name: Name }
 
 fn create_set(manager: Manager, edit tx: Tx, new: NewSet) -> Created<Added> {
-  added = tx.execute_one<Added>("""
-    insert into {access.picture_sets_to_edit(manager)} (name, name_key)
-    values ({new.name}, {unicode.name_key(new.name)})
-    on conflict (name_key) do nothing returning id
-    """)
-  Created(added else fail error.conflict("A picture set has that name.", code: "name_taken"))
+  (sets, key) = (access.picture_sets_to_edit(manager), names.key(new.name))
+  unkeyed = names.find_unkeyed(edit tx, sets, other => other == key)
+  keyed = tx.all<Int>("select id from {sets} where spelling_key = {key}")
+  if not (unkeyed + keyed).is_empty() {
+    fail error.conflict("A picture set has that name.", code: "name_taken")
+  }
+
+  Created(row.required(tx.execute_one<Added>("""
+    insert into {sets} (name, name_key, spelling_key)
+    values ({new.name}, {unicode.name_key(new.name)}, {key}) returning id
+    """)))
 }
 
 // Fails with 400 unless all of these sets, which have to be different, are in the catalog.

@@ -12,6 +12,7 @@ import ./access { Login, Manager }
 import ./exposure { Exposure }
 import ./fields { Added, Name, Paging }
 import ./history
+import ./names
 
 pub fn add_routes(edit router: http.Router<Login>) {
   claim before http.Router.adds(_, route, _) { route.entry is :staff }
@@ -19,7 +20,7 @@ pub fn add_routes(edit router: http.Router<Login>) {
   // An idempotency key is stored with a hash of its request, which would outlast an erasure. This
   // needs none, since an address can only sign up once.
   router.change("POST /volunteers", register, key: :ignored)
-  router.read("GET /sign-ups", list_sign_ups)
+  router.query("GET /sign-ups", list_sign_ups)
   router.query("GET /volunteers/:id", show_volunteer)
 }
 
@@ -36,8 +37,9 @@ fn register(manager: Manager, edit tx: Tx, new: NewSignUp) -> Created<Added> {
 
   // A rejected insert would put the address in the database's log, so this one gives way instead.
   count = tx.execute_and_count("""
-    insert into {access.sign_ups(manager)} (volunteer_id, name, name_key, address, address_key)
-    values ({added.id}, {new.name}, {unicode.name_key(new.name)},
+    insert into {access.sign_ups(manager)}
+      (volunteer_id, name, name_key, spelling_key, address, address_key)
+    values ({added.id}, {new.name}, {unicode.name_key(new.name)}, {names.key(new.name)},
       {new.address}, {unicode.name_key(new.address)})
     on conflict (address_key) do nothing
     """)
@@ -54,14 +56,18 @@ data Filter is http.Query { search: Text? = none }
 fn containing(part: Str) -> Text { "%{db.escape_like(part)}%" }
 
 // A search compares keys, as a sign-up does, so it finds any address that would be refused.
-fn list_sign_ups(manager: Manager, filter: Filter, paging: Paging) -> Page<SignUp> {
+fn list_sign_ups(manager: Manager, edit tx: Tx, filter: Filter, paging: Paging) -> Page<SignUp> {
   var rows = access.sign_ups(manager).read_only()
   if filter.search is some(part) {
-    (typed, key) = (containing(part), containing(unicode.name_key(part)))
-    rows = rows.where("address_key like {key} or coalesce(name_key like {key}, name ilike {typed})")
+    (in_name, in_address) = (names.key(part), unicode.name_key(part))
+    unkeyed = names.find_unkeyed(edit tx, access.sign_ups(manager), key => key.contains(in_name))
+    rows = rows.where("""
+      address_key like {containing(in_address)} or spelling_key like {containing(in_name)}
+        or id = any({unkeyed})
+      """)
   }
 
-  db.page<SignUp>(rows, "id", paging.page())
+  tx.page<SignUp>(rows, "id", paging.page())
 }
 
 // Fails with 404 unless the volunteer is in the register.

@@ -71,7 +71,7 @@ test "however a name or an address was typed, any spelling of it finds just that
 test "a sign-up from before names had keys is still found by its name" {
   with_server(() => {
     kim = sign_up("kim")
-    expect broken_rule(["update sign_up set name_key = null"]) is none
+    expect broken_rule(["update sign_up set name_key = null, spelling_key = null"]) is none
     expect search("KIM park") == [kim] and search("lee") == []
   })
 }
