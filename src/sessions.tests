@@ -2,7 +2,8 @@ import keys
 import tasks
 import server/scenarios
 import ./helpers {
-  add_researcher, add_study, attend, book, manager, sign_up, statuses, with_server,
+  add_researcher, add_study, attend, book, erase, ids_in, manager, merge, sign_up, statuses,
+  unmerge, with_server,
 }
 
 with scenarios
@@ -56,6 +57,28 @@ test "only a manager can look up whose a code is" {
     expect manager().get("/sessions?study_id={second}").int_at("items.size") == 1
     expect manager().get("/sessions?code={code}").int_at("items.0.volunteer_id") == lee
     expect ann.get("/sessions?code={code}").status() == 403
+  })
+}
+
+test "listing the sessions of an id that isn't in the register gets 404" {
+  with_server(() => {
+    expect ["v1", "v2", "v3"].map(name => sign_up(name)) == [1, 2, 3]
+    booking = book(2, add_study(add_researcher("ann")), day: 1).int_at("id")
+    expect merge(1, 2).status() == 200
+
+    for query in ["volunteer_id=2", "volunteer_id=2&study_id=1", "volunteer_id=99"] {
+      expect manager().get("/sessions?{query}").status() == 404
+    }
+
+    expect ids_in(manager().get("/sessions?volunteer_id=1"), "items") == [booking]
+    for query in ["volunteer_id=3", "study_id=99", "code=NONE", "volunteer_id=1&study_id=99"] {
+      expect manager().get("/sessions?{query}").json_at("items") == "[]"
+    }
+
+    expect unmerge(1, 2).status() == 200
+    expect ids_in(manager().get("/sessions?volunteer_id=2"), "items") == [booking]
+    expect erase(2).status() == 200
+    expect manager().get("/sessions?volunteer_id=2").status() == 404
   })
 }
 
