@@ -410,7 +410,8 @@ fn Lab.erase_retired_ids(self) {
   }
 }
 
-// The manager sees whose each address, code, exposure and merged id is.
+// The manager sees whose each address, code, exposure and merged id is. An id that has left the
+// register never looks like someone with no sessions.
 fn Lab.compare_register(self) {
   expect owners("/sign-ups", "address") == @sign_ups.map(entry => (entry.person, entry.address))
   expect owners("/sessions", "code") == @sessions.map(session => (session.person, session.code))
@@ -418,6 +419,11 @@ fn Lab.compare_register(self) {
     shown = manager().get("/volunteers/{person}")
     expect ids_in(shown, "exposures") == @exposures_of(person)
     expect shown.json_at("merged_ids") == json.encode(@ids_of(person).filter(id => id != person))
+    expect ids_in(manager().get("/sessions?volunteer_id={person}"), "items") == @sessions_of(person)
+  }
+
+  for id in @retired_ids {
+    expect manager().get("/sessions?volunteer_id={id}").status() == 404
   }
 }
 

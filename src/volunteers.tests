@@ -1,7 +1,10 @@
 import keys
 import unicode
 import server/scenarios
-import ./helpers { add_researcher, add_sign_up, broken_rule, manager, search, sign_up, with_server }
+import ./helpers {
+  add_researcher, add_set, add_sign_up, add_study, book, broken_rule, erase, expose, manager, merge,
+  remove_exposure, search, sign_up, unmerge, with_server,
+}
 
 with scenarios
 with Keys, keys.KeyChecks = helpers.test_keys()
@@ -73,5 +76,33 @@ test "a sign-up from before names had keys is still found by its name" {
     kim = sign_up("kim")
     expect broken_rule(["update sign_up set name_key = null, spelling_key = null"]) is none
     expect search("KIM park") == [kim] and search("lee") == []
+  })
+}
+
+// An erasure, and an unmerge's `duplicate_id`, are the two places that know a merged id.
+test "an id that was merged, erased or never given out gets 404 wherever a volunteer is named" {
+  with_server(() => {
+    expect List.filled_by(5, i => sign_up("v{i}")) == [1, 2, 3, 4, 5]
+    (study, faces) = (add_study(add_researcher("ann")), add_set("Faces"))
+    (code, seen) = (book(3, study, day: 1).text_at("code"), expose(3, faces, day: 1).int_at("id"))
+    for reply in [merge(2, 3), merge(1, 2), merge(4, 5), erase(4)] { expect reply.status() == 200 }
+
+    for id in [2, 3, 4, 5, 6, 0, -1, Int.max_value()] {
+      for filter in ["", "&study_id={study}", "&study_id=9", "&code={code}", "&code=X&limit=1"] {
+        expect manager().get("/sessions?volunteer_id={id}{filter}").status() == 404
+      }
+
+      for reply in [
+        manager().get("/volunteers/{id}"),
+        book(id, study, day: 2),
+        expose(id, faces, day: 1),
+        remove_exposure(id, seen),
+        merge(1, id),
+        merge(id, 1),
+        unmerge(id, 3),
+      ] {
+        expect reply.status() == 404
+      }
+    }
   })
 }
