@@ -76,7 +76,7 @@ Until the last manager's token that they hold is ended, they can issue more. So 
 | `POST /volunteers/:id/unmerge` | manager | A correction: undoes the merge of `duplicate_id`, who also gets any `session_ids` |
 | `DELETE /volunteers/:id` | manager | Erases a volunteer, and lists the places `reopened` |
 | `POST /sessions` | manager | Books a volunteer, and assigns a task order and a code |
-| `GET /sessions?volunteer_id=&study_id=&code=` | manager | Lists sessions, with whose they are, and whether each is a `spare` |
+| `GET /sessions?volunteer_id=&study_id=&code=` | manager | Lists sessions, with whose they are, and whether each is a `spare`. A `volunteer_id` that was merged, erased or never given out gets 404, while an unknown `study_id` or `code` gets an empty list |
 | `POST /sessions/:id/attendance` | manager | Records when it took place, and lists the sessions newly `excluded` and `restored` |
 | `PUT /sessions/:id/attendance` | manager | A correction: changes the recorded time to `started_at` |
 | `DELETE /sessions/:id/attendance` | manager | A correction: makes the session a booking again |
@@ -130,7 +130,7 @@ The decisions are proved, the database checks what's saved, and tests cover the 
 
 **Only tested:**
 - A reason has the right set and the right code. It's worked out from the record each time it's read, and isn't stored.
-- The whole service agrees with a plain model of the lab, in random runs of two labs, one with two researchers and one that's short of places. That compares every open place, code, status and reason after each step, both a researcher's and the manager's, and whose each address, code, exposure and merged id is after a merge, an unmerge or an erasure. It then also tries to erase by every id that has left the register.
+- The whole service agrees with a plain model of the lab, in random runs of two labs, one with two researchers and one that's short of places. That compares every open place, code, status and reason after each step, both a researcher's and the manager's, and whose each address, code, exposure and merged id is after a merge, an unmerge or an erasure. It then also tries to erase, and to list sessions, by every id that has left the register.
 - Researchers see no identity and no code from someone else's study. One test tries the routes for that, and a scene does the same for canceling, and for recording or correcting attendance.
 - A researcher's replies, including each page's `next`, are the same in two labs that differ only in a booking, a cancellation, an attendance, an exposure, a merge, an unmerge or an erasure that concerns someone else's study, and changes no status or reason in theirs. With the same exception, so they are if the labs differ in who took part, when, or which codes are one person's. They can't tell which correction restored a session. For a set that no earlier session of their own showed, they can't tell whose study did, or whether it was an exposure. How long a reply takes isn't compared.
 - A merge loses no address or exposure, and an erasure leaves only codes with their task orders, apart from what NOTES.md lists. The test searches every table, and Postgres's samples of them.

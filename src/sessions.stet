@@ -20,7 +20,7 @@ pub fn add_routes(edit router: http.Router<Login>) {
   claim before http.Router.adds(_, route, _) { route.entry is :staff }
 
   router.change("POST /sessions", book_session)
-  router.read("GET /sessions", list_sessions)
+  router.query("GET /sessions", list_sessions)
   router.change("POST /sessions/:id/attendance", record_attendance)
   router.change("PUT /sessions/:id/attendance", change_attendance)
   router.change("DELETE /sessions/:id/attendance", take_back_attendance)
@@ -94,12 +94,16 @@ fn book_session(manager: Manager, edit tx: Tx, booking: Booking) -> Created<Sess
 
 data Filter is http.Query { volunteer_id: Int? = none, study_id: Int? = none, code: Text? = none }
 
-fn list_sessions(manager: Manager, filter: Filter, paging: Paging) -> Page<Session> {
+fn list_sessions(manager: Manager, edit tx: Tx, filter: Filter, paging: Paging) -> Page<Session> {
   var rows = access.sessions(manager).read_only()
-  if filter.volunteer_id is some(id) { rows = rows.where("volunteer_id = {id}") }
+  if filter.volunteer_id is some(id) {
+    volunteers.check_exists(manager, edit tx, id)
+    rows = rows.where("volunteer_id = {id}")
+  }
+
   if filter.study_id is some(id) { rows = rows.where("study_id = {id}") }
   if filter.code is some(code) { rows = rows.where("code = {code}") }
-  db.page<Session>(rows, "id", paging.page())
+  tx.page<Session>(rows, "id", paging.page())
 }
 
 // A session that took place can't be canceled or attended again, since its pictures can't be
