@@ -1,9 +1,12 @@
 // How long a reply is kept for a retry.
 import keys
-import server/scenarios { TestClient, wait }
+import random
+import sql
+import server/scenarios { Reply, TestClient, kill, set_peer, start, wait }
 import server/test_db
 import ./helpers {
-  add_researcher, add_study, book, broken_rule, erase, manager, sign_up, with_server,
+  add_researcher, add_set, add_study, book, broken_rule, erase, expose, manager, sign_up,
+  with_server, with_upgrade,
 }
 
 with scenarios
@@ -31,5 +34,84 @@ test "an expired reply goes though no request arrives, and another is still repe
     retry = book(lee, study, day: 1, client: with_key("second"))
     expect retry.status() == 201 and retry.body == second.body
     expect manager().get("/sessions?volunteer_id={lee}").int_at("items.size") == 1
+  })
+}
+
+data Sent { key: Text, at: Moment, reply: Text }
+
+// An exposure can be recorded twice, so only its key stops a retry from adding another.
+fn send(key: Str) -> Reply { expose(volunteer: 1, set: 1, day: 1, client: with_key(key)) }
+
+test "a reply is repeated all day, and gone ten minutes later, whatever happens between" (
+  seed: u64,
+) {
+  set_time_limit(2m)
+  with_server(() => {
+    _ = (sign_up("kim"), add_set("Faces"))
+    var rng = random.new(seed), sent = List<Sent>()
+    for step in 0..8 {
+      sent.push(Sent { key: "key {step}", at: Clock.now(), reply: send("key {step}").body })
+
+      // Go to a second before or after some reply expires, unless that has passed.
+      expiry = sent[rng.below(sent.size)].at + 24h + [-1s, 1s][rng.below(2)]
+      gap = if rng.below(3) == 0 { 1h } else { max(expiry - Clock.now() - 10m, 0s) }
+      match rng.below(3) {
+        0 => wait(gap, jumps: 3)
+        1 => {
+          kill()
+          wait(gap, jumps: 3)
+          start([])
+        }
+        else => {
+          set_peer("sql", :down)
+          wait(gap + 2m, jumps: 3)
+          set_peer("sql", :ok)
+        }
+      }
+
+      overdue = sent.count(earlier => earlier.at + 24h <= Clock.now())
+      wait(10m)
+      expect count_kept() <= sent.size - overdue
+      for earlier in sent.filter(earlier => Clock.now() < earlier.at + 24h) {
+        expect send(earlier.key).body == earlier.reply
+      }
+
+      expect manager().get("/volunteers/1").int_at("exposures.size") == sent.size
+    }
+  })
+}
+
+test "many replies that expired while the service was stopped go within ten minutes" {
+  with_server(() => {
+    kill()
+    expect broken_rule([
+      """
+        insert into acted_once (who, key, sum)
+        select '1', n::text, ''::bytea from generate_series(1, 25000) n
+        """,
+    ]) is none
+    wait(25h)
+    start([])
+    wait(10m)
+    expect count_kept() == 0
+  })
+}
+
+// Postgres takes samples by itself, now and then, and keeps them once the table is empty.
+test "no sample of a kept reply outlasts it, even one from before the upgrade" {
+  kept: Sql = """
+    insert into acted_once (who, key, sum, body, response)
+      values ('1', 'a', 'a', 'a', 'a'), ('1', 'b', 'b', 'b', 'b');
+    analyze acted_once
+    """
+  is_sampled_again = each(false, true)
+  with_upgrade([kept], () => {
+    if is_sampled_again { expect broken_rule(["analyze acted_once"]) is none }
+    wait(25h)
+    expect test_db.rows("""
+      select attname from pg_stats
+      where tablename = 'acted_once' and attname in ('key', 'sum', 'body', 'response')
+      """)
+      .is_empty()
   })
 }
