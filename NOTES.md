@@ -17,6 +17,7 @@
 11. A reason is true of the record as it now stands.
 12. Only the present `MANAGER_TOKEN` signs in as account 1.
 13. A search finds a name in every spelling that README.md's rule calls the same, and the catalog refuses a new set in each.
+14. A retry never makes its change twice while its key lasts.
 
 ## Other rules
 Exposure:
@@ -71,7 +72,7 @@ Erasure:
 - Erasing a merged id changes nothing, and gets 409 `merged`, whose `error` gives the volunteer's present id, however many merges ago it was. Once that volunteer is erased, all their ids get 404.
 - Someone who was erased and returns starts afresh, as if they had seen no pictures.
 - Whoever runs the database is trusted. They can tell which withdrawn codes were one person's by Postgres's `xmin`, and read deleted rows in its files and its write-ahead log until the space is reused.
-- Erasure doesn't reach backups. A reply that was kept for an idempotency key stays encrypted in the database, with a hash of its request, until it expires after a day. It has codes and ids but no name or address, and isn't sent again once its sessions or its exposure are erased or removed. It's encrypted only under its key and its request, so keys have to be random.
+- Erasure doesn't reach backups. A reply that was kept for an idempotency key stays encrypted in the database, with a hash of its request, until it's deleted after its day. It has codes and ids but no name or address, and isn't sent again once its sessions or its exposure are erased or removed. It's encrypted only under its key and its request, so keys have to be random.
 - A database from before the migration `keep_no_samples_of_session_times` keeps a sample of its sessions' times in `pg_stats`, tied to no volunteer or study.
 
 Studies and accounts:

@@ -97,7 +97,7 @@ A correction lists the sessions newly `excluded` and `restored`, and the booking
 
 Erasing an id that was merged changes nothing, and gets 409 `merged`, whose `error` gives the volunteer's present id. **An id that was merged before the migration `create_former_id` still gets 404,** as if it had been erased, so after a 404 for an old id, search for the address.
 
-A write that's sent again with the same `Idempotency-Key` header gets its first reply. Three ignore that header: a repeated sign-up gets 409, a repeated erasure gets 404, and a repeated request for a token gets a new one.
+A write that's sent again with the same `Idempotency-Key` header gets its first reply, for a day. Three ignore that header: a repeated sign-up gets 409, a repeated erasure gets 404, and a repeated request for a token gets a new one. The kept reply is deleted within ten minutes of expiring, even if no request arrives, or within ten minutes of the start if the service was stopped.
 
 ## What's proved, and what isn't
 
@@ -136,5 +136,6 @@ The decisions are proved, the database checks what's saved, and tests cover the 
 - A merge loses no address or exposure, and an erasure leaves only codes with their task orders, apart from what NOTES.md lists. The test searches every table, and Postgres's samples of them.
 - An upgrade restores the sessions that nothing spoils, and gives them the open places in the right order.
 - A search finds a name in every spelling that the rule calls the same, and the catalog refuses a new set in each, whichever version saved the name. Spellings are drawn from a table of letters and spaces.
+- A retry gets its first reply and changes nothing until its key expires, and the reply is then deleted on time, across restarts and outages of the database.
 - A token that's ended while its request is arriving, or racing with the ending, gives no access afterward.
 - Bookings, attendances, cancellations, exposures, merges, corrections and erasures that race, and a merge or an unmerge that's cut off by a crash or a lost reply.

@@ -7,7 +7,9 @@ limits src/main.stet
 
   // One file says which rows a statement can reach. Plain SQL can reach any.
   only src/access may use server/tables
-  nobody may use db.unchecked
+
+  // No other kind of statement can delete the library's expired replies.
+  only src/retries may use db.unchecked
 
   // The library's callers go by a sign-in that may be seconds old. Take one from src/access.
   nobody may use http.SignedIn.admit, http.Staff.admit, http.MaybeStaff.admit, verbs.HasRole.admit

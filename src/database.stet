@@ -518,6 +518,17 @@ pub Migrations is db.Schema {
         create index picture_set_by_key on picture_set (spelling_key, id)
         """,
     ).ignorable(),
+    // As for sign-ups. A sample would outlast the reply that it was taken from.
+    db.step(
+      "keep_no_samples_of_kept_replies",
+      """
+        alter table acted_once
+          alter key type text, alter key set statistics 0,
+          alter sum type bytea, alter sum set statistics 0,
+          alter body type text, alter body set statistics 0,
+          alter response type bytea, alter response set statistics 0
+        """,
+    ).ignorable(),
   ]
 }
 

@@ -18,6 +18,7 @@ import ./erasure
 import ./merging
 import ./picture_sets
 import ./progress
+import ./retries
 import ./sessions
 import ./studies
 import ./viewings
@@ -65,6 +66,7 @@ fn add_routes(edit router: http.Router<Login>) {
   merging.add_routes(edit router)
   erasure.add_routes(edit router)
   router.health("/healthz", () => true)
+  router.background(retries.delete_expired_replies)
 }
 
 // HOSTS lists the names that the server answers to, and DATABASE_URL names the database.

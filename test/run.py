@@ -33,10 +33,12 @@ def kill_servers():
         server.wait()
 
 
-def send(method, path, body=None, token=MANAGER, copy=0):
+def send(method, path, body=None, token=MANAGER, copy=0, key=None):
     """Returns the reply's status and JSON."""
     connection = http.client.HTTPConnection("127.0.0.1", PORT + copy, timeout=60)
     headers = {"Content-Type": "application/json", "Authorization": f"Bearer {token}"}
+    if key:
+        headers["Idempotency-Key"] = key
     connection.request(method, path, None if body is None else json.dumps(body), headers)
     reply = connection.getresponse()
     text = reply.read()
@@ -48,6 +50,12 @@ def call(method, path, body=None, **options):
     status, reply = send(method, path, body, **options)
     assert status < 300, (method, path, status, reply)
     return reply
+
+
+def run_sql(statement):
+    """Sends a statement around the server, and returns what it selects."""
+    command = ["psql", "-XqAt", os.environ["DATABASE_URL"], "-c", statement]
+    return subprocess.check_output(command, text=True).strip()
 
 
 def add_set(name):
@@ -250,6 +258,25 @@ def test_more_than_a_page_of_reasons(researcher, length=120):
     assert reasons(researcher, study) == {first: None, **{code: reason for code in later}}
 
 
+def test_retries_while_both_copies_delete_expired_replies(researcher, length=100):
+    person, body = sign_up("retried"), {"picture_set_id": add_set("Retried"), "seen_at": "2019-01-01T09:00:00Z"}
+    kill_servers()
+    run_sql("""insert into acted_once (who, key, sum, until_ms)
+               select '1', n::text, ''::bytea, n from generate_series(1, 200000) n""")
+    start_servers()
+    with ThreadPoolExecutor(8) as pool:
+        replies = list(pool.map(
+            lambda i: call("POST", f"/volunteers/{person}/exposures", body, key=f"key {i // 2}", copy=i % 2),
+            range(2 * length)))
+    assert replies[0::2] == replies[1::2]
+    assert len(call("GET", f"/volunteers/{person}")["exposures"]) == length
+
+    deadline = time.monotonic() + 600
+    while run_sql("select count(*) from acted_once") != str(length):
+        assert time.monotonic() < deadline, "expired replies are still kept"
+        time.sleep(0.5)
+
+
 def test_odd_input(researcher):
     study = add_study(researcher, [], ["AB"], 9)
     for i, moment in enumerate(["0000-01-01T00:00:00Z", "9999-12-31T23:59:59.999999Z"]):
@@ -270,7 +297,8 @@ try:
     for test in [test_a_rush_on_both_copies, test_the_largest_study, test_a_long_history,
                  test_many_exposures_and_bookings, test_a_rush_of_corrections,
                  test_correcting_a_long_history, test_a_long_chain_of_merges,
-                 test_more_than_a_page_of_reasons, test_odd_input]:
+                 test_more_than_a_page_of_reasons,
+                 test_retries_while_both_copies_delete_expired_replies, test_odd_input]:
         began = time.monotonic()
         test(ann)
         print(f"{test.__name__}: {time.monotonic() - began:.1f} s")
