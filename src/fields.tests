@@ -1,0 +1,68 @@
+// Which times a request may give.
+import json
+import keys
+import server/scenarios { Reply }
+import ./helpers {
+  add_researcher, add_set, add_study, book, broken_rule, manager, open_places, redate,
+  remove_exposure, sign_up, take_back, take_part, with_server,
+}
+
+with scenarios
+with Keys, keys.KeyChecks = helpers.test_keys()
+
+fn book_at(volunteer: Int, starts_at: Str) -> Reply {
+  body = json.object().put("volunteer_id", volunteer).put("study_id", 1).put("starts_at", starts_at)
+  manager().post("/sessions", body.finish())
+}
+
+fn set_attendance(method: Str, session: Int, started_at: Str) -> Reply {
+  body = json.object().put("started_at", started_at).finish()
+  manager().call(method, "/sessions/{session}/attendance", body)
+}
+
+fn expose_at(volunteer: Int, seen_at: Str) -> Reply {
+  body = json.object().put("picture_set_id", 1).put("seen_at", seen_at).finish()
+  manager().post("/volunteers/{volunteer}/exposures", body)
+}
+
+test "a time is refused if its year in UTC is outside 0000 to 9999" {
+  with_server(() => {
+    (kim, study, _) = (sign_up("kim"), add_study(add_researcher("ann")), add_set("Faces"))
+    expect book_at(kim, "9999-12-31T23:00:00-05:00").status() == 400
+    expect open_places(manager(), study) == [2, 2]
+
+    booked = book_at(kim, "9999-12-31T18:59:59-05:00")
+    expect booked.status() == 201 and booked.text_at("starts_at") == "9999-12-31T23:59:59.000Z"
+    expect set_attendance("POST", booked.int_at("id"), "0000-01-01T00:00:00+05:00").status() == 400
+    expect expose_at(kim, "0000-01-01T00:00:00+05:00").status() == 400
+    expect expose_at(kim, "0000-01-01T05:00:00+05:00").status() == 201
+  })
+}
+
+test "a time outside the calendar that's already recorded can be listed and put right" {
+  with_server(() => {
+    (ann, kim) = (add_researcher("ann"), sign_up("kim"))
+    for _ in 0..2 { expect book(kim, add_study(ann), day: 1).status() == 201 }
+    for _ in 0..2 { _ = take_part(kim, add_study(ann), day: 1) }
+    early = "0002-12-31 19:00Z BC"
+    expect broken_rule([
+      "update session set starts_at = '10000-01-01 04:00Z' where not attended",
+      "update session set starts_at = {early}::text::timestamptz where attended",
+      """
+        insert into exposure (volunteer_id, picture_set_id, seen_at)
+        values ({kim}, {add_set("Faces")}, {early}::text::timestamptz)
+        """,
+    ]) is none
+
+    listed = manager().get("/sessions?volunteer_id={kim}")
+    expect listed.text_at("items.0.starts_at") == "+010000-01-01T04:00:00.000Z"
+    expect listed.text_at("items.2.starts_at") == "-000001-12-31T19:00:00.000Z"
+    expect manager().get("/volunteers/{kim}").text_at("exposures.0.seen_at")
+      == "-000001-12-31T19:00:00.000Z"
+
+    expect manager().delete("/sessions/1").status() == 204
+    expect set_attendance("POST", 2, "2027-01-01T00:00:00Z").status() == 200
+    expect redate(3, day: 1).status() == 200 and take_back(4).status() == 200
+    expect remove_exposure(kim, 1).status() == 200
+  })
+}
