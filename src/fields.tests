@@ -2,6 +2,7 @@
 import json
 import keys
 import server/scenarios { Reply }
+import server/test_db
 import ./helpers {
   add_researcher, add_set, add_study, book, broken_rule, manager, open_places, redate,
   remove_exposure, sign_up, take_back, take_part, with_server,
@@ -64,5 +65,57 @@ test "a time outside the calendar that's already recorded can be listed and put 
     expect set_attendance("POST", 2, "2027-01-01T00:00:00Z").status() == 200
     expect redate(3, day: 1).status() == 200 and take_back(4).status() == 200
     expect remove_exposure(kim, 1).status() == 200
+  })
+}
+
+type Route = book | attend | redate | expose
+type Offset = Int where -1440 < it < 1440
+
+// Writes the moment as it's read this many minutes east of UTC.
+fn write_local(moment: Moment, offset: Offset) -> Text {
+  (sign, minutes) = (if offset < 0 { "-" } else { "+" }, offset.abs())
+  zone = "{sign}{(minutes / 60).zero_pad(2)}:{(minutes % 60).zero_pad(2)}"
+  "{moment + 1m * offset}".replace("Z", zone)
+}
+
+// Session 1 is a booking, and session 2 has taken place.
+fn send_time(route: Route, volunteer: Int, time: Str) -> Reply {
+  match route {
+    :book => book_at(volunteer, time)
+    :attend => set_attendance("POST", 1, time)
+    :redate => set_attendance("PUT", 2, time)
+    :expose => expose_at(volunteer, time)
+  }
+}
+
+fn saved_times() -> List<List<Text?>> {
+  test_db.rows("select starts_at from session union all select seen_at from exposure order by 1")
+}
+
+test "in any zone, each route reads a time just inside the calendar, and none just outside" (
+  offset: Offset,
+) {
+  set_time_limit(2m)
+  (first, last) = (Moment.from_seconds(-62_167_219_200), Moment.from_seconds(253_402_300_800) - 1us)
+  with_server(() => {
+    (study, _) = (add_study(add_researcher("ann")), add_set("Faces"))
+    _ = (book(sign_up("kim"), study, day: 1), take_part(sign_up("lee"), study, day: 1))
+    for route in Route.all {
+      (before, volunteer) = (saved_times(), sign_up("{route.name}"))
+      for outside in [first - 1us, first - 23h, last + 1us, last + 23h] {
+        reply = send_time(route, volunteer, write_local(outside, offset))
+        expect reply.status() == 400 and not reply.contains("in_the_future")
+      }
+
+      expect saved_times() == before
+      latest = send_time(route, sign_up("late-{route.name}"), write_local(last, offset))
+      if route is :book {
+        expect latest.text_at("starts_at") == "9999-12-31T23:59:59.999999Z"
+      } else {
+        expect latest.text_at("code") == "in_the_future"
+      }
+
+      expect send_time(route, volunteer, write_local(first, offset)).status() is 200 | 201
+    }
   })
 }
