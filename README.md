@@ -89,6 +89,8 @@ One rule compares names, both in a search and when a new picture set gets 409 `n
 
 **Any other spelling makes a different set,** such as `FacesA` or `Faces-A` beside `Faces A`, and someone who has seen one counts as new to the other. Two sets that an earlier version took also stay two sets, even if the rule calls their names the same.
 
+A `starts_at`, `started_at` or `seen_at` is an RFC 3339 time. It gets 400 if it can't be read, or if its year in UTC is outside 0000 to 9999. One that an earlier version took is listed with a signed year, as in `+010000-01-01T04:00:00.000Z`, and can be put right like any other.
+
 A `reason` is null unless the session is excluded. Then its `picture_set_id` is the lowest of the sets that had to be unfamiliar but had been seen, and its `code` is that of the earliest attended session that showed that set. The `code` is null if only an exposure records the viewing. **For a researcher it's also null if that session is in someone else's study,** since they never learn those codes. A manager gets it.
 
 A correction lists the sessions newly `excluded` and `restored`, and the bookings `at_risk`, in the order booked. Its refusals are `not_attended` and `not_merged`, with 409, and `in_the_future` and `unknown_session`, with 400.
@@ -137,5 +139,6 @@ The decisions are proved, the database checks what's saved, and tests cover the 
 - An upgrade restores the sessions that nothing spoils, and gives them the open places in the right order.
 - A search finds a name in every spelling that the rule calls the same, and the catalog refuses a new set in each, whichever version saved the name. Spellings are drawn from a table of letters and spaces.
 - A retry gets its first reply and changes nothing until its key expires, and the reply is then deleted on time, across restarts and outages of the database.
+- Each route that takes a time refuses one outside the years 0000 to 9999, in any time zone.
 - A token that's ended while its request is arriving, or racing with the ending, gives no access afterward.
 - Bookings, attendances, cancellations, exposures, merges, corrections and erasures that race, and a merge or an unmerge that's cut off by a crash or a lost reply.

@@ -9,7 +9,7 @@ import server/row
 import server/row_ids { Id }
 import server/verbs { Verbs }
 import ./access { Login, Manager, Sessions }
-import ./fields { Paging }
+import ./fields { Paging, Time }
 import ./history { Corrected, Recheck }
 import ./places { Place }
 import ./spares
@@ -45,7 +45,7 @@ pub fn Session.place(self) -> Place { Place { study_id: @study_id, task_order: @
 // A code is 80 random bits, so it says nothing about its volunteer or their other codes.
 fn new_code() -> Text { codec.base32(Random.bytes(10)) }
 
-data Booking is Json { volunteer_id: Int, study_id: Int, starts_at: Moment }
+data Booking is Json { volunteer_id: Int, study_id: Int, starts_at: Time }
 
 fn book_session(manager: Manager, edit tx: Tx, booking: Booking) -> Created<Session> {
   // It's only taken if, once it's saved, it clashes with nothing of its volunteer's.
@@ -118,7 +118,7 @@ fn find_booking(manager: Manager, edit tx: Tx, id: Int) -> Session {
 }
 
 // When the session really started, which needn't be when it was booked for.
-data Attendance is Json { started_at: Moment }
+data Attendance is Json { started_at: Time }
 
 fn record_attendance(manager: Manager, edit tx: Tx, id: Int, attendance: Attendance) -> Recheck {
   // It ends by rechecking the volunteer whose session it is.

@@ -7,7 +7,7 @@ import server/row
 import server/row_ids { Id }
 import server/verbs { Verbs }
 import ./access { Exposures, Login, Manager }
-import ./fields
+import ./fields { Time }
 import ./history { Corrected }
 import ./picture_sets
 import ./sessions { Session }
@@ -20,7 +20,7 @@ pub fn add_routes(edit router: http.Router<Login>) {
   router.change("DELETE /volunteers/:id/exposures/:exposure_id", remove_exposure)
 }
 
-data Viewing is Json { picture_set_id: Int, seen_at: Moment }
+data Viewing is Json { picture_set_id: Int, seen_at: Time }
 data Recorded is Json { id: Id<Exposures>, excluded: List<Session> }
 
 fn record_exposure(manager: Manager, edit tx: Tx, id: Int, viewing: Viewing) -> Created<Recorded> {
