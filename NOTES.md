@@ -1,7 +1,7 @@
 # Notes
 
 ## Open questions about the spec
-- What should a researcher get for a reason's `code`, when the earliest session that showed the set is in someone else's study? The ticket asks for that session's code, which SPEC.md and rule 5 forbid. For now they get null, even if a later session of their own also showed the set, since that one isn't the earliest. So a code that turns null can hint that the volunteer was in another study, though not which. A manager gets the code.
+None.
 
 ## Rules that must always hold
 1. No session counts in my study if its volunteer had already seen pictures that I need to be unfamiliar, whether that's recorded as an attendance or an exposure, under any of the sign-ups merged into theirs.
@@ -43,7 +43,7 @@ Sessions:
 Reasons:
 - A reason's `picture_set_id` is the lowest id among the sets that the session's study needs unfamiliar, and that its volunteer had seen before it, in any study or by an exposure.
 - Its `code` is that of the volunteer's earliest attended session, before this one, that showed that set. That session may be excluded itself, and an exposure may be earlier still.
-- The `code` is null if only an exposure records the viewing. For a researcher it's also null if that session is in someone else's study, and the two look the same. It may be from another study of their own.
+- The `code` is null if only an exposure records the viewing. For a researcher it's also null if that session is in someone else's study, and the two look the same. No later session of their own stands in for it, so a code that turns null can hint at another study, though not which. A manager gets the code. A researcher's may be from another study of their own.
 - A reason can change while its session stays excluded, and no reply lists that. A withdrawn code has none.
 
 Spares:
