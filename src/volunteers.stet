@@ -61,9 +61,11 @@ fn list_sign_ups(manager: Manager, edit tx: Tx, filter: Filter, paging: Paging) 
   if filter.search is some(part) {
     (in_name, in_address) = (names.key(part), unicode.name_key(part))
     unkeyed = names.find_unkeyed(edit tx, access.sign_ups(manager), key => key.contains(in_name))
+
+    // With a second `or`, Postgres takes to reading the whole register even for a common name.
     rows = rows.where("""
-      address_key like {containing(in_address)} or spelling_key like {containing(in_name)}
-        or id = any({unkeyed})
+      address_key like {containing(in_address)}
+        or coalesce(spelling_key like {containing(in_name)}, id = any({unkeyed}))
       """)
   }
 
