@@ -114,7 +114,7 @@ The decisions are proved, the database checks what's saved, and tests cover the 
 - When a task order's open places are given out, as many spares get one as can: attended ones first, and then those booked first. That this happens whenever a place reopens, and after all of a request's exclusions, is only tested.
 - The task order chosen for a booking is the one with the most open places, or the first listed in a tie. None is chosen only if all are full.
 - Every route is marked as for managers only, apart from `/healthz`, reading the catalog, and the five under `/studies`. That a caller's token and role are checked correctly is only tested.
-- No issued token signs in as account 1. That the present `MANAGER_TOKEN` does, and an earlier one doesn't, is only tested.
+- A sign-in as account 1 never carries an issued token, and any other sign-in does. That only the present `MANAGER_TOKEN` gives a sign-in without one is only tested.
 - When a researcher lists a study's sessions, the query is given only their own studies' rows, and a record of who saw which set when across the lab, for working out reasons. No other route gets that record.
 
 **It isn't proved that a researcher never learns who a volunteer is, or their code in someone else's study.** That depends on the SQL behind each of their routes, including the counts in `/needs`, and is only tested.

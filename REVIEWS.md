@@ -1,5 +1,7 @@
 # Reviews
 
+The three bugs below have since been fixed, and the question about a reason's `code` is settled. An issued token no longer signs in as account 1, and the catalog refuses a name that differs only in its spaces.
+
 ## 2027-01-08, at 7a6249b
 
 One small bug, in the search. None was found in exclusions, places, spares, reasons, merges, erasure or access.
