@@ -75,6 +75,14 @@ test "correcting an attendance needs a session that took place, and a time that 
   })
 }
 
+test "a booking gets not_attended even for a time that hasn't come" {
+  with_server(() => {
+    _ = new_lab()
+    booking = book(1, recall, day: 9).int_at("id")
+    expect refusal_in(redate(booking, day: 61)) == (409, "not_attended")
+  })
+}
+
 test "restored sessions wait in their own task order, and an attended one goes first" {
   with_server(() => {
     ann = new_lab()
@@ -222,6 +230,15 @@ test "only an id that's merged into a present volunteer can be unmerged from the
 
     expect unmerge(2, 3).status() == 404 and unmerge(99, 2).status() == 404
     expect belongings(1) == ([1, 2, 3], [], [1, 2, 3])
+  })
+}
+
+test "an unmerge with several faults gets the first of 404, 409 and 400" {
+  with_server(() => {
+    _ = new_lab()
+    expect book(1, recall, day: 9).status() == 201
+    expect refusal_in(unmerge(1, 2, sessions: [99])) == (409, "not_merged")
+    expect unmerge(99, 2, sessions: [99]).status() == 404
   })
 }
 

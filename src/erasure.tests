@@ -28,6 +28,22 @@ test "erasure reopens the places that a volunteer still held, and no others" {
   })
 }
 
+test "someone who was erased and signs up again starts afresh" {
+  with_server(() => {
+    (ann, kim) = (add_researcher("ann"), sign_up("kim"))
+    recall = add_study(ann, unfamiliar: [add_set("Faces")], places: 1)
+    _ = take_part(kim, recall, day: 2)
+    expect erase(kim).status() == 200
+
+    returned = sign_up("kim")
+    booked = book(returned, recall, day: 9)
+    expect returned != kim and booked.status() == 201 and booked.text_at("task_order") == "AB"
+    listed = ann.get("/studies/{recall}/sessions")
+    expect listed.text_at("items.0.code") != listed.text_at("items.1.code")
+    expect statuses(ann, recall) == ["booked", "withdrawn"]
+  })
+}
+
 test "erasing a merged id is refused with the volunteer's present id, until they're erased" {
   with_server(() => {
     expect ["kim", "kimmy", "kimberly"].map(name => sign_up(name)) == [1, 2, 3]

@@ -1,15 +1,32 @@
-// Which times a request may give.
+// Which names and times a request may give.
 import json
 import keys
 import server/scenarios { Reply }
 import server/test_db
 import ./helpers {
-  add_researcher, add_set, add_study, book, broken_rule, manager, open_places, redate,
-  remove_exposure, sign_up, take_back, take_part, with_server,
+  add_researcher, add_set, add_sign_up, excluded_by, study_json, try_add_set, add_study, book,
+  broken_rule, manager, open_places, redate, remove_exposure, sign_up, take_back, take_part,
+  with_server,
 }
 
 with scenarios
 with Keys, keys.KeyChecks = helpers.test_keys()
+
+test "a name has up to 100 characters, however many bytes they take" {
+  (length, status) = each((100, 201), (101, 400))
+  with_server(() => {
+    name = "\u{e9}".repeat(length)
+    account = json.object().put("name", name).put("role", "researcher").finish()
+    for reply in [
+      add_sign_up(name, "kim@uni.example"),
+      try_add_set(name),
+      manager().post("/accounts", account),
+      add_researcher("ann").post("/studies", study_json(name: name)),
+    ] {
+      expect reply.status() == status
+    }
+  })
+}
 
 fn book_at(volunteer: Int, starts_at: Str) -> Reply {
   body = json.object().put("volunteer_id", volunteer).put("study_id", 1).put("starts_at", starts_at)
@@ -24,6 +41,17 @@ fn set_attendance(method: Str, session: Int, started_at: Str) -> Reply {
 fn expose_at(volunteer: Int, seen_at: Str) -> Reply {
   body = json.object().put("picture_set_id", 1).put("seen_at", seen_at).finish()
   manager().post("/volunteers/{volunteer}/exposures", body)
+}
+
+test "times are shown in UTC, and compared to the microsecond whatever their zones" {
+  with_server(() => {
+    _ = add_study(add_researcher("ann"), unfamiliar: [add_set("Faces")], places: 1)
+    kim = sign_up("kim")
+    booked = book_at(kim, "2026-11-02T10:00:00+01:00")
+    expect booked.text_at("starts_at") == "2026-11-02T09:00:00.000Z"
+    expect excluded_by(expose_at(kim, "2026-11-02T04:00:00-05:00")) == []
+    expect excluded_by(expose_at(kim, "2026-11-02T08:59:59.999999Z")) == [booked.int_at("id")]
+  })
 }
 
 test "a time is refused if its year in UTC is outside 0000 to 9999" {

@@ -1,12 +1,12 @@
-// How long a reply is kept for a retry.
+// What a retry gets, and how long a reply is kept for one.
 import keys
 import random
 import sql
 import server/scenarios { Reply, TestClient, kill, set_peer, start, wait }
 import server/test_db
 import ./helpers {
-  add_researcher, add_set, add_study, book, broken_rule, erase, expose, manager, sign_up,
-  with_server, with_upgrade,
+  add_researcher, add_set, add_user, ids_in, refusal_in, with_token, add_study, book, broken_rule,
+  erase, expose, manager, sign_up, with_server, with_upgrade,
 }
 
 with scenarios
@@ -14,6 +14,32 @@ with Keys, keys.KeyChecks = helpers.test_keys()
 
 fn with_key(key: Str) -> TestClient { manager().with_header("idempotency-key", key) }
 fn count_kept() -> Int { test_db.rows("select key from acted_once").size }
+
+test "a sign-up, an erasure and a request for a token each run again under the same key" {
+  with_server(() => {
+    body = `{"name":"Kim","address":"kim@uni.example"}`
+    expect with_key("sign up").post("/volunteers", body).status() == 201
+    expect refusal_in(with_key("sign up").post("/volunteers", body)) == (409, "address_taken")
+    expect [1, 2].map(_ => with_key("erase").delete("/volunteers/1").status()) == [200, 404]
+
+    (ann, _) = add_user("ann", "researcher")
+    issued = [1, 2].map(_ => with_key("token").post("/accounts/{ann}/token", ""))
+    expect issued.map(reply => reply.status()) == [201, 201]
+    tokens = issued.map(reply => reply.text_at("token"))
+    expect tokens[0] != tokens[1]
+    expect tokens.map(token => with_token("ann", token).get("/studies").status()) == [401, 200]
+  })
+}
+
+test "another request under a key that has been used is refused" {
+  with_server(() => {
+    recall = add_study(add_researcher("ann"), unfamiliar: [add_set("Faces")], places: 1)
+    client = with_key("book")
+    first = book(sign_up("kim"), recall, day: 1, client: client).int_at("id")
+    expect refusal_in(book(sign_up("lee"), recall, day: 1, client: client)) == (409, "key_reused")
+    expect ids_in(manager().get("/sessions?study_id={recall}"), "items") == [first]
+  })
+}
 
 test "an expired reply goes though no request arrives, and another is still repeated" {
   with_server(() => {

@@ -33,6 +33,23 @@ test "a manager can search the register, and a researcher can't see it" {
   })
 }
 
+test "a search comes in pages of up to 100" {
+  with_server(() => {
+    for id in 1..=202 {
+      name = if id % 2 == 1 { "Noor Ali" } else { "Lee Wong" }
+      expect add_sign_up(name, "v{id}@uni.example").int_at("id") == id
+    }
+
+    path = "/sign-ups?search=noor"
+    first = manager().get(path)
+    expect first.int_at("items.size") == 100
+    last = manager().get("{path}&after={first.text_at("next")}")
+    expect last.int_at("items.size") == 1 and last.int_at("items.0.volunteer_id") == 201
+    expect not last.body.contains("next")
+    for limit in [0, 101] { expect manager().get("{path}&limit={limit}").status() == 400 }
+  })
+}
+
 test "an address that's refused as taken is found by a search for it" {
   with_server(() => {
     // The first has its accent as part of the letter, and the second as a character after it.
