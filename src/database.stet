@@ -1,15 +1,21 @@
-// The tables, and the rules that the database itself checks before each commit.
+// The migrations, in the order that they run. They make the tables, and add the rules that the
+// database checks before each commit. A rule from database_rules.stet holds today. One from
+// dropped_rules.stet is history, and a later step drops it.
 import sql
 import server/db
 import server/db_rules
 import server/idempotency_sql
+import ./database_rules
+import ./dropped_rules
 
 pub type Migrations {}
 
 // At startup the server runs any of these that it hasn't run before. To change a table, add a step
-// at the end, and never edit one that has run. So a rule here may be dropped further down.
+// at the end, and never edit one that has run.
 pub Migrations is db.Schema {
   steps = [
+    // ## The register, its studies and their sessions
+
     // Another app has another id, so neither starts on the other's database. Only change it if you
     // copy this project to begin a new app.
     db.app_id("feb2a1dcc0547ba7"),
@@ -86,34 +92,9 @@ pub Migrations is db.Schema {
         create index session_by_task_order on session (study_id, task_order)
         """,
     ),
-    db_rules.always(
-      "task_order_is_not_overfull",
-      "task_order",
-      """
-        (select count(*) from session
-          where session.study_id = task_order.study_id and session.task_order = task_order.name
-            and not session.excluded)
-        <= (select places_per_order from study where study.id = task_order.study_id)
-        """,
-    ),
-    // This stops any route that forgets to recheck a volunteer. Don't join two studies by their
-    // picture sets here, or adding a study would recheck everyone who has seen its pictures.
-    db_rules.always(
-      "no_spoiled_session_counts",
-      "volunteer",
-      """
-        not exists (
-          select 1 from (
-            select session.excluded, study_set.must_be_unfamiliar,
-              bool_or(session.attended) over (
-                partition by study_set.picture_set_id order by session.starts_at, session.id
-                rows between unbounded preceding and 1 preceding) as was_seen
-            from session join study_set on study_set.study_id = session.study_id
-            where session.volunteer_id = volunteer.id) showing
-          where showing.was_seen and showing.must_be_unfamiliar and not showing.excluded)
-        """,
-    ),
-    db_rules.on_update("exclusion_is_final", "session", "new.excluded or not old.excluded"),
+    dropped_rules.task_order_is_not_overfull,
+    dropped_rules.no_spoiled_session_counts,
+    dropped_rules.exclusion_is_final,
     db.step("page_by_code", "create index session_by_code on session (study_id, code)"),
     // All that's left of an erased volunteer's session. It has no serial id or time, since either
     // would tie one person's codes together.
@@ -127,8 +108,8 @@ pub Migrations is db.Schema {
           primary key (study_id, code))
         """,
     ),
-    // This is for the next rule. With a sorted index, Postgres would read all of it for each check
-    // of no_spoiled_session_counts.
+    // This was for exclusion_has_a_cause. It's a hash index because Postgres would have read all of
+    // a sorted one for each check of no_spoiled_session_counts.
     db.step(
       "find_studies_by_picture_set",
       """
@@ -136,68 +117,19 @@ pub Migrations is db.Schema {
           on study_set using hash (picture_set_id)
         """,
     ),
-    db_rules.on_update(
-      "exclusion_has_a_cause",
-      "session",
-      """
-        old.excluded or not new.excluded or exists (
-          select 1 from study_set needed
-          where needed.study_id = new.study_id and needed.must_be_unfamiliar
-            and array(
-              select shown.study_id from study_set shown
-              where shown.picture_set_id = needed.picture_set_id
-            ) && array(
-              select earlier.study_id from session earlier
-              where earlier.volunteer_id = new.volunteer_id
-                and (earlier.starts_at, earlier.id) < (new.starts_at, new.id)
-                and (earlier.attended or not (new.attended or earlier.excluded))))
-        """,
-    ),
-    db_rules.on_update(
-      "attendance_is_final",
-      "session",
-      "not old.attended or (new.attended and new.starts_at = old.starts_at)",
-    ),
-    // A booking can be canceled. Any other session only goes along with its volunteer, and leaves
-    // its code, so that its researcher knows which data to destroy.
-    db_rules.on_delete(
-      "session_is_canceled_or_withdrawn",
-      "session",
-      """
-        case when exists (select 1 from volunteer where volunteer.id = old.volunteer_id)
-          then not old.attended
-          else exists (
-            select 1 from withdrawn_code withdrawn
-            where withdrawn.study_id = old.study_id and withdrawn.code = old.code
-              and withdrawn.task_order = old.task_order)
-        end
-        """,
-    ),
-    // Taking a session from a volunteer who stays would forget which pictures they've seen.
-    db_rules.on_update(
-      "session_moves_only_in_a_merge",
-      "session",
-      """
-        new.volunteer_id = old.volunteer_id
-          or not exists (select 1 from volunteer where volunteer.id = old.volunteer_id)
-        """,
-    ),
-    // With these, an exclusion can only reopen the place that was booked. They also keep each code
-    // with the researcher who was given it.
-    db_rules.on_update(
-      "session_keeps_its_place_and_code",
-      "session",
-      """
-        new.id = old.id and new.study_id = old.study_id and new.task_order = old.task_order
-          and new.code = old.code
-        """,
-    ),
-    db_rules.on_update("study_is_final", "study", "false"),
-    // Otherwise, pictures that were seen could be forgotten.
-    db_rules.on_update("study_set_is_final", "study_set", "false"),
-    db_rules.on_delete("study_set_is_kept", "study_set", "false"),
-    // SQL can't work out a key, so it's null in earlier sign-ups, which are searched by `name`.
+    dropped_rules.exclusion_has_a_cause,
+    dropped_rules.attendance_is_final,
+    database_rules.session_is_canceled_or_withdrawn,
+    dropped_rules.session_moves_only_in_a_merge,
+    database_rules.session_keeps_its_place_and_code,
+    database_rules.study_is_final,
+    database_rules.study_set_is_final,
+    database_rules.study_set_is_kept,
+    // SQL can't work out this key, so it's null in earlier sign-ups.
     db.step("add_sign_up_name_key", "alter table sign_up add column name_key text").ignorable(),
+
+    // ## Postgres's samples
+
     // Postgres keeps samples of each column for its planner, which would outlast an erasure. Giving
     // a column the type that it has drops those already taken, and rewrites nothing.
     db.step(
@@ -215,6 +147,9 @@ pub Migrations is db.Schema {
       "keep_no_samples_of_session_times",
       "alter table session alter starts_at set statistics 0",
     ).ignorable(),
+
+    // ## Exposures and former ids
+
     // The id of each duplicate that was merged, with the id that its volunteer has now.
     db.step(
       "create_former_id",
@@ -242,66 +177,14 @@ pub Migrations is db.Schema {
           alter seen_at set statistics 0
         """,
     ),
-    // Like no_spoiled_session_counts, and for the same reason it joins nothing by picture set. Its
-    // first line only saves time, for a volunteer who has no exposure.
-    db_rules.always(
-      "no_session_counts_after_an_exposure",
-      "volunteer",
-      """
-        not exists (select 1 from exposure where exposure.volunteer_id = volunteer.id)
-        or not exists (
-          select 1 from session
-          where session.volunteer_id = volunteer.id and not session.excluded
-            and array(
-              select seen.picture_set_id from exposure seen
-              where seen.volunteer_id = volunteer.id and seen.seen_at < session.starts_at
-            ) && array(
-              select needed.picture_set_id from study_set needed
-              where needed.study_id = session.study_id and needed.must_be_unfamiliar))
-        """,
-    ),
-    // Only a merge changes an exposure, and then only whose it is.
-    db_rules.on_update(
-      "exposure_is_final",
-      "exposure",
-      """
-        new.id = old.id and new.picture_set_id = old.picture_set_id and new.seen_at = old.seen_at
-          and not exists (select 1 from volunteer where volunteer.id = old.volunteer_id)
-        """,
-    ),
-    // A volunteer who left a former id was merged, and not erased.
-    db_rules.on_delete(
-      "exposure_goes_with_its_volunteer",
-      "exposure",
-      """
-        not exists (select 1 from volunteer where volunteer.id = old.volunteer_id)
-          and not exists (select 1 from former_id where former_id.id = old.volunteer_id)
-        """,
-    ),
-    // The other half of the exposure rule. It can't be an `always`, since an excluded booking stays
-    // excluded even if it then takes place before what spoiled it. Keep the two arrays: as a join,
-    // it takes 20 s to merge two very long histories.
-    db_rules.on_update(
-      "exclusion_follows_a_viewing",
-      "session",
-      """
-        old.excluded or not new.excluded or exists (
-          select 1 from study_set needed
-          where needed.study_id = new.study_id and needed.must_be_unfamiliar
-            and (exists (
-              select 1 from exposure seen
-              where seen.volunteer_id = new.volunteer_id
-                and seen.picture_set_id = needed.picture_set_id and seen.seen_at < new.starts_at
-            ) or array(
-              select shown.study_id from study_set shown
-              where shown.picture_set_id = needed.picture_set_id
-            ) && array(
-              select earlier.study_id from session earlier
-              where earlier.volunteer_id = new.volunteer_id and earlier.attended
-                and (earlier.starts_at, earlier.id) < (new.starts_at, new.id))))
-        """,
-    ),
+    dropped_rules.no_session_counts_after_an_exposure,
+    dropped_rules.exposure_is_final,
+    dropped_rules.exposure_goes_with_its_volunteer,
+    dropped_rules.exclusion_follows_a_viewing,
     db_rules.drop("exclusion_has_a_cause"),
+
+    // ## Corrections and spares
+
     // A good session that waits for a place, since its task order was full when it was restored.
     db.step(
       "add_session_spare",
@@ -312,25 +195,9 @@ pub Migrations is db.Schema {
         create index spare_by_task_order on session (study_id, task_order) where spare
         """,
     ),
-    // No order is overfull, and one that has a spare is full.
-    db_rules.always(
-      "task_order_is_filled_exactly",
-      "task_order",
-      """
-        (select
-          count(*) filter (where not (session.excluded or session.spare)) = least(
-            count(*) filter (where not session.excluded),
-            (select places_per_order from study where study.id = task_order.study_id))
-          from session
-          where session.study_id = task_order.study_id and session.task_order = task_order.name)
-        """,
-    ),
+    database_rules.task_order_is_filled_exactly,
     db_rules.drop("task_order_is_not_overfull"),
-    db_rules.on_update(
-      "session_is_not_pushed_out",
-      "session",
-      "old.spare or old.excluded or not new.spare",
-    ),
+    database_rules.session_is_not_pushed_out,
     db_rules.drop("exclusion_is_final"),
     // Earlier versions left some exclusions without a cause. This restores those sessions as
     // spares, and then gives out the open places as src/spares does.
@@ -361,47 +228,13 @@ pub Migrations is db.Schema {
           where line.position <= study.places_per_order)
         """,
     ),
-    // The whole exposure rule, which stops any route that forgets to recheck a volunteer. An
-    // exposure has no session's id, so it sorts after the sessions at its moment. Don't join
-    // anything by picture set here, or adding a study would recheck everyone who has seen its
-    // pictures.
-    db_rules.always(
-      "session_is_excluded_exactly_if_spoiled",
-      "volunteer",
-      """
-        not exists (
-          select 1 from (
-            select viewing.id, viewing.excluded,
-              viewing.must_be_unfamiliar and bool_or(viewing.attended) over (
-                partition by viewing.picture_set_id order by viewing.starts_at, viewing.id
-                rows between unbounded preceding and 1 preceding) as is_spoiled
-            from (
-              select session.id, session.starts_at, session.attended, session.excluded,
-                study_set.picture_set_id, study_set.must_be_unfamiliar
-              from session left join study_set on study_set.study_id = session.study_id
-              where session.volunteer_id = volunteer.id
-              union all
-              select null, exposure.seen_at, true, false, exposure.picture_set_id, false
-              from exposure where exposure.volunteer_id = volunteer.id) viewing) showing
-          group by showing.id, showing.excluded
-          having showing.excluded <> coalesce(bool_or(showing.is_spoiled), false))
-        """,
-    ),
+    database_rules.session_is_excluded_exactly_if_spoiled,
     db_rules.drop("no_spoiled_session_counts"),
     db_rules.drop("no_session_counts_after_an_exposure"),
     db_rules.drop("exclusion_follows_a_viewing"),
-    db_rules.on_update(
-      "attendance_is_taken_back_at_its_time",
-      "session",
-      "new.attended or not old.attended or new.starts_at = old.starts_at",
-    ),
+    database_rules.attendance_is_taken_back_at_its_time,
     db_rules.drop("attendance_is_final"),
-    // A manager may remove an exposure, but a merge mustn't lose one.
-    db_rules.on_delete(
-      "merge_keeps_exposures",
-      "exposure",
-      "not exists (select 1 from former_id where former_id.id = old.volunteer_id)",
-    ),
+    database_rules.merge_keeps_exposures,
     db_rules.drop("exposure_goes_with_its_volunteer"),
     // Earlier merges didn't record what the duplicate brought, so they can't be undone.
     db.step(
@@ -459,44 +292,16 @@ pub Migrations is db.Schema {
           where brought_by is not null
         """,
     ),
-    // With those keys, these let a row change hands only along with the id that it was entered
-    // under.
-    db_rules.on_insert(
-      "former_id_is_no_volunteer",
-      "former_id",
-      "not exists (select 1 from volunteer where volunteer.id = new.id)",
-    ),
-    db_rules.on_update(
-      "former_id_keeps_its_origin",
-      "former_id",
-      "coalesce(new.brought_by, new.volunteer_id) = coalesce(old.brought_by, old.volunteer_id)",
-    ),
-    db_rules.on_update(
-      "sign_up_keeps_its_origin",
-      "sign_up",
-      "coalesce(new.brought_by, new.volunteer_id) = coalesce(old.brought_by, old.volunteer_id)",
-    ),
-    // An unmerge may first mark more sessions with the id that's about to be a volunteer's again.
-    db_rules.on_update(
-      "session_keeps_its_origin",
-      "session",
-      """
-        coalesce(new.brought_by, new.volunteer_id) = coalesce(old.brought_by, old.volunteer_id)
-          or (new.volunteer_id = old.volunteer_id
-            and exists (select 1 from volunteer where volunteer.id = new.brought_by))
-        """,
-    ),
-    db_rules.on_update(
-      "exposure_stays_as_entered",
-      "exposure",
-      """
-        new.id = old.id and new.picture_set_id = old.picture_set_id and new.seen_at = old.seen_at
-          and coalesce(new.brought_by, new.volunteer_id)
-            = coalesce(old.brought_by, old.volunteer_id)
-        """,
-    ),
+    database_rules.former_id_is_no_volunteer,
+    database_rules.former_id_keeps_its_origin,
+    database_rules.sign_up_keeps_its_origin,
+    database_rules.session_keeps_its_origin,
+    database_rules.exposure_stays_as_entered,
     db_rules.drop("session_moves_only_in_a_merge"),
     db_rules.drop("exposure_is_final"),
+
+    // ## Account 1, names' keys and kept replies
+
     // Such a token is refused anyway, but an earlier version would take it.
     db.step("end_token_issued_for_account_1", "update account set token_hash = null where id = 1")
       .ignorable(),

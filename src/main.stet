@@ -1,5 +1,6 @@
 // A research lab's volunteer register, as an HTTP service on Postgres. Any number of copies can
-// share the database. database.stet has the tables, and access.stet says who may reach which rows.
+// share the database. database.stet has the tables, database_rules.stet has what the database
+// checks, and access.stet says who may reach which rows.
 // NOTES.md lists the rules that must always hold, and README.md says what checks each one.
 
 import cores
