@@ -314,7 +314,8 @@ data AttendedSession is Row { id: Int, volunteer_id: Int, study_id: Int, starts_
 data ShownSet is Row { study_id: Int, picture_set_id: Int }
 data ExposedSet is Row { volunteer_id: Int, picture_set_id: Int, seen_at: Moment }
 
-// One time that a volunteer saw a picture set. An exposure has no session.
+// One time that a volunteer saw a picture set, in an attended session or by an exposure. An
+// exposure has no `session_id`.
 data Viewing is Row { volunteer_id: Int, picture_set_id: Int, seen_at: Moment, session_id: Int? }
 
 // A session can be spoiled by anyone's study, so these are the whole lab's, whoever is calling.

@@ -39,7 +39,7 @@ fn lab_after_a_merge() -> TestClient {
   ann
 }
 
-test "changing or taking back an attendance changes which session was the first exposure" {
+test "changing or taking back an attendance changes which session was the first viewing" {
   with_server(() => {
     ann = lab_after_a_merge()
     expect outcome(redate(in_recall, day: 10)) == ([in_recall], [in_names], [])

@@ -10,7 +10,7 @@ import ./helpers {
 with scenarios
 with Keys, keys.KeyChecks = helpers.test_keys()
 
-const exposure_rule: Str = "session_is_excluded_exactly_if_spoiled"
+const spoiling_rule: Str = "session_is_excluded_exactly_if_spoiled"
 
 // A duplicate's first merge, which doesn't recheck anything.
 fn bare_merge(kept: Int, duplicate: Int) -> List<sql.Statement> {
@@ -51,9 +51,9 @@ test "the database refuses to count a spoiled session" {
     study = add_study(add_researcher("ann"), unfamiliar: [add_set("Faces")])
     for index, name in ["kim", "kimmy"] { _ = take_part(sign_up(name), study, day: index + 1) }
 
-    expect broken_rule(bare_merge(1, 2)) == exposure_rule
-    expect broken_rule(bare_merge(2, 1)) == exposure_rule
-    expect broken_rule([add_booking(1, "AB", "AGAIN")]) == exposure_rule
+    expect broken_rule(bare_merge(1, 2)) == spoiling_rule
+    expect broken_rule(bare_merge(2, 1)) == spoiling_rule
+    expect broken_rule([add_booking(1, "AB", "AGAIN")]) == spoiling_rule
 
     expect broken_rule(bare_merge(1, 2) + [exclude(2)]) is none
   })
@@ -67,7 +67,7 @@ test "the database has an exclusion undone exactly when its cause is gone" {
 
     move: sql.Statement = "update session set starts_at = '2020-01-01Z' where id = 2"
     restore: sql.Statement = "update session set excluded = false"
-    expect broken_rule([move]) == exposure_rule and broken_rule([restore]) == exposure_rule
+    expect broken_rule([move]) == spoiling_rule and broken_rule([restore]) == spoiling_rule
     expect broken_rule([move, restore]) is none
   })
 }
@@ -86,7 +86,7 @@ test "the database refuses to exclude a session whose test pictures hadn't been 
     no_pictures = take_part(kim, add_study(ann), day: 4)
 
     for session in [someone_elses, other_pictures, good, same_moment, afterward, no_pictures] {
-      expect broken_rule([exclude(session)]) == exposure_rule
+      expect broken_rule([exclude(session)]) == spoiling_rule
     }
   })
 }
@@ -107,7 +107,7 @@ test "the database lets a booking spoil nothing until it has taken place" {
       merged + [mark_attended(both), exclude(both), exclude(last)],
       merged + [mark_attended(first), exclude(both), exclude(last)],
     ] {
-      expect broken_rule(changes) == exposure_rule
+      expect broken_rule(changes) == spoiling_rule
     }
 
     expect broken_rule(merged + [mark_attended(first), exclude(both)]) is none
@@ -134,7 +134,7 @@ test "the database has a session excluded if an exposure spoils it, and not othe
       (kim, faces, 3),
     ] {
       expect broken_rule([add_exposure(volunteer, set, day)]) is none
-      expect broken_rule([exclude(session)]) == exposure_rule
+      expect broken_rule([exclude(session)]) == spoiling_rule
     }
 
     for changes in [
@@ -142,11 +142,11 @@ test "the database has a session excluded if an exposure spoils it, and not othe
       bare_merge(kim, kimmy),
       [add_booking(kimmy, "BA", "NEW")],
     ] {
-      expect broken_rule(changes) == exposure_rule
+      expect broken_rule(changes) == spoiling_rule
     }
 
     expect broken_rule(bare_merge(kim, kimmy) + [exclude(session)]) is none
-    expect broken_rule(["delete from exposure"]) == exposure_rule
+    expect broken_rule(["delete from exposure"]) == spoiling_rule
   })
 }
 

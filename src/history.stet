@@ -1,8 +1,9 @@
-// Applies the exposure rule to a volunteer's stored sessions and exposures, across all studies.
+// Applies the rules of spoiling.stet to a volunteer's stored sessions and exposures, across all
+// studies.
 import json { Json }
 import server/db { Tx }
 import ./access { Manager }
-import ./exposure { Clash, Exposure, Verdict, Visit }
+import ./spoiling { Clash, Exposure, Verdict, Visit }
 import ./sessions { Session }
 import ./spares
 
@@ -47,19 +48,19 @@ spec fn were_loaded(volunteer_id: Int, visits: [Visit], exposures: [Exposure]) -
 fn find_verdict(manager: Manager, edit tx: Tx, volunteer_id: Int) -> Verdict {
   // The answer is the rule's own.
   claim if succeeds {
-    any exposure.judge(visits, exposures) returned verdict {
+    any spoiling.judge(visits, exposures) returned verdict {
       were_loaded(volunteer_id, visits, exposures) and result == verdict
     }
   }
 
   visits = load_visits(manager, edit tx, volunteer_id)
-  exposure.judge(visits, load_exposures(manager, edit tx, volunteer_id))
+  spoiling.judge(visits, load_exposures(manager, edit tx, volunteer_id))
 }
 
 // Says why the volunteer's booking, which has just been saved, has to be taken back, if it does.
 pub fn find_clash(manager: Manager, edit tx: Tx, volunteer_id: Int, booking_id: Int) -> Clash? {
   claim if succeeds {
-    any exposure.clash(booking, visits, exposures) returned clash {
+    any spoiling.clash(booking, visits, exposures) returned clash {
       were_loaded(volunteer_id, visits, exposures)
         and visits.has(booking)
         and booking.id == booking_id
@@ -69,7 +70,7 @@ pub fn find_clash(manager: Manager, edit tx: Tx, volunteer_id: Int, booking_id: 
 
   visits = load_visits(manager, edit tx, volunteer_id)
   booking = visits.first_where(visit => visit.id == booking_id) else panic("the booking is saved")
-  exposure.clash(booking, visits, load_exposures(manager, edit tx, volunteer_id))
+  spoiling.clash(booking, visits, load_exposures(manager, edit tx, volunteer_id))
 }
 
 // The sessions that a change has just excluded or restored, in the order booked.
@@ -113,7 +114,7 @@ fn load_sessions(manager: Manager, edit tx: Tx, ids: [Int]) -> List<Session> {
 
 // Returns each volunteer's bookings that an earlier one of theirs will spoil, if it takes place.
 pub fn find_at_risk(manager: Manager, edit tx: Tx, volunteer_ids: [Int]) -> List<Session> {
-  ids = volunteer_ids.flat_map(id => exposure.at_risk(load_visits(manager, edit tx, id)))
+  ids = volunteer_ids.flat_map(id => spoiling.at_risk(load_visits(manager, edit tx, id)))
   load_sessions(manager, edit tx, ids)
 }
 

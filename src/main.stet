@@ -22,7 +22,7 @@ import ./progress
 import ./retries
 import ./sessions
 import ./studies
-import ./viewings
+import ./exposures
 import ./volunteers
 
 // Without a `Manager`, `under` is the only way to a code. Of the functions that use it, only
@@ -62,7 +62,7 @@ fn add_routes(edit router: http.Router<Login>) {
   studies.add_routes(edit router)
   volunteers.add_routes(edit router)
   sessions.add_routes(edit router)
-  viewings.add_routes(edit router)
+  exposures.add_routes(edit router)
   progress.add_routes(edit router)
   merging.add_routes(edit router)
   erasure.add_routes(edit router)

@@ -93,7 +93,7 @@ fn merge_a_double_booking() -> DoubleBooking {
 
 fn DoubleBooking.open(self, study: Int) -> Int { open_places(@ann, study).sum() }
 
-test "a first exposure counts if the booking before it was missed" {
+test "a first viewing counts if the booking before it was missed" {
   with_server(() => {
     lab = merge_a_double_booking()
     expect excluded_by(lab.merged) == [] and ids_in(lab.merged, "at_risk") == [lab.in_names]

@@ -9,7 +9,7 @@ import server/http { Created }
 import server/row
 import server/verbs { Verbs }
 import ./access { Login, Manager }
-import ./exposure { Exposure }
+import ./spoiling { Exposure }
 import ./fields { Added, Name, Paging }
 import ./history
 import ./names

@@ -1,8 +1,9 @@
-// Decides which of one volunteer's sessions are spoiled by earlier exposure, and which clash.
+// Decides which of one volunteer's sessions are spoiled by an earlier viewing, and which clash. A
+// viewing is any sight of a picture set: an attended session that shows it, or an exposure.
 import json { Json }
 import sql { Row }
 
-// A session, as far as exposure goes. Picture sets go by their ids.
+// A session, as far as spoiling goes. Picture sets go by their ids.
 pub data Visit is Row {
   id: Int,
   starts_at: Moment,
@@ -46,8 +47,8 @@ spec fn is_exposed(visit: Visit, exposures: [Exposure]) -> Bool {
   }
 }
 
-// When each set was first seen, going by the exposures alone.
-fn first_viewings(exposures: [Exposure]) -> Map<Int, Moment> {
+// The time of each set's earliest exposure.
+fn first_exposures(exposures: [Exposure]) -> Map<Int, Moment> {
   claim every seen in exposures {
     result.get(seen.picture_set_id) is some(first) and first <= seen.seen_at
   }
@@ -65,8 +66,8 @@ fn first_viewings(exposures: [Exposure]) -> Map<Int, Moment> {
   firsts
 }
 
-fn Visit.comes_after(self, viewings: Map<Int, Moment>) -> Bool {
-  @needs_unfamiliar.any(set => viewings.get(set) is some(first) and first < @starts_at)
+fn Visit.follows_an_exposure(self, firsts: Map<Int, Moment>) -> Bool {
+  @needs_unfamiliar.any(set => firsts.get(set) is some(first) and first < @starts_at)
 }
 
 // The ids of the visits whose `excluded` is out of date.
@@ -125,7 +126,7 @@ pub fn judge(visits: [Visit], exposures: [Exposure]) -> Verdict {
     }
   }
 
-  viewings = first_viewings(exposures)
+  firsts = first_exposures(exposures)
   var exclude = List<Int>(), restore = List<Int>(), seen = Set<Int>()
   for at, visit in visits {
     invariant every id in exclude {
@@ -153,7 +154,8 @@ pub fn judge(visits: [Visit], exposures: [Exposure]) -> Verdict {
             or any i in 0..j { spoils(visits[i], visits[j]) }))
     }
 
-    is_spoiled = visit.comes_after(viewings) or visit.needs_unfamiliar.any(set => seen.has(set))
+    is_spoiled =
+      visit.follows_an_exposure(firsts) or visit.needs_unfamiliar.any(set => seen.has(set))
     prove is_spoiled
       == (is_exposed(visit, exposures) or any i in 0..at { spoils(visits[i], visit) })
     if is_spoiled and not visit.excluded { exclude.push(visit.id) }
@@ -233,7 +235,9 @@ pub fn clash(booking: Visit, visits: [Visit], exposures: [Exposure]) -> Clash? {
       and earlier.shows.any(set => needed.has(set))
   })
 
-  if is_repeat or booking.comes_after(first_viewings(exposures)) { return :already_exposed }
+  if is_repeat or booking.follows_an_exposure(first_exposures(exposures)) {
+    return :already_exposed
+  }
 
   would_spoil = visits.any(later => {
     later.is_pending()

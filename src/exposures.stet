@@ -20,15 +20,15 @@ pub fn add_routes(edit router: http.Router<Login>) {
   router.change("DELETE /volunteers/:id/exposures/:exposure_id", remove_exposure)
 }
 
-data Viewing is Json { picture_set_id: Int, seen_at: Time }
+data NewExposure is Json { picture_set_id: Int, seen_at: Time }
 data Recorded is Json { id: Id<Exposures>, excluded: List<Session> }
 
-fn record_exposure(manager: Manager, edit tx: Tx, id: Int, viewing: Viewing) -> Created<Recorded> {
+fn record_exposure(manager: Manager, edit tx: Tx, id: Int, new: NewExposure) -> Created<Recorded> {
   // It ends by rechecking the volunteer.
   claim if succeeds { history.recheck(_, _, [id]) returned _ }
   claim before Tx.execute_one<Id<Exposures>>(_, _) { history.recheck never called }
 
-  Viewing { picture_set_id, seen_at } = viewing
+  NewExposure { picture_set_id, seen_at } = new
   volunteers.check_exists(manager, edit tx, id)
   picture_sets.check_known(edit tx, [picture_set_id])
   fields.check_has_come(seen_at)

@@ -17,14 +17,14 @@ fn spoiled(visits: [Visit], exposures: [Exposure]) -> List<Int> { judge(visits, 
 
 expect judge([], []) == Verdict { exclude: [], restore: [] }
 
-test "every session after the first exposure is spoiled" {
+test "every session after the first viewing is spoiled" {
   expect spoiled(
     [attended(1, [faces]), attended(2, [houses]), attended(3, [faces]), booked(4, [faces])],
     [],
   ) == [3, 4]
 }
 
-test "a rating task is an exposure, but can't be spoiled" {
+test "a rating task is a viewing, but can't be spoiled" {
   expect spoiled([rated(1, [faces]), attended(2, [faces]), rated(3, [faces])], []) == [2]
 }
 
