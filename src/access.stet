@@ -12,6 +12,7 @@ import server/owned
 import server/row_ids
 import server/tables
 import server/verbs
+import ./reasons { CodedSession }
 
 // ## Callers
 // A handler takes a `Manager`, a `Researcher`, or a `User`, who is either. The library's `Staff` is
@@ -243,7 +244,7 @@ pub fn sessions(manager: Manager) -> sql.Writable<Sessions, sql.Everyone> {
   Sessions.whole(Studies.whole()).for_staff(manager.staff)
 }
 
-// These have volunteers' ids and times, so other modules only get tallies and codes made from them.
+// These have volunteers' ids and times, so handlers only get tallies and codes made from them.
 fn visible_sessions(user: User) -> sql.Rows<Sessions> {
   Sessions.under(visible_parents(user)).readable()
 }
@@ -290,25 +291,7 @@ pub fn withdrawn_codes(manager: Manager) -> sql.Writable<WithdrawnCodes, sql.Eve
   WithdrawnCodes.whole(Studies.whole()).for_staff(manager.staff)
 }
 
-pub type Status = booked | attended | spare | excluded | withdrawn
-pub Status is Json
-pub Status is Row
-
-// Why a session is excluded. `code` is that of the first session that showed the set. It's none if
-// no session did, or if that one is in a study that the caller may not see.
-pub data Reason { picture_set_id: Int, code: Text? }
-pub Reason is Json { writes_null = true }
-
-// All that a researcher learns of a session. Its id or its time could be matched with another
-// study's, or with who was seen in the lab.
-pub data CodedSession is Row {
-  code: Text,
-  task_order: Text,
-  status: Status,
-  reason: json.AsText<Reason>?,
-} where (status is :excluded) == (reason is not none)
-
-pub CodedSession is Json { writes_null = true }
+// ## The rows behind a study's list of codes
 
 data AttendedSession is Row { id: Int, volunteer_id: Int, study_id: Int, starts_at: Moment }
 data ShownSet is Row { study_id: Int, picture_set_id: Int }
@@ -316,7 +299,12 @@ data ExposedSet is Row { volunteer_id: Int, picture_set_id: Int, seen_at: Moment
 
 // One time that a volunteer saw a picture set, in an attended session or by an exposure. An
 // exposure has no `session_id`.
-data Viewing is Row { volunteer_id: Int, picture_set_id: Int, seen_at: Moment, session_id: Int? }
+pub data Viewing is Row {
+  volunteer_id: Int,
+  picture_set_id: Int,
+  seen_at: Moment,
+  session_id: Int?,
+}
 
 // A session can be spoiled by anyone's study, so these are the whole lab's, whoever is calling.
 // Keep codes out of the records above, so that a code can only come from the caller's own rows.
@@ -338,39 +326,18 @@ spec fn is_caller(owner: auth.Owner, user: User) -> Bool {
   }
 }
 
-// A reason is worked out as it's read, so it's never out of date. An exposure's null `session_id`
-// keeps it from coming before a session at the same moment.
-//
-// The reason is outside the union so that Postgres only works out one page's. The `is true` stops
-// it from joining by picture set, which can read a volunteer's viewings again for each needed set.
+// Chooses the rows from which reasons.stet makes the caller's list of a study's codes.
 pub fn coded_sessions(user: User, study_id: Int) -> sql.Rows<CodedSession> {
   // For a researcher, it takes no whole table but `viewings`, and the studies of nobody else.
   claim if user.staff is none { owned.Whole.for_staff never called }
   claim never uses owned.Whole.any_owner_read except [viewings]
   claim before tables.OfMember.as_parents<Studies>(owner, _) { is_caller(owner, user) }
 
-  withdrawn = WithdrawnCodes.under(visible_parents(user)).readable()
-  """
-    select code, task_order, status,
-      case when status = 'excluded' then (
-        select jsonb_build_object(
-          'picture_set_id', seen.picture_set_id,
-          'code', (select session.code from {visible_sessions(user)} where session.id = seen.session_id))
-        from {viewings()} seen
-        where seen.volunteer_id = listed.volunteer_id
-          and (seen.seen_at, seen.session_id) < (listed.starts_at, listed.id)
-          and (seen.picture_set_id in (
-            select picture_set_id from {visible_study_sets(user)}
-            where study_id = {study_id} and must_be_unfamiliar)) is true
-        order by seen.picture_set_id, seen.session_id is null, seen.seen_at, seen.session_id
-        limit 1) end as reason
-    from (
-      select code, task_order, id, volunteer_id, starts_at,
-        case when excluded then 'excluded' when spare then 'spare' when attended then 'attended'
-          else 'booked' end as status
-      from {visible_sessions(user)} where study_id = {study_id}
-      union all
-      select code, task_order, null, null, null, 'withdrawn'
-      from {withdrawn} where study_id = {study_id}) listed
-    """
+  reasons.explain_sessions(
+    study_id,
+    sessions: visible_sessions(user),
+    withdrawn: WithdrawnCodes.under(visible_parents(user)).readable(),
+    study_sets: visible_study_sets(user),
+    viewings: viewings(),
+  )
 }

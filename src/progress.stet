@@ -4,9 +4,10 @@ import sql
 import server/db { Page, Tx }
 import server/http
 import server/verbs { Verbs }
-import ./access { CodedSession, Login, User }
+import ./access { Login, User }
 import ./fields { Paging }
 import ./places { Need }
+import ./reasons { CodedSession }
 import ./studies
 
 pub fn add_routes(edit router: http.Router<Login>) {
