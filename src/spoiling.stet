@@ -36,15 +36,18 @@ spec fn repeats(earlier: Visit, later: Visit) -> Bool {
     and any set in later.needs_unfamiliar { earlier.shows.has(set) }
 }
 
-spec fn spoils(earlier: Visit, later: Visit) -> Bool {
-  earlier.attended and repeats(earlier, later)
-}
-
 // An exposure shows that the visit's test pictures had been seen, strictly before it started.
 spec fn is_exposed(visit: Visit, exposures: [Exposure]) -> Bool {
   any seen in exposures {
     visit.needs_unfamiliar.has(seen.picture_set_id) and seen.seen_at < visit.starts_at
   }
+}
+
+// The rule: a visit is spoiled if its test pictures had been seen before it. The visit that showed
+// them may be excluded itself. A booking may yet be missed, so it spoils nothing.
+spec fn is_spoiled(visit: Visit, visits: [Visit], exposures: [Exposure]) -> Bool {
+  is_exposed(visit, exposures)
+    or any earlier in visits { earlier.attended and repeats(earlier, visit) }
 }
 
 // The time of each set's earliest exposure.
@@ -73,28 +76,17 @@ fn Visit.follows_an_exposure(self, firsts: Map<Int, Moment>) -> Bool {
 // The ids of the visits whose `excluded` is out of date.
 pub data Verdict { exclude: List<Int>, restore: List<Int> }
 
-spec fn ends_excluded(visit: Visit, verdict: Verdict) -> Bool {
-  verdict.exclude.has(visit.id) or (visit.excluded and not verdict.restore.has(visit.id))
-}
-
-// Picks the visits that count but are spoiled, and those that are excluded but aren't spoiled.
-//
-// Pictures that were seen spoil every later visit, even if the visit that showed them is excluded.
-// A booking may yet be missed, so it spoils nothing.
+// Picks the visits that count but are spoiled, and those that are excluded but aren't spoiled. So
+// no study is left counting someone who had seen its test pictures, and no good session is lost.
 pub fn judge(visits: [Visit], exposures: [Exposure]) -> Verdict {
   require is_history(visits)
 
-  // The rule, exactly.
   claim every visit in visits {
-    result.exclude.has(visit.id)
-      == (not visit.excluded
-        and (is_exposed(visit, exposures) or any earlier in visits { spoils(earlier, visit) }))
+    result.exclude.has(visit.id) == (not visit.excluded and is_spoiled(visit, visits, exposures))
   }
 
   claim every visit in visits {
-    result.restore.has(visit.id)
-      == (visit.excluded
-        and not (is_exposed(visit, exposures) or any earlier in visits { spoils(earlier, visit) }))
+    result.restore.has(visit.id) == (visit.excluded and not is_spoiled(visit, visits, exposures))
   }
 
   // It names no other session. No place is reopened twice, and no session that has one loses it by
@@ -105,25 +97,6 @@ pub fn judge(visits: [Visit], exposures: [Exposure]) -> Verdict {
 
   claim every id in result.restore {
     any visit in visits { visit.id == id and visit.excluded }
-  }
-
-  // No study is left counting someone who had seen its test pictures.
-  claim every visit in visits {
-    every earlier in visits {
-      if earlier.attended and repeats(earlier, visit) { ends_excluded(visit, result) }
-    }
-  }
-
-  claim every visit in visits {
-    if is_exposed(visit, exposures) { ends_excluded(visit, result) }
-  }
-
-  // No session, booked or attended, is thrown away over pictures that nobody has shown yet.
-  claim every visit in visits {
-    if ends_excluded(visit, result) {
-      is_exposed(visit, exposures)
-        or any earlier in visits { earlier.attended and repeats(earlier, visit) }
-    }
   }
 
   firsts = first_exposures(exposures)
@@ -141,25 +114,18 @@ pub fn judge(visits: [Visit], exposures: [Exposure]) -> Verdict {
       seen.has(set) == any i in 0..at { visits[i].attended and visits[i].shows.has(set) }
     }
 
-    invariant every j in 0..at {
-      exclude.has(visits[j].id)
-        == (not visits[j].excluded
-          and (is_exposed(visits[j], exposures) or any i in 0..j { spoils(visits[i], visits[j]) }))
+    invariant every done in visits[..at] {
+      exclude.has(done.id) == (not done.excluded and is_spoiled(done, visits, exposures))
     }
 
-    invariant every j in 0..at {
-      restore.has(visits[j].id)
-        == (visits[j].excluded
-          and not (is_exposed(visits[j], exposures)
-            or any i in 0..j { spoils(visits[i], visits[j]) }))
+    invariant every done in visits[..at] {
+      restore.has(done.id) == (done.excluded and not is_spoiled(done, visits, exposures))
     }
 
-    is_spoiled =
-      visit.follows_an_exposure(firsts) or visit.needs_unfamiliar.any(set => seen.has(set))
-    prove is_spoiled
-      == (is_exposed(visit, exposures) or any i in 0..at { spoils(visits[i], visit) })
-    if is_spoiled and not visit.excluded { exclude.push(visit.id) }
-    if visit.excluded and not is_spoiled { restore.push(visit.id) }
+    had_seen = visit.follows_an_exposure(firsts) or visit.needs_unfamiliar.any(set => seen.has(set))
+    prove had_seen == is_spoiled(visit, visits, exposures)
+    if had_seen and not visit.excluded { exclude.push(visit.id) }
+    if visit.excluded and not had_seen { restore.push(visit.id) }
     if visit.attended { seen.extend(visit.shows) }
   }
 
@@ -214,18 +180,12 @@ pub type Clash = already_exposed | would_spoil
 // visits, so a clash between two others is no reason.
 pub fn clash(booking: Visit, visits: [Visit], exposures: [Exposure]) -> Clash? {
   claim (result is some(:already_exposed))
-    == (is_exposed(booking, exposures) or any earlier in visits {
-      (earlier.attended or not earlier.excluded) and repeats(earlier, booking)
-    })
+    == (is_spoiled(booking, visits, exposures)
+      or any earlier in visits { stands(earlier) and repeats(earlier, booking) })
 
   claim if result is not some(:already_exposed) {
     (result is some(:would_spoil))
       == any later in visits { stands(later) and repeats(booking, later) }
-  }
-
-  // No place goes to a booking that's spoiled from the start.
-  claim if result is none {
-    not is_exposed(booking, exposures) and every earlier in visits { not spoils(earlier, booking) }
   }
 
   (needed, shown) = (Set.of(booking.needs_unfamiliar), Set.of(booking.shows))
