@@ -8,7 +8,7 @@ import server/row_ids { Id }
 import server/verbs { Verbs }
 import ./access { Exposures, Login, Manager }
 import ./fields { Time }
-import ./history { Corrected }
+import ./history { Outcome }
 import ./picture_sets
 import ./sessions { Session }
 import ./volunteers
@@ -41,12 +41,12 @@ fn record_exposure(manager: Manager, edit tx: Tx, id: Int, new: NewExposure) -> 
 }
 
 // Someone else's exposure gets 404, as an unknown one does.
-fn remove_exposure(manager: Manager, edit tx: Tx, id: Int, exposure_id: Int) -> Corrected {
-  claim if succeeds { history.finish_correction(_, _, [id]) returned _ }
-  claim before Tx.must_change(_, _) { history.finish_correction never called }
+fn remove_exposure(manager: Manager, edit tx: Tx, id: Int, exposure_id: Int) -> Outcome {
+  claim if succeeds { history.recheck_and_warn(_, _, [id]) returned _ }
+  claim before Tx.must_change(_, _) { history.recheck never called }
 
   tx.must_change(
     "delete from {access.exposures(manager)} where id = {exposure_id} and volunteer_id = {id}"
   )
-  history.finish_correction(manager, edit tx, [id])
+  history.recheck_and_warn(manager, edit tx, [id])
 }

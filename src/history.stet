@@ -113,24 +113,25 @@ fn load_sessions(manager: Manager, edit tx: Tx, ids: [Int]) -> List<Session> {
 }
 
 // Returns each volunteer's bookings that an earlier one of theirs will spoil, if it takes place.
-pub fn find_at_risk(manager: Manager, edit tx: Tx, volunteer_ids: [Int]) -> List<Session> {
+fn find_at_risk(manager: Manager, edit tx: Tx, volunteer_ids: [Int]) -> List<Session> {
   ids = volunteer_ids.flat_map(id => spoiling.at_risk(load_visits(manager, edit tx, id)))
   load_sessions(manager, edit tx, ids)
 }
 
-pub data Corrected is Json {
+pub data Outcome is Json {
   excluded: List<Session>,
   restored: List<Session>,
   at_risk: List<Session>,
 }
 
-// Every correction ends with this, which also makes its reply.
-pub fn finish_correction(manager: Manager, edit tx: Tx, volunteer_ids: [Int]) -> Corrected {
+// A merge and every correction end with this. It rechecks the volunteers, and then finds their
+// bookings at risk.
+pub fn recheck_and_warn(manager: Manager, edit tx: Tx, volunteer_ids: [Int]) -> Outcome {
   claim if succeeds { recheck(_, _, volunteer_ids) returned _ }
 
   // Whether a booking is at risk depends on what the recheck has excluded and restored.
   claim before find_at_risk(_, _, whose) { whose == volunteer_ids and recheck returned _ }
 
   Recheck { excluded, restored } = recheck(manager, edit tx, volunteer_ids)
-  Corrected { excluded, restored, at_risk: find_at_risk(manager, edit tx, volunteer_ids) }
+  Outcome { excluded, restored, at_risk: find_at_risk(manager, edit tx, volunteer_ids) }
 }

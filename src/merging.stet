@@ -6,7 +6,7 @@ import server/db { Tx }
 import server/http
 import server/verbs { Verbs }
 import ./access { Login, Manager }
-import ./history { Corrected }
+import ./history { Outcome }
 import ./sessions { Session }
 import ./volunteers
 
@@ -18,17 +18,16 @@ pub fn add_routes(edit router: http.Router<Login>) {
 }
 
 data Merge is Json { duplicate_id: Int }
+
+// A merge only adds to what someone has seen, so it restores nothing.
 data Merged is Json { excluded: List<Session>, at_risk: List<Session> }
 
 // The volunteer `id` takes over the duplicate's sign-ups, sessions, exposures and ids. Each session
 // keeps its code, since a researcher's data is filed under that.
 fn merge_duplicate(manager: Manager, edit tx: Tx, id: Int, request: Merge) -> Merged {
   // It ends by rechecking the volunteer who is kept.
-  claim if succeeds { history.recheck(_, _, [id]) returned _ }
+  claim if succeeds { history.recheck_and_warn(_, _, [id]) returned _ }
   claim before Tx.execute(_, _) { history.recheck never called }
-
-  // A booking that the merge excludes is neither at risk, nor a risk to others.
-  claim before history.find_at_risk(_, _, whose) { whose == [id] and history.recheck returned _ }
 
   Merge { duplicate_id } = request
   if duplicate_id == id {
@@ -47,8 +46,8 @@ fn merge_duplicate(manager: Manager, edit tx: Tx, id: Int, request: Merge) -> Me
     values ({duplicate_id}, {id}, true)
     """)
   tx.execute("delete from {access.volunteers(manager)} where id = {duplicate_id}")
-  excluded = history.recheck(manager, edit tx, [id]).excluded
-  Merged { excluded, at_risk: history.find_at_risk(manager, edit tx, [id]) }
+  Outcome { excluded, at_risk, .. } = history.recheck_and_warn(manager, edit tx, [id])
+  Merged { excluded, at_risk }
 }
 
 // A row that the duplicate got in an earlier merge stays marked with the id that first brought it.
@@ -68,13 +67,13 @@ data Unmerge is Json { duplicate_id: Int, session_ids: List<Int>? = none }
 
 // The duplicate returns with all that was entered under its id, or under one that it brought, and
 // with the sessions in `session_ids`.
-fn unmerge_duplicate(manager: Manager, edit tx: Tx, id: Int, request: Unmerge) -> Corrected {
+fn unmerge_duplicate(manager: Manager, edit tx: Tx, id: Int, request: Unmerge) -> Outcome {
   // It ends by rechecking both.
   claim if succeeds {
-    history.finish_correction(_, _, [id, request.duplicate_id]) returned _
+    history.recheck_and_warn(_, _, [id, request.duplicate_id]) returned _
   }
 
-  claim before Tx.execute(_, _) { history.finish_correction never called }
+  claim before Tx.execute(_, _) { history.recheck never called }
 
   Unmerge { duplicate_id, session_ids } = request
   volunteers.check_exists(manager, edit tx, id)
@@ -103,7 +102,7 @@ fn unmerge_duplicate(manager: Manager, edit tx: Tx, id: Int, request: Unmerge) -
   hand_back(edit tx, access.exposures(manager), leaving, duplicate_id)
   hand_back(edit tx, access.former_ids(manager), leaving, duplicate_id)
   tx.execute("delete from {access.former_ids(manager)} where id = {duplicate_id}")
-  history.finish_correction(manager, edit tx, [id, duplicate_id])
+  history.recheck_and_warn(manager, edit tx, [id, duplicate_id])
 }
 
 // Returns the duplicate's id, and each that it brought which hasn't left since. There are none if

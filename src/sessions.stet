@@ -10,7 +10,7 @@ import server/row_ids { Id }
 import server/verbs { Verbs }
 import ./access { Login, Manager, Sessions }
 import ./fields { Paging, Time }
-import ./history { Corrected, Recheck }
+import ./history { Outcome, Recheck }
 import ./places { Place }
 import ./spares
 import ./studies { Study }
@@ -148,31 +148,31 @@ fn find_attended(manager: Manager, edit tx: Tx, id: Int) -> Session {
   session
 }
 
-fn change_attendance(manager: Manager, edit tx: Tx, id: Int, attendance: Attendance) -> Corrected {
+fn change_attendance(manager: Manager, edit tx: Tx, id: Int, attendance: Attendance) -> Outcome {
   claim if succeeds { has_rechecked_whoever_attended(id) }
-  claim before Tx.must_change(_, _) { history.finish_correction never called }
+  claim before Tx.must_change(_, _) { history.recheck never called }
 
   session = find_attended(manager, edit tx, id)
   fields.check_has_come(attendance.started_at)
   tx.must_change(
     "update {access.sessions(manager)} set starts_at = {attendance.started_at} where id = {id}"
   )
-  history.finish_correction(manager, edit tx, [session.volunteer_id])
+  history.recheck_and_warn(manager, edit tx, [session.volunteer_id])
 }
 
 // The session is then a booking for the time that was recorded.
-fn take_back_attendance(manager: Manager, edit tx: Tx, id: Int) -> Corrected {
+fn take_back_attendance(manager: Manager, edit tx: Tx, id: Int) -> Outcome {
   claim if succeeds { has_rechecked_whoever_attended(id) }
-  claim before Tx.must_change(_, _) { history.finish_correction never called }
+  claim before Tx.must_change(_, _) { history.recheck never called }
 
   session = find_attended(manager, edit tx, id)
   tx.must_change("update {access.sessions(manager)} set attended = false where id = {id}")
-  history.finish_correction(manager, edit tx, [session.volunteer_id])
+  history.recheck_and_warn(manager, edit tx, [session.volunteer_id])
 }
 
 spec fn has_rechecked_whoever_attended(id: Int) -> Bool {
   any find_attended(_, _, found) returned session {
-    found == id and history.finish_correction(_, _, [session.volunteer_id]) returned _
+    found == id and history.recheck_and_warn(_, _, [session.volunteer_id]) returned _
   }
 }
 
