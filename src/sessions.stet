@@ -106,31 +106,42 @@ fn list_sessions(manager: Manager, edit tx: Tx, filter: Filter, paging: Paging) 
   tx.page<Session>(rows, "id", paging.page())
 }
 
-// A session that took place can't be canceled or attended again, since its pictures can't be
-// unseen.
-fn find_booking(manager: Manager, edit tx: Tx, id: Int) -> Session {
-  session = error.found(tx.find<Session>(access.sessions(manager), id))
-  if session.attended {
-    fail error.conflict("That session has taken place.", code: "already_attended")
-  }
+// A session is a booking until its attendance is recorded, and again if that's taken back.
+type Stage = booking | attended
 
-  session
+// Fails with 404 if there's no such session, and with 409 if it's at the other stage.
+fn find_session(manager: Manager, edit tx: Tx, id: Int, stage: Stage) -> Session {
+  claim if succeeds { result.attended == (stage is :attended) }
+
+  session = error.found(tx.find<Session>(access.sessions(manager), id))
+  match (stage, session.attended) {
+    (:booking, false) | (:attended, true) => session
+    (:booking, true) =>
+      fail error.conflict("That session has taken place.", code: "already_attended")
+    (:attended, false) =>
+      fail error.conflict("That session is only a booking.", code: "not_attended")
+  }
+}
+
+// The session was found at this stage, and its volunteer has been rechecked. A change to an
+// attended session is a correction, which also warns of the bookings at risk.
+spec fn has_rechecked_its_volunteer(id: Int, stage: Stage) -> Bool {
+  any find_session(_, _, found, found_at) returned session {
+    found == id and found_at == stage and match stage {
+      :booking => history.recheck(_, _, [session.volunteer_id]) returned _
+      :attended => history.recheck_and_warn(_, _, [session.volunteer_id]) returned _
+    }
+  }
 }
 
 // When the session really started, which needn't be when it was booked for.
 data Attendance is Json { started_at: Time }
 
 fn record_attendance(manager: Manager, edit tx: Tx, id: Int, attendance: Attendance) -> Recheck {
-  // It ends by rechecking the volunteer whose session it is.
-  claim if succeeds {
-    any find_booking(_, _, found) returned session {
-      found == id and history.recheck(_, _, [session.volunteer_id]) returned _
-    }
-  }
-
+  claim if succeeds { has_rechecked_its_volunteer(id, :booking) }
   claim before Tx.must_change(_, _) { history.recheck never called }
 
-  booking = find_booking(manager, edit tx, id)
+  booking = find_session(manager, edit tx, id, :booking)
   fields.check_has_come(attendance.started_at)
   tx.must_change("""
     update {access.sessions(manager)} set attended = true, starts_at = {attendance.started_at}
@@ -139,20 +150,11 @@ fn record_attendance(manager: Manager, edit tx: Tx, id: Int, attendance: Attenda
   history.recheck(manager, edit tx, [booking.volunteer_id])
 }
 
-fn find_attended(manager: Manager, edit tx: Tx, id: Int) -> Session {
-  session = error.found(tx.find<Session>(access.sessions(manager), id))
-  if not session.attended {
-    fail error.conflict("That session is only a booking.", code: "not_attended")
-  }
-
-  session
-}
-
 fn change_attendance(manager: Manager, edit tx: Tx, id: Int, attendance: Attendance) -> Outcome {
-  claim if succeeds { has_rechecked_whoever_attended(id) }
+  claim if succeeds { has_rechecked_its_volunteer(id, :attended) }
   claim before Tx.must_change(_, _) { history.recheck never called }
 
-  session = find_attended(manager, edit tx, id)
+  session = find_session(manager, edit tx, id, :attended)
   fields.check_has_come(attendance.started_at)
   tx.must_change(
     "update {access.sessions(manager)} set starts_at = {attendance.started_at} where id = {id}"
@@ -162,22 +164,16 @@ fn change_attendance(manager: Manager, edit tx: Tx, id: Int, attendance: Attenda
 
 // The session is then a booking for the time that was recorded.
 fn take_back_attendance(manager: Manager, edit tx: Tx, id: Int) -> Outcome {
-  claim if succeeds { has_rechecked_whoever_attended(id) }
+  claim if succeeds { has_rechecked_its_volunteer(id, :attended) }
   claim before Tx.must_change(_, _) { history.recheck never called }
 
-  session = find_attended(manager, edit tx, id)
+  session = find_session(manager, edit tx, id, :attended)
   tx.must_change("update {access.sessions(manager)} set attended = false where id = {id}")
   history.recheck_and_warn(manager, edit tx, [session.volunteer_id])
 }
 
-spec fn has_rechecked_whoever_attended(id: Int) -> Bool {
-  any find_attended(_, _, found) returned session {
-    found == id and history.recheck_and_warn(_, _, [session.volunteer_id]) returned _
-  }
-}
-
 fn cancel_booking(manager: Manager, edit tx: Tx, id: Int) {
-  booking = find_booking(manager, edit tx, id)
+  booking = find_session(manager, edit tx, id, :booking)
   tx.delete(access.sessions(manager), booking)
   spares.fill(manager, edit tx, [booking.place()])
 }
