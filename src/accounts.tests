@@ -3,8 +3,8 @@ import tasks
 import server/scenarios { anonymous, checkpoint, kill, run_command, start, wait }
 import server/test_db
 import ./helpers {
-  add_researcher, add_study, add_user, broken_rule, manager, refusal_in, sign_up, with_server,
-  with_token, with_upgrade,
+  add_researcher, add_study, add_user, all_at_once, broken_rule, manager, refusal_in, sign_up,
+  with_server, with_token, with_upgrade,
 }
 
 with scenarios
@@ -131,10 +131,7 @@ test "a request that's still arriving is served unless its own token has been en
 test "of two managers who end each other's tokens at once, only one succeeds" {
   with_server(() => {
     pair = [add_user("max", "manager"), add_user("lee", "manager")]
-    results = simulate(only: [], () => {
-      tasks.map_index(2, i => pair[i].1.post("/accounts/{pair[1 - i].0}/token", "").status())
-    })
-
+    results = all_at_once(2, i => pair[i].1.post("/accounts/{pair[1 - i].0}/token", "").status())
     expect results.sorted() == [201, 401]
   })
 }

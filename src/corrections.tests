@@ -1,11 +1,10 @@
 // Scenes in which the manager puts the record right.
 import keys
-import tasks
 import server/scenarios { Reply, TestClient }
 import ./helpers {
-  add_researcher, add_set, add_study, book, erase, excluded_by, expose, ids_in, manager, merge,
-  merged_ids, unmerge, open_places, outcome, redate, refusal_in, remove_exposure, sign_up,
-  spare_ids, statuses, take_back, take_part, with_server,
+  add_researcher, add_set, add_study, at_once, book, erase, excluded_by, expose, ids_in, manager,
+  merge, merged_ids, open_places, outcome, redate, refusal_in, remove_exposure, sign_up, spare_ids,
+  statuses, take_back, take_part, unmerge, with_server,
 }
 
 with scenarios
@@ -290,11 +289,6 @@ test "naming a session that the duplicate brought doesn't take it from an id ins
     expect unmerge(1, 2, [brought, later]).status() == 200 and unmerge(2, 3).status() == 200
     expect belongings(2).1 == [later] and belongings(3).1 == [brought]
   })
-}
-
-// Sends two requests at once, in many orders of the server's tasks.
-fn at_once(first: concurrent fn() -> Reply, second: concurrent fn() -> Reply) -> List<Reply> {
-  simulate(only: [], () => tasks.map_index(2, i => if i == 0 { first() } else { second() }))
 }
 
 test "a restored session and a new booking that race for a place don't both get it" {

@@ -1,13 +1,12 @@
 import keys
-import tasks
 import server/db { Schema }
 import server/scenarios { becomes_true, checkpoint, start }
 import server/test_db
 import ./database { Migrations }
 import ./main
 import ./helpers {
-  add_researcher, add_set, add_study, book, broken_rule, erase, expose, manager, merge, open_places,
-  sign_up, statuses, take_part, with_server,
+  add_researcher, add_set, add_study, at_once, book, broken_rule, erase, expose, manager, merge,
+  open_places, sign_up, statuses, take_part, with_server,
 }
 
 with scenarios
@@ -134,7 +133,7 @@ test "a booking that races an erasure holds no place afterward" {
   with_server(() => {
     (ann, kim) = (add_researcher("ann"), sign_up("kim"))
     study = add_study(ann)
-    replies = tasks.map_index(2, i => if i == 0 { erase(kim) } else { book(kim, study, day: 1) })
+    replies = at_once(() => erase(kim), () => book(kim, study, day: 1))
     expect replies[1].status() == if replies[0].int_at("reopened.size") == 0 { 404 } else { 201 }
     expect open_places(ann, study) == [2, 2]
   })
@@ -143,14 +142,7 @@ test "a booking that races an erasure holds no place afterward" {
 test "an erasure that races a merge of that id either erases them, or says where they went" {
   with_server(() => {
     (kim, kimmy) = (sign_up("kim"), sign_up("kimberly"))
-    results = simulate(only: [], () => {
-      tasks.map_index(2, i => if i == 0 {
-        erase(kimmy).status()
-      } else {
-        merge(kim, kimmy).status()
-      })
-    })
-
+    results = at_once(() => erase(kimmy).status(), () => merge(kim, kimmy).status())
     expect results == if is_stored("kimberly") { [409, 200] } else { [200, 404] }
   })
 }

@@ -1,10 +1,9 @@
 import keys
-import tasks
 import server/scenarios
 import server/test_db
 import ./helpers {
-  add_researcher, add_set, add_study, attend, book, erase, excluded_by, expose, ids_in, manager,
-  merge, open_places, sign_up, statuses, take_part, with_server,
+  add_researcher, add_set, add_study, at_once, attend, book, erase, excluded_by, expose, ids_in,
+  manager, merge, open_places, sign_up, statuses, take_part, with_server,
 }
 
 with scenarios
@@ -107,14 +106,7 @@ test "a booking that races an exposure never counts" {
     (ann, kim, faces) = (add_researcher("ann"), sign_up("kim"), add_set("Faces"))
     study = add_study(ann, unfamiliar: [faces])
 
-    replies = simulate(only: [], () => {
-      tasks.map_index(2, i => if i == 0 {
-        expose(kim, faces, day: 1)
-      } else {
-        book(kim, study, day: 2)
-      })
-    })
-
+    replies = at_once(() => expose(kim, faces, day: 1), () => book(kim, study, day: 2))
     expect replies[1].status() == if excluded_by(replies[0]).is_empty() { 409 } else { 201 }
     expect open_places(ann, study) == [2, 2]
   })
@@ -126,10 +118,7 @@ test "an exposure that races a merge is either refused, or follows it" {
       (add_researcher("ann"), sign_up("kim"), sign_up("kimmy"), add_set("Faces"))
     session = take_part(kim, add_study(ann, unfamiliar: [faces]), day: 2)
 
-    replies = simulate(only: [], () => {
-      tasks.map_index(2, i => if i == 0 { merge(kim, kimmy) } else { expose(kimmy, faces, day: 1) })
-    })
-
+    replies = at_once(() => merge(kim, kimmy), () => expose(kimmy, faces, day: 1))
     kept = ids_in(manager().get("/volunteers/{kim}"), "exposures")
     if replies[1].status() == 201 {
       expect kept == [replies[1].int_at("id")] and excluded_by(replies[0]) == [session]
@@ -142,14 +131,7 @@ test "an exposure that races a merge is either refused, or follows it" {
 test "an exposure that races an erasure isn't kept" {
   with_server(() => {
     (kim, faces) = (sign_up("kim"), add_set("Faces"))
-    results = simulate(only: [], () => {
-      tasks.map_index(2, i => if i == 0 {
-        erase(kim).status()
-      } else {
-        expose(kim, faces, day: 1).status()
-      })
-    })
-
+    results = at_once(() => erase(kim).status(), () => expose(kim, faces, day: 1).status())
     expect results == [200, 201] or results == [200, 404]
     expect test_db.rows("select * from exposure").is_empty()
   })

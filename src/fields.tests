@@ -4,8 +4,8 @@ import keys
 import server/scenarios { Reply }
 import server/test_db
 import ./helpers {
-  add_researcher, add_set, add_sign_up, excluded_by, study_json, try_add_set, add_study, book,
-  broken_rule, manager, open_places, redate, remove_exposure, sign_up, take_back, take_part,
+  add_researcher, add_set, add_sign_up, add_study, book, broken_rule, excluded_by, manager,
+  open_places, redate, remove_exposure, sign_up, study_json, take_back, take_part, try_add_set,
   with_server,
 }
 

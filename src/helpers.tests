@@ -3,6 +3,7 @@
 import json { Json }
 import keys { FakeKeys }
 import sql
+import tasks
 import server/db { Schema }
 import server/scenarios { Reply, TestClient, as_user }
 import server/test_db
@@ -202,3 +203,12 @@ pub fn merged_ids(volunteer: Int) -> List<Int> {
 }
 
 pub fn erase(volunteer: Int) -> Reply { manager().delete("/volunteers/{volunteer}") }
+
+// Calls `send` with each index at once, in many orders of the server's tasks.
+pub fn all_at_once<T: Owned>(count: Int, send: concurrent fn(Int) -> T) -> List<T> {
+  simulate(only: [], () => tasks.map_index(count, send))
+}
+
+pub fn at_once<T: Owned>(first: concurrent fn() -> T, second: concurrent fn() -> T) -> List<T> {
+  all_at_once(2, i => if i == 0 { first() } else { second() })
+}

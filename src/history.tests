@@ -1,14 +1,13 @@
 import keys
-import tasks
 import server/db { Schema }
 import server/scenarios
 import server/test_db
 import ./database { Migrations }
 import ./main
 import ./helpers {
-  add_researcher, add_set, add_study, attend, book, erase, excluded_by, ids_in, manager, merge,
-  merged_ids, refusal_in, unmerge, open_places, restored_by, sign_up, spare_ids, statuses,
-  take_part, with_server,
+  add_researcher, add_set, add_study, all_at_once, attend, book, erase, excluded_by, ids_in,
+  manager, merge, merged_ids, open_places, refusal_in, restored_by, sign_up, spare_ids, statuses,
+  take_part, unmerge, with_server,
 }
 
 with scenarios
@@ -35,8 +34,7 @@ test "of two bookings at once for the same test pictures, only one is taken" {
   with_server(() => {
     (ann, kim, faces) = (add_researcher("ann"), sign_up("kim"), add_set("Faces"))
     studies = [add_study(ann, unfamiliar: [faces]), add_study(ann, unfamiliar: [faces])]
-    expect tasks.map_index(2, i => book(kim, studies[i], day: i + 1).status()).sorted()
-      == [201, 409]
+    expect all_at_once(2, i => book(kim, studies[i], day: i + 1).status()).sorted() == [201, 409]
   })
 }
 

@@ -1,9 +1,8 @@
 import keys
-import tasks
 import server/scenarios { Reply, TestClient }
 import ./helpers {
-  add_researcher, add_set, add_study, attend, book, excluded_by, ids_in, manager, merge,
-  open_places, sign_up, statuses, take_part, with_server,
+  add_researcher, add_set, add_study, all_at_once, at_once, attend, book, excluded_by, ids_in,
+  manager, merge, open_places, sign_up, statuses, take_part, with_server,
 }
 
 with scenarios
@@ -183,7 +182,7 @@ test "when a pair is merged both ways at once, one volunteer is left with everyt
     pair = [sign_up("kim"), sign_up("kimmy")]
     for i, volunteer in pair { _ = take_part(volunteer, study, day: i + 1) }
 
-    results = tasks.map_index(2, i => merge(pair[i], pair[1 - i]).status())
+    results = all_at_once(2, i => merge(pair[i], pair[1 - i]).status())
     expect results.sorted() == [200, 404]
     kept = if results[0] == 200 { pair[0] } else { pair[1] }
     expect manager().get("/sessions?volunteer_id={kept}").int_at("items.size") == 2
@@ -198,8 +197,7 @@ test "a booking that races a merge never counts a repeat" {
     _ = take_part(kimmy, add_study(ann, also_shows: [faces]), day: 1)
     study = add_study(ann, unfamiliar: [faces])
 
-    replies =
-      tasks.map_index(2, i => if i == 0 { merge(kim, kimmy) } else { book(kim, study, day: 2) })
+    replies = at_once(() => merge(kim, kimmy), () => book(kim, study, day: 2))
     expect replies[0].status() == 200
     expect replies[1].status() == if excluded_by(replies[0]).is_empty() { 409 } else { 201 }
     expect open_places(ann, study) == [2, 2]
@@ -213,10 +211,7 @@ test "an attendance that races a merge reopens one place, whichever comes first"
     first = book(kimmy, study, day: 1).int_at("id")
     repeat = take_part(kim, study, day: 2)
 
-    replies = simulate(only: [], () => {
-      tasks.map_index(2, i => if i == 0 { merge(kim, kimmy) } else { attend(first, day: 1) })
-    })
-
+    replies = at_once(() => merge(kim, kimmy), () => attend(first, day: 1))
     expect excluded_by(replies[0]) + excluded_by(replies[1]) == [repeat]
     expect open_places(ann, study) == [1, 2]
   })

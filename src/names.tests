@@ -2,7 +2,6 @@
 import keys
 import random { Rng }
 import sql
-import tasks
 import unicode
 import server/db { Schema }
 import server/scenarios { becomes_true, start }
@@ -10,8 +9,8 @@ import server/test_db
 import ./database { Migrations }
 import ./main
 import ./helpers {
-  add_researcher, add_set, add_sign_up, broken_rule, manager, refusal_in, search, study_json,
-  try_add_set, with_server, with_upgrade,
+  add_researcher, add_set, add_sign_up, all_at_once, broken_rule, manager, refusal_in, search,
+  study_json, try_add_set, with_server, with_upgrade,
 }
 
 with scenarios
@@ -204,7 +203,7 @@ test "an upgrade gives a name the key that a new one would get, unless it has a 
 test "of several spellings that are added to the catalog at once, one is taken" {
   with_server(() => {
     typed = ["Işık A", "IŞIK A", "işik  a"]
-    results = simulate(only: [], () => tasks.map_index(3, i => try_add_set(typed[i]).status()))
+    results = all_at_once(3, i => try_add_set(typed[i]).status())
     expect results.sorted() == [201, 409, 409]
   })
 }

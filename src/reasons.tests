@@ -1,15 +1,14 @@
 // Scenes in which a study's list says why a session was excluded.
 import json { Json }
 import keys
-import tasks
 import server/db { Schema }
 import server/scenarios { TestClient }
 import server/test_db
 import ./database { Migrations }
 import ./main
 import ./helpers {
-  add_researcher, add_set, add_study, attend, book, erase, expose, manager, merge, remove_exposure,
-  redate, take_back, unmerge, sign_up, statuses, with_server,
+  add_researcher, add_set, add_study, at_once, attend, book, erase, expose, manager, merge, redate,
+  remove_exposure, sign_up, statuses, take_back, unmerge, with_server,
 }
 
 with scenarios
@@ -192,10 +191,7 @@ test "a list that races a correction has the reason from before it, or from afte
     in_recall = attended(3, recall, day: 9)
     expect merge(1, 2).status() == 200 and merge(1, 3).status() == 200
 
-    results = simulate(only: [], () => tasks.map_index(2, i => {
-      if i == 0 { reason(ann, in_mixed) } else { "{unmerge(1, 3).status()}" }
-    }))
-
+    results = at_once(() => reason(ann, in_mixed), () => "{unmerge(1, 3).status()}")
     expect [saw(faces, in_recall), saw(houses, in_scenes)].has(results[0]) and results[1] == "200"
     expect reason(ann, in_mixed) == saw(houses, in_scenes)
   })

@@ -5,8 +5,8 @@ import sql
 import server/scenarios { Reply, TestClient, kill, set_peer, start, wait }
 import server/test_db
 import ./helpers {
-  add_researcher, add_set, add_user, ids_in, refusal_in, with_token, add_study, book, broken_rule,
-  erase, expose, manager, sign_up, with_server, with_upgrade,
+  add_researcher, add_set, add_study, add_user, book, broken_rule, erase, expose, ids_in, manager,
+  refusal_in, sign_up, with_server, with_token, with_upgrade,
 }
 
 with scenarios

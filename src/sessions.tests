@@ -1,9 +1,8 @@
 import keys
-import tasks
 import server/scenarios
 import ./helpers {
-  add_researcher, add_study, attend, book, erase, ids_in, manager, merge, sign_up, statuses,
-  unmerge, with_server,
+  add_researcher, add_study, all_at_once, at_once, attend, book, erase, ids_in, manager, merge,
+  sign_up, statuses, unmerge, with_server,
 }
 
 with scenarios
@@ -86,7 +85,7 @@ test "when three are booked at once for two places, each order gets one" {
   with_server(() => {
     study = add_study(add_researcher("ann"), places: 1)
     people = ["kim", "lee", "max"].map(name => sign_up(name))
-    replies = tasks.map_index(3, i => book(people[i], study, day: 1))
+    replies = all_at_once(3, i => book(people[i], study, day: 1))
     expect replies.map(reply => reply.status()).sorted() == [201, 201, 409]
     booked = replies.filter(reply => reply.status() == 201)
     expect booked.map(reply => reply.text_at("task_order")).sorted() == ["AB", "BA"]
@@ -123,10 +122,8 @@ test "when a booking is canceled just as its attendance is recorded, only one of
     study = add_study(ann)
     id = book(kim, study, day: 1).int_at("id")
 
-    results = simulate(only: [], () => tasks.map_index(2, i => {
-      if i == 0 { attend(id, day: 1).status() } else { manager().delete("/sessions/{id}").status() }
-    }))
-
+    results =
+      at_once(() => attend(id, day: 1).status(), () => manager().delete("/sessions/{id}").status())
     if results[0] == 200 {
       expect results[1] == 409 and statuses(ann, study) == ["attended"]
     } else {
