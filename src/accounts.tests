@@ -3,7 +3,7 @@ import tasks
 import server/scenarios { anonymous, checkpoint, kill, run_command, start, wait }
 import server/test_db
 import ./helpers {
-  add_researcher, add_study, add_user, all_at_once, broken_rule, manager, refusal_in, sign_up,
+  add_researcher, add_study, add_user, all_at_once, manager, refusal_in, run_sql, sign_up,
   with_server, with_token, with_upgrade,
 }
 
@@ -48,9 +48,7 @@ test "a token that was issued for account 1 ends with the upgrade, and no other 
     expect test_db.rows("select id from account where token_hash is not null").size == 1
 
     // A copy of the earlier version that's still running could issue it again.
-    expect broken_rule([
-      "update account set token_hash = sha256({"1".repeat(32).bytes}) where id = 1",
-    ]) is none
+    run_sql(["update account set token_hash = sha256({"1".repeat(32).bytes}) where id = 1"])
     expect leaver.get("/sign-ups").status() == 401
   })
 }

@@ -3,7 +3,7 @@ import keys
 import sql
 import server/scenarios
 import ./helpers {
-  add_researcher, add_set, add_study, attend, book, broken_rule, expose, merge, sign_up, start_of,
+  add_researcher, add_set, add_study, attend, book, expose, merge, run_sql, sign_up, start_of,
   take_part, with_server,
 }
 
@@ -11,6 +11,17 @@ with scenarios
 with Keys, keys.KeyChecks = helpers.test_keys()
 
 const spoiling_rule: Str = "session_is_excluded_exactly_if_spoiled"
+
+// Returns the name of the rule or the foreign key that the database says these statements break, or
+// none if it commits them.
+fn broken_rule(statements: [sql.Statement]) -> Text? {
+  run_sql(statements) catch e {
+    if e.cause is :foreign_key(name) { return "{name}" }
+    return "{e}".strip_prefix("it broke the rule ") else fail e
+  }
+
+  none
+}
 
 // A duplicate's first merge, which doesn't recheck anything.
 fn bare_merge(kept: Int, duplicate: Int) -> List<sql.Statement> {
@@ -153,7 +164,7 @@ test "the database has a session excluded if an exposure spoils it, and not othe
 test "the database lets an exposure move only in a merge, which can't drop it" {
   with_server(() => {
     _ = (add_set("Faces"), add_set("Houses"), sign_up("kim"), sign_up("kimmy"))
-    expect broken_rule([add_exposure(volunteer: 2, set: 1, day: 1)]) is none
+    run_sql([add_exposure(volunteer: 2, set: 1, day: 1)])
 
     changes: List<sql.Statement> = [
       "update exposure set seen_at = now()",

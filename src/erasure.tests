@@ -5,8 +5,8 @@ import server/test_db
 import ./database { Migrations }
 import ./main
 import ./helpers {
-  add_researcher, add_set, add_study, at_once, book, broken_rule, erase, expose, manager, merge,
-  open_places, sign_up, statuses, take_part, with_server,
+  add_researcher, add_set, add_study, at_once, book, erase, expose, manager, merge, open_places,
+  run_sql, sign_up, statuses, take_part, with_server,
 }
 
 with scenarios
@@ -83,7 +83,7 @@ test "nothing is left of any of their sign-ups but a code in each study" {
     faces = add_set("Faces")
     for volunteer in [kim, kimmy] { expect expose(volunteer, faces, day: 11).status() == 201 }
     _ = merge(kim, kimmy)
-    expect broken_rule(["analyze"]) is none
+    run_sql(["analyze"])
     traces = ["kimberly", "Park", "2027-01-17", "2027-01-11", "<volunteer_id>", "<brought_by>"]
     expect traces.all(text => is_stored(text))
 
@@ -150,7 +150,7 @@ test "an erasure that races a merge of that id either erases them, or says where
 test "an erased address isn't left in the samples that Postgres keeps of each column" {
   with_server(() => {
     (kim, _) = (sign_up("kimberly"), sign_up("lee"))
-    expect broken_rule(["analyze sign_up"]) is none  // Postgres does this by itself, now and then.
+    run_sql(["analyze sign_up"])  // Postgres does this by itself, now and then.
     expect erase(kim).status() == 200
     expect test_db.rows(
       "select attname from pg_stats where histogram_bounds::text like '%kimberly@%'"

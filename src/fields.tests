@@ -4,9 +4,8 @@ import keys
 import server/scenarios { Reply }
 import server/test_db
 import ./helpers {
-  add_researcher, add_set, add_sign_up, add_study, book, broken_rule, excluded_by, manager,
-  open_places, redate, remove_exposure, sign_up, study_json, take_back, take_part, try_add_set,
-  with_server,
+  add_researcher, add_set, add_sign_up, add_study, book, excluded_by, manager, open_places, redate,
+  remove_exposure, run_sql, sign_up, study_json, take_back, take_part, try_add_set, with_server,
 }
 
 with scenarios
@@ -74,14 +73,14 @@ test "a time outside the calendar that's already recorded can be listed and put 
     for _ in 0..2 { expect book(kim, add_study(ann), day: 1).status() == 201 }
     for _ in 0..2 { _ = take_part(kim, add_study(ann), day: 1) }
     early = "0002-12-31 19:00Z BC"
-    expect broken_rule([
+    run_sql([
       "update session set starts_at = '10000-01-01 04:00Z' where not attended",
       "update session set starts_at = {early}::text::timestamptz where attended",
       """
         insert into exposure (volunteer_id, picture_set_id, seen_at)
         values ({kim}, {add_set("Faces")}, {early}::text::timestamptz)
         """,
-    ]) is none
+    ])
 
     listed = manager().get("/sessions?volunteer_id={kim}")
     expect listed.text_at("items.0.starts_at") == "+010000-01-01T04:00:00.000Z"

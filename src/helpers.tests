@@ -25,6 +25,13 @@ pub fn with_upgrade(inserts: [Sql], scene: fn()) {
   test_db.run(main.main, database.Migrations.steps[..57], inserts: inserts, scene)
 }
 
+// Sends the statements in one transaction, around the server.
+pub fn run_sql(statements: [sql.Statement]) {
+  with db.Pool = db.new_pool(), db.Db = test_db.of_scene() {
+    db.transaction(tx => for statement in statements { tx.execute(statement) })
+  }
+}
+
 pub fn with_token(name: Str, token: Str) -> TestClient {
   as_user(name).with_header("authorization", "Bearer {token}")
 }
@@ -98,19 +105,6 @@ pub fn book(volunteer: Int, study: Int, day: Int, client: TestClient? = none) ->
     .put("study_id", study)
     .put("starts_at", start_of(day))
   (client else manager()).post("/sessions", body.finish())
-}
-
-// Sends the statements in one transaction, around the server. Returns the name of the rule or the
-// foreign key that the database says they break, or none if it commits them.
-pub fn broken_rule(statements: [sql.Statement]) -> Text? {
-  with db.Pool = db.new_pool(), db.Db = test_db.of_scene() {
-    db.transaction(tx => for statement in statements { tx.execute(statement) }) catch e {
-      if e.cause is :foreign_key(name) { return "{name}" }
-      return "{e}".strip_prefix("it broke the rule ") else fail e
-    }
-  }
-
-  none
 }
 
 pub fn attend(session: Int, day: Int) -> Reply {

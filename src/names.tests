@@ -9,7 +9,7 @@ import server/test_db
 import ./database { Migrations }
 import ./main
 import ./helpers {
-  add_researcher, add_set, add_sign_up, all_at_once, broken_rule, manager, refusal_in, search,
+  add_researcher, add_set, add_sign_up, all_at_once, manager, refusal_in, run_sql, search,
   study_json, try_add_set, with_server, with_upgrade,
 }
 
@@ -57,13 +57,13 @@ test "the rule covers names from before the upgrade, and two sets stay two" {
 
 test "a search finds a name among many that have no key" {
   with_server(() => {
-    expect broken_rule([
+    run_sql([
       "insert into volunteer select generate_series(1, 2001)",
       """
         insert into sign_up (volunteer_id, name, address, address_key)
         select id, 'İpek  ' || id, id || '@a', id || '@a' from volunteer order by id
         """,
-    ]) is none
+    ])
     for id in [1000, 1001, 2001] { expect search("ipek {id}") == [id] }
   })
 }
@@ -124,14 +124,14 @@ fn has_part(name: [Int], part: [Int]) -> Bool {
 // Saves a sign-up and a set as the version before this rule did, or as an older one.
 fn save_as_before(name: Str, address: Str, has_key: Bool) {
   key = unicode.name_key(name)
-  expect broken_rule([
+  run_sql([
     "insert into volunteer values (default)",
     """
       insert into sign_up (volunteer_id, name, name_key, address, address_key)
       select max(id), {name}, case when {has_key} then {key} end, {address}, {address} from volunteer
       """,
     "insert into picture_set (name, name_key) values ({name}, {key}) on conflict do nothing",
-  ]) is none
+  ])
 }
 
 // An earlier version may have saved a name before this one started, or while it runs.
@@ -171,7 +171,7 @@ test "an upgrade gives a name the key that a new one would get, unless it has a 
   old_keys = typed.map(name => unicode.name_key(name))
 
   test_db.run(main.main, Migrations.steps[..57], autostart: false, () => {
-    expect broken_rule([
+    run_sql([
       """
         insert into picture_set (name, name_key)
         select * from unnest({typed}::text[], {old_keys}::text[]) on conflict do nothing
@@ -181,7 +181,7 @@ test "an upgrade gives a name the key that a new one would get, unless it has a 
         insert into sign_up (volunteer_id, name, name_key, address, address_key)
         select 1, name, name_key, id, id from picture_set
         """,
-    ]) is none
+    ])
     start([])
     expect becomes_true(10s, () => manager().get("/healthz").end is :status(200))
 

@@ -5,8 +5,8 @@ import sql
 import server/scenarios { Reply, TestClient, kill, set_peer, start, wait }
 import server/test_db
 import ./helpers {
-  add_researcher, add_set, add_study, add_user, book, broken_rule, erase, expose, ids_in, manager,
-  refusal_in, sign_up, with_server, with_token, with_upgrade,
+  add_researcher, add_set, add_study, add_user, book, erase, expose, ids_in, manager, refusal_in,
+  run_sql, sign_up, with_server, with_token, with_upgrade,
 }
 
 with scenarios
@@ -48,12 +48,12 @@ test "an expired reply goes though no request arrives, and another is still repe
     wait(1s)
     second = book(lee, study, day: 1, client: with_key("second"))
     expect erase(kim).status() == 200
-    expect broken_rule([
+    run_sql([
       """
         update acted_once set at = at - interval '3 days', until_ms = until_ms - {72h.ms()}
         where at = (select min(at) from acted_once)
         """,
-    ]) is none
+    ])
 
     wait(10m)
     expect count_kept() == 1
@@ -110,12 +110,12 @@ test "a reply is repeated all day, and gone ten minutes later, whatever happens 
 test "many replies that expired while the service was stopped go within ten minutes" {
   with_server(() => {
     kill()
-    expect broken_rule([
+    run_sql([
       """
         insert into acted_once (who, key, sum)
         select '1', n::text, ''::bytea from generate_series(1, 25000) n
         """,
-    ]) is none
+    ])
     wait(25h)
     start([])
     wait(10m)
@@ -132,7 +132,7 @@ test "no sample of a kept reply outlasts it, even one from before the upgrade" {
     """
   is_sampled_again = each(false, true)
   with_upgrade([kept], () => {
-    if is_sampled_again { expect broken_rule(["analyze acted_once"]) is none }
+    if is_sampled_again { run_sql(["analyze acted_once"]) }
     wait(25h)
     expect test_db.rows("""
       select attname from pg_stats

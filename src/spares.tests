@@ -1,8 +1,8 @@
 import keys
 import server/scenarios { TestClient }
 import ./helpers {
-  add_researcher, add_set, add_study, attend, book, broken_rule, erase, excluded_by, expose,
-  manager, open_places, sign_up, spare_ids, start_of, statuses, with_server,
+  add_researcher, add_set, add_study, attend, book, erase, excluded_by, expose, manager,
+  open_places, run_sql, sign_up, spare_ids, start_of, statuses, with_server,
 }
 
 with scenarios
@@ -25,12 +25,12 @@ fn fill_a_study_and_add_two_spares() -> TestClient {
   study = add_study(ann, unfamiliar: [add_set("Faces")], places: 1)
   for name in ["kim", "lee"] { expect book(sign_up(name), study, day: 9).status() == 201 }
   for name in ["max", "noor"] {
-    expect broken_rule([
+    run_sql([
       """
         insert into session (volunteer_id, study_id, task_order, code, starts_at, spare)
         values ({sign_up(name)}, {study}, 'AB', {name}, {start_of(9)}, true)
         """,
-    ]) is none
+    ])
   }
 
   ann
