@@ -4,7 +4,7 @@ import server/scenarios { Reply, TestClient }
 import ./helpers {
   add_researcher, add_set, add_study, at_once, book, erase, excluded_by, expose, ids_in, manager,
   merge, merged_ids, open_places, outcome, redate, refusal_in, remove_exposure, sign_up, spare_ids,
-  statuses, take_back, take_part, unmerge, with_server,
+  statuses, take_back, take_part, unmerge, with_key, with_server,
 }
 
 with scenarios
@@ -350,7 +350,7 @@ test "whatever fails during an unmerge, a retry leaves the duplicate with its ow
   set_time_limit(5m)
   with_server(() => {
     ann = lab_after_a_merge()
-    client = manager().with_header("idempotency-key", "unmerge-kit")
+    client = with_key("unmerge-kit")
     _ = simulate(() => unmerge(1, 2, client: client))
     expect outcome(unmerge(1, 2, client: client)) == ([], [in_names], [])
     expect belongings(2) == ([2], [in_names], []) and open_places(ann, names) == [0, 1]

@@ -6,7 +6,7 @@ import ./database { Migrations }
 import ./main
 import ./helpers {
   add_researcher, add_set, add_study, at_once, book, erase, expose, manager, merge, open_places,
-  run_sql, sign_up, statuses, take_part, with_server,
+  run_sql, sign_up, statuses, take_part, with_key, with_server,
 }
 
 with scenarios
@@ -119,7 +119,7 @@ test "a withdrawn code is stored with its study and its task order, and nothing 
 test "retrying an old booking doesn't bring back an erased volunteer's code" {
   with_server(() => {
     (kim, study) = (sign_up("kim"), add_study(add_researcher("ann")))
-    client = manager().with_header("idempotency-key", "book-kim")
+    client = with_key("book-kim")
     code = book(kim, study, day: 1, client: client).text_at("code")
     expect book(kim, study, day: 1, client: client).text_at("code") == code
 

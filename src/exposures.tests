@@ -3,7 +3,7 @@ import server/scenarios
 import server/test_db
 import ./helpers {
   add_researcher, add_set, add_study, at_once, attend, book, erase, excluded_by, expose, ids_in,
-  manager, merge, open_places, sign_up, statuses, take_part, with_server,
+  manager, merge, open_places, sign_up, statuses, take_part, with_key, with_server,
 }
 
 with scenarios
@@ -91,7 +91,7 @@ test "an exposure needs a manager, a volunteer, a known set and a time that has 
 test "a retried exposure is recorded once, and isn't answered again after an erasure" {
   with_server(() => {
     (kim, faces) = (sign_up("kim"), add_set("Faces"))
-    client = manager().with_header("idempotency-key", "expose-kim")
+    client = with_key("expose-kim")
     first = expose(kim, faces, day: 1, client: client)
     expect expose(kim, faces, day: 1, client: client).body == first.body
     expect manager().get("/volunteers/{kim}").int_at("exposures.size") == 1

@@ -4,8 +4,9 @@ import keys
 import server/scenarios { Reply }
 import server/test_db
 import ./helpers {
-  add_researcher, add_set, add_sign_up, add_study, book, excluded_by, manager, open_places, redate,
-  remove_exposure, run_sql, sign_up, study_json, take_back, take_part, try_add_set, with_server,
+  add_researcher, add_set, add_sign_up, add_study, attend, attend_at, book, book_at, excluded_by,
+  expose_at, manager, open_places, redate, redate_at, remove_exposure, run_sql, sign_up, study_json,
+  take_back, take_part, try_add_set, with_server,
 }
 
 with scenarios
@@ -27,43 +28,29 @@ test "a name has up to 100 characters, however many bytes they take" {
   })
 }
 
-fn book_at(volunteer: Int, starts_at: Str) -> Reply {
-  body = json.object().put("volunteer_id", volunteer).put("study_id", 1).put("starts_at", starts_at)
-  manager().post("/sessions", body.finish())
-}
-
-fn set_attendance(method: Str, session: Int, started_at: Str) -> Reply {
-  body = json.object().put("started_at", started_at).finish()
-  manager().call(method, "/sessions/{session}/attendance", body)
-}
-
-fn expose_at(volunteer: Int, seen_at: Str) -> Reply {
-  body = json.object().put("picture_set_id", 1).put("seen_at", seen_at).finish()
-  manager().post("/volunteers/{volunteer}/exposures", body)
-}
-
 test "times are shown in UTC, and compared to the microsecond whatever their zones" {
   with_server(() => {
-    _ = add_study(add_researcher("ann"), unfamiliar: [add_set("Faces")], places: 1)
-    kim = sign_up("kim")
-    booked = book_at(kim, "2026-11-02T10:00:00+01:00")
+    (kim, faces) = (sign_up("kim"), add_set("Faces"))
+    study = add_study(add_researcher("ann"), unfamiliar: [faces], places: 1)
+    booked = book_at(kim, study, "2026-11-02T10:00:00+01:00")
     expect booked.text_at("starts_at") == "2026-11-02T09:00:00.000Z"
-    expect excluded_by(expose_at(kim, "2026-11-02T04:00:00-05:00")) == []
-    expect excluded_by(expose_at(kim, "2026-11-02T08:59:59.999999Z")) == [booked.int_at("id")]
+    expect excluded_by(expose_at(kim, faces, "2026-11-02T04:00:00-05:00")) == []
+    expect excluded_by(expose_at(kim, faces, "2026-11-02T08:59:59.999999Z"))
+      == [booked.int_at("id")]
   })
 }
 
 test "a time is refused if its year in UTC is outside 0000 to 9999" {
   with_server(() => {
-    (kim, study, _) = (sign_up("kim"), add_study(add_researcher("ann")), add_set("Faces"))
-    expect book_at(kim, "9999-12-31T23:00:00-05:00").status() == 400
+    (kim, study, faces) = (sign_up("kim"), add_study(add_researcher("ann")), add_set("Faces"))
+    expect book_at(kim, study, "9999-12-31T23:00:00-05:00").status() == 400
     expect open_places(manager(), study) == [2, 2]
 
-    booked = book_at(kim, "9999-12-31T18:59:59-05:00")
+    booked = book_at(kim, study, "9999-12-31T18:59:59-05:00")
     expect booked.status() == 201 and booked.text_at("starts_at") == "9999-12-31T23:59:59.000Z"
-    expect set_attendance("POST", booked.int_at("id"), "0000-01-01T00:00:00+05:00").status() == 400
-    expect expose_at(kim, "0000-01-01T00:00:00+05:00").status() == 400
-    expect expose_at(kim, "0000-01-01T05:00:00+05:00").status() == 201
+    expect attend_at(booked.int_at("id"), "0000-01-01T00:00:00+05:00").status() == 400
+    expect expose_at(kim, faces, "0000-01-01T00:00:00+05:00").status() == 400
+    expect expose_at(kim, faces, "0000-01-01T05:00:00+05:00").status() == 201
   })
 }
 
@@ -89,7 +76,7 @@ test "a time outside the calendar that's already recorded can be listed and put 
       == "-000001-12-31T19:00:00.000Z"
 
     expect manager().delete("/sessions/1").status() == 204
-    expect set_attendance("POST", 2, "2027-01-01T00:00:00Z").status() == 200
+    expect attend(2, day: 1).status() == 200
     expect redate(3, day: 1).status() == 200 and take_back(4).status() == 200
     expect remove_exposure(kim, 1).status() == 200
   })
@@ -108,10 +95,10 @@ fn write_local(moment: Moment, offset: Offset) -> Text {
 // Session 1 is a booking, and session 2 has taken place.
 fn send_time(route: Route, volunteer: Int, time: Str) -> Reply {
   match route {
-    :book => book_at(volunteer, time)
-    :attend => set_attendance("POST", 1, time)
-    :redate => set_attendance("PUT", 2, time)
-    :expose => expose_at(volunteer, time)
+    :book => book_at(volunteer, study: 1, time: time)
+    :attend => attend_at(1, time)
+    :redate => redate_at(2, time)
+    :expose => expose_at(volunteer, set: 1, time: time)
   }
 }
 

@@ -38,6 +38,9 @@ pub fn with_token(name: Str, token: Str) -> TestClient {
 
 pub fn manager() -> TestClient { with_token("manager", manager_token) }
 
+// The manager, sending this idempotency key.
+pub fn with_key(key: Str) -> TestClient { manager().with_header("idempotency-key", key) }
+
 // Returns the account's id, and a client who has its token.
 pub fn add_user(name: Str, role: Str) -> (Int, TestClient) {
   body = json.object().put("name", name).put("role", role).finish()
@@ -99,23 +102,25 @@ pub fn search(text: Str) -> List<Int> {
 // Days count from 2027-01-01, so the first 59 are over when a scene starts.
 pub fn start_of(day: Int) -> Moment { Moment.from_seconds(1_798_761_600) + 24h * (day - 1) }
 
-pub fn book(volunteer: Int, study: Int, day: Int, client: TestClient? = none) -> Reply {
-  body = json.object()
-    .put("volunteer_id", volunteer)
-    .put("study_id", study)
-    .put("starts_at", start_of(day))
+pub fn book_at(volunteer: Int, study: Int, time: Str, client: TestClient? = none) -> Reply {
+  body = json.object().put("volunteer_id", volunteer).put("study_id", study).put("starts_at", time)
   (client else manager()).post("/sessions", body.finish())
 }
 
-pub fn attend(session: Int, day: Int) -> Reply {
-  body = json.object().put("started_at", start_of(day)).finish()
-  manager().post("/sessions/{session}/attendance", body)
+pub fn book(volunteer: Int, study: Int, day: Int, client: TestClient? = none) -> Reply {
+  book_at(volunteer, study, "{start_of(day)}", client)
 }
 
-pub fn redate(session: Int, day: Int) -> Reply {
-  body = json.object().put("started_at", start_of(day)).finish()
-  manager().put("/sessions/{session}/attendance", body)
+fn send_attendance(method: Str, session: Int, time: Str) -> Reply {
+  body = json.object().put("started_at", time).finish()
+  manager().call(method, "/sessions/{session}/attendance", body)
 }
+
+pub fn attend_at(session: Int, time: Str) -> Reply { send_attendance("POST", session, time) }
+pub fn attend(session: Int, day: Int) -> Reply { attend_at(session, "{start_of(day)}") }
+
+pub fn redate_at(session: Int, time: Str) -> Reply { send_attendance("PUT", session, time) }
+pub fn redate(session: Int, day: Int) -> Reply { redate_at(session, "{start_of(day)}") }
 
 pub fn take_back(session: Int) -> Reply { manager().delete("/sessions/{session}/attendance") }
 
@@ -127,9 +132,13 @@ pub fn take_part(volunteer: Int, study: Int, day: Int) -> Int {
 }
 
 // Records that the volunteer saw the picture set, outside any session.
-pub fn expose(volunteer: Int, set: Int, day: Int, client: TestClient? = none) -> Reply {
-  body = json.object().put("picture_set_id", set).put("seen_at", start_of(day)).finish()
+pub fn expose_at(volunteer: Int, set: Int, time: Str, client: TestClient? = none) -> Reply {
+  body = json.object().put("picture_set_id", set).put("seen_at", time).finish()
   (client else manager()).post("/volunteers/{volunteer}/exposures", body)
+}
+
+pub fn expose(volunteer: Int, set: Int, day: Int, client: TestClient? = none) -> Reply {
+  expose_at(volunteer, set, "{start_of(day)}", client)
 }
 
 pub fn remove_exposure(volunteer: Int, exposure: Int) -> Reply {

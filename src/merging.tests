@@ -2,7 +2,7 @@ import keys
 import server/scenarios { Reply, TestClient }
 import ./helpers {
   add_researcher, add_set, add_study, all_at_once, at_once, attend, book, excluded_by, ids_in,
-  manager, merge, open_places, sign_up, statuses, take_part, with_server,
+  manager, merge, open_places, sign_up, statuses, take_part, with_key, with_server,
 }
 
 with scenarios
@@ -225,7 +225,7 @@ test "whatever fails during a merge, a retry leaves one place reopened" {
     _ = take_part(kim, study, day: 1)
     repeat = take_part(kimmy, study, day: 2)
 
-    client = manager().with_header("idempotency-key", "merge-kim")
+    client = with_key("merge-kim")
     _ = simulate(() => merge(kim, kimmy, client))
     expect excluded_by(merge(kim, kimmy, client)) == [repeat]
     expect open_places(ann, study) == [1, 2]

@@ -6,13 +6,12 @@ import server/scenarios { Reply, TestClient, kill, set_peer, start, wait }
 import server/test_db
 import ./helpers {
   add_researcher, add_set, add_study, add_user, book, erase, expose, ids_in, manager, refusal_in,
-  run_sql, sign_up, with_server, with_token, with_upgrade,
+  run_sql, sign_up, with_key, with_server, with_token, with_upgrade,
 }
 
 with scenarios
 with Keys, keys.KeyChecks = helpers.test_keys()
 
-fn with_key(key: Str) -> TestClient { manager().with_header("idempotency-key", key) }
 fn count_kept() -> Int { test_db.rows("select key from acted_once").size }
 
 test "a sign-up, an erasure and a request for a token each run again under the same key" {
