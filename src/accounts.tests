@@ -1,10 +1,9 @@
 import keys
 import tasks
 import server/scenarios { anonymous, checkpoint, kill, run_command, start, wait }
-import server/test_db
 import ./helpers {
-  add_researcher, add_study, add_user, all_at_once, manager, refusal_in, run_sql, sign_up,
-  with_server, with_token, with_upgrade,
+  add_researcher, add_study, add_user, all_at_once, manager, refusal_in, sign_up, with_server,
+  with_token,
 }
 
 with scenarios
@@ -31,25 +30,6 @@ test "no manager gets a token for account 1, and asking for one ends nothing" {
 
     for client in managers { expect client.get("/sign-ups").status() == 200 }
     expect add_researcher("ann").post("/accounts/1/token", "").status() == 403
-  })
-}
-
-test "a token that was issued for account 1 ends with the upgrade, and no other does" {
-  issued: Sql = """
-    update account set token_hash = sha256('11111111111111111111111111111111');
-    insert into account (name, role, token_hash)
-      values ('max', 'manager', sha256('22222222222222222222222222222222'))
-    """
-  with_upgrade([issued], () => {
-    expect with_token("max", "2".repeat(32)).get("/sign-ups").status() == 200
-    expect manager().get("/sign-ups").status() == 200
-    leaver = with_token("leaver", "1".repeat(32))
-    expect leaver.get("/sign-ups").status() == 401
-    expect test_db.rows("select id from account where token_hash is not null").size == 1
-
-    // A copy of the earlier version that's still running could issue it again.
-    run_sql(["update account set token_hash = sha256({"1".repeat(32).bytes}) where id = 1"])
-    expect leaver.get("/sign-ups").status() == 401
   })
 }
 

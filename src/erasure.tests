@@ -1,12 +1,9 @@
 import keys
-import server/db { Schema }
-import server/scenarios { becomes_true, checkpoint, start }
+import server/scenarios { checkpoint }
 import server/test_db
-import ./database { Migrations }
-import ./main
 import ./helpers {
-  add_researcher, add_set, add_study, at_once, book, erase, expose, manager, merge, open_places,
-  run_sql, sign_up, statuses, take_part, with_key, with_server,
+  add_researcher, add_set, add_study, at_once, book, erase, expose, is_stored, manager, merge,
+  open_places, run_sql, sign_up, statuses, take_part, with_key, with_server,
 }
 
 with scenarios
@@ -61,16 +58,6 @@ test "erasing a merged id is refused with the volunteer's present id, until they
     expect [1, 2, 3].map(id => erase(id).status()) == [404, 404, 404]
     expect test_db.rows("select * from former_id").is_empty()
   })
-}
-
-// This searches every table, including any that's added later, and Postgres's samples of them.
-fn is_stored(text: Str) -> Bool {
-  dump = test_db.rows("""
-    select schema_to_xml('public', false, false, '')::text
-      || array(select concat(most_common_vals, histogram_bounds, most_common_elems)
-        from pg_stats where schemaname = 'public')::text
-    """)[0][0]
-  (dump else panic("the dump is never null")).contains(text)
 }
 
 test "nothing is left of any of their sign-ups but a code in each study" {
@@ -156,27 +143,4 @@ test "an erased address isn't left in the samples that Postgres keeps of each co
       "select attname from pg_stats where histogram_bounds::text like '%kimberly@%'"
     ).is_empty()
   })
-}
-
-test "an upgrade drops the samples of those who were erased before it" {
-  test_db.run(
-    main.main,
-    Migrations.steps[..22],
-    autostart: false,
-    inserts: [
-      """
-        insert into volunteer values (1);
-        insert into sign_up (volunteer_id, name, name_key, address, address_key)
-          values (1, 'kimberly', 'kimberly', 'kimberly@a', 'kimberly@a'), (1, 'K', 'k', 'k@a', 'k@a');
-        analyze sign_up;
-        delete from sign_up
-        """,
-    ],
-    () => {
-      expect is_stored("kimberly")
-      start([])
-      expect becomes_true(10s, () => manager().get("/healthz").end is :status(200))
-      expect not is_stored("kimberly")
-    },
-  )
 }

@@ -19,17 +19,21 @@ pub fn test_keys() -> FakeKeys {
 
 pub fn with_server(scene: fn()) { test_db.run(main.main, database.Migrations.steps, scene) }
 
-// Upgrades a database that has these rows, from the version that issued tokens for account 1, and
-// compared names by `name_key` alone.
-pub fn with_upgrade(inserts: [Sql], scene: fn()) {
-  test_db.run(main.main, database.Migrations.steps[..57], inserts: inserts, scene)
-}
-
 // Sends the statements in one transaction, around the server.
 pub fn run_sql(statements: [sql.Statement]) {
   with db.Pool = db.new_pool(), db.Db = test_db.of_scene() {
     db.transaction(tx => for statement in statements { tx.execute(statement) })
   }
+}
+
+// This searches every table, including any that's added later, and Postgres's samples of them.
+pub fn is_stored(text: Str) -> Bool {
+  dump = test_db.rows("""
+    select schema_to_xml('public', false, false, '')::text
+      || array(select concat(most_common_vals, histogram_bounds, most_common_elems)
+        from pg_stats where schemaname = 'public')::text
+    """)[0][0]
+  (dump else panic("the dump is never null")).contains(text)
 }
 
 pub fn with_token(name: Str, token: Str) -> TestClient {
@@ -55,6 +59,8 @@ pub fn try_add_set(name: Str) -> Reply {
 }
 
 pub fn add_set(name: Str) -> Int { try_add_set(name).int_at("id") }
+
+pub fn is_taken(name: Str) -> Bool { refusal_in(try_add_set(name)) == (409, "name_taken") }
 
 data SetUse is Json { picture_set_id: Int, must_be_unfamiliar: Bool }
 

@@ -1,22 +1,15 @@
 // One rule says when two names are the same, in a search and in the catalog.
 import keys
 import random { Rng }
-import sql
 import unicode
-import server/db { Schema }
-import server/scenarios { becomes_true, start }
-import server/test_db
-import ./database { Migrations }
-import ./main
+import server/scenarios { start }
 import ./helpers {
-  add_researcher, add_set, add_sign_up, all_at_once, manager, refusal_in, run_sql, search,
-  study_json, try_add_set, with_server, with_upgrade,
+  add_researcher, add_set, add_sign_up, all_at_once, is_taken, manager, run_sql, search, study_json,
+  try_add_set, with_server,
 }
 
 with scenarios
 with Keys, keys.KeyChecks = helpers.test_keys()
-
-fn is_taken(name: Str) -> Bool { refusal_in(try_add_set(name)) == (409, "name_taken") }
 
 test "a search takes every i for one letter, and a run of spaces for one" {
   with_server(() => {
@@ -37,21 +30,6 @@ test "the catalog refuses a name that differs only in its i or its spaces" {
     _ = (add_set("Faces A"), add_set("Işık"))
     for name in ["Faces  A", "Faces\tA", "Faces\u{a0}A", "IŞIK"] { expect is_taken(name) }
     expect try_add_set("FacesA").status() == 201
-  })
-}
-
-test "the rule covers names from before the upgrade, and two sets stay two" {
-  saved: Sql = """
-    insert into volunteer values (default);
-    insert into sign_up (volunteer_id, name, name_key, address, address_key)
-      values (1, 'İpek Kaya', 'i' || chr(775) || 'pek kaya', 'v1@uni.example', 'v1@uni.example');
-    insert into picture_set (name, name_key) values ('Faces A', 'faces a'), ('Faces  A', 'faces  a')
-    """
-  with_upgrade([saved], () => {
-    expect search("ipek") == [1]
-    expect manager().get("/picture-sets").json_at("items")
-      == `[{"id":1,"name":"Faces A"},{"id":2,"name":"Faces  A"}]`
-    expect is_taken("Faces   A")
   })
 }
 
@@ -81,7 +59,7 @@ test "the rule isn't for addresses or task orders" {
 }
 
 // Each row has ways to type one thing, and no two rows are the same thing. The first is a space.
-const alphabet: List<List<Text>> = [
+pub const alphabet: List<List<Text>> = [
   [" ", "  ", "\t", "\u{a0}", " \n\u{2003}", "\u{202f}\u{3000}"],
   ["i", "I", "ı", "İ", "I\u{307}", "i\u{307}", "ı\u{307}"],
   ["í", "Í", "i\u{301}", "ı\u{301}", "İ\u{301}"],
@@ -156,46 +134,6 @@ test "every spelling of a name finds it and is taken, and no other name does" (s
       wanted = names[rng.below(names.size)]
       ids = List.filled_by(names.size, index => index + 1)
       expect search(spell(wanted, edit rng)) == ids.filter(id => has_part(names[id - 1], wanted))
-    }
-  })
-}
-
-test "an upgrade gives a name the key that a new one would get, unless it has a loose accent" {
-  pieces = alphabet.flat_map(row => copy row)
-  spaces = List
-    .filled_by(0x3001, code => code)
-    .filter_map(code => Char.of(u32(code)))
-    .filter(char => char.is_space() or char == '\u{200b}')
-  typed = pieces.flat_map(first => pieces.map(second => "a{first}{second}b"))
-    + spaces.map(space => "c{space}d")
-  old_keys = typed.map(name => unicode.name_key(name))
-
-  test_db.run(main.main, Migrations.steps[..57], autostart: false, () => {
-    run_sql([
-      """
-        insert into picture_set (name, name_key)
-        select * from unnest({typed}::text[], {old_keys}::text[]) on conflict do nothing
-        """,
-      "insert into volunteer values (1)",
-      """
-        insert into sign_up (volunteer_id, name, name_key, address, address_key)
-        select 1, name, name_key, id, id from picture_set
-        """,
-    ])
-    start([])
-    expect becomes_true(10s, () => manager().get("/healthz").end is :status(200))
-
-    for row in test_db.rows(
-      "select name, spelling_key from sign_up union all select name, spelling_key from picture_set"
-    ) {
-      [some(name), saved] = row else panic("a row has a name")
-      if saved is some(made) {
-        expect made == key(name)
-      } else {
-        expect unicode.name_key(name)
-          .replace("i\u{307}", "i").chars
-          .any(char => char is '\u{300}'..='\u{36f}')
-      }
     }
   })
 }

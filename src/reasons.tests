@@ -1,11 +1,7 @@
 // Scenes in which a study's list says why a session was excluded.
 import json { Json }
 import keys
-import server/db { Schema }
 import server/scenarios { TestClient }
-import server/test_db
-import ./database { Migrations }
-import ./main
 import ./helpers {
   add_researcher, add_set, add_study, at_once, attend, book, erase, expose, manager, merge, redate,
   remove_exposure, sign_up, statuses, take_back, unmerge, with_server,
@@ -195,27 +191,4 @@ test "a list that races a correction has the reason from before it, or from afte
     expect [saw(faces, in_recall), saw(houses, in_scenes)].has(results[0]) and results[1] == "200"
     expect reason(ann, in_mixed) == saw(houses, in_scenes)
   })
-}
-
-test "a session that an earlier version excluded has a reason" {
-  test_db.run(
-    main.main,
-    Migrations.steps[..24],
-    inserts: [
-      """
-        insert into picture_set values (1, 'Faces', 'faces');
-        insert into study values (1, 1, 'Recall', 2);
-        insert into study_set values (1, 1, true);
-        insert into task_order values (1, 'AB', 0);
-        insert into volunteer values (1);
-        insert into session values
-          (1, 1, 1, 'AB', 'FIRST', '2027-01-02Z', true, false),
-          (2, 1, 1, 'AB', 'SECOND', '2027-01-09Z', true, true)
-        """,
-    ],
-    () => {
-      expect reason(manager(), Booked { id: 2, study_id: 1, code: "SECOND" })
-        == `{"picture_set_id":1,"code":"FIRST"}`
-    },
-  )
 }

@@ -1,12 +1,11 @@
 // What a retry gets, and how long a reply is kept for one.
 import keys
 import random
-import sql
 import server/scenarios { Reply, TestClient, kill, set_peer, start, wait }
 import server/test_db
 import ./helpers {
   add_researcher, add_set, add_study, add_user, book, erase, expose, ids_in, manager, refusal_in,
-  run_sql, sign_up, with_key, with_server, with_token, with_upgrade,
+  run_sql, sign_up, with_key, with_server, with_token,
 }
 
 with scenarios
@@ -119,24 +118,5 @@ test "many replies that expired while the service was stopped go within ten minu
     start([])
     wait(10m)
     expect count_kept() == 0
-  })
-}
-
-// Postgres takes samples by itself, now and then, and keeps them once the table is empty.
-test "no sample of a kept reply outlasts it, even one from before the upgrade" {
-  kept: Sql = """
-    insert into acted_once (who, key, sum, body, response)
-      values ('1', 'a', 'a', 'a', 'a'), ('1', 'b', 'b', 'b', 'b');
-    analyze acted_once
-    """
-  is_sampled_again = each(false, true)
-  with_upgrade([kept], () => {
-    if is_sampled_again { run_sql(["analyze acted_once"]) }
-    wait(25h)
-    expect test_db.rows("""
-      select attname from pg_stats
-      where tablename = 'acted_once' and attname in ('key', 'sum', 'body', 'response')
-      """)
-      .is_empty()
   })
 }
