@@ -1,42 +1,17 @@
 // Scenes in which the manager puts the record right.
 import keys
-import server/scenarios { Reply, TestClient }
+import server/scenarios
 import ./helpers {
-  add_researcher, add_set, add_study, at_once, book, erase, excluded_by, expose, ids_in, manager,
-  merge, merged_ids, open_places, outcome, redate, refusal_in, remove_exposure, sign_up, spare_ids,
-  statuses, take_back, take_part, unmerge, with_key, with_server,
+  at_once, book, erase, excluded_by, expose, ids_in, manager, merge, merged_ids, open_places,
+  outcome, redate, refusal_in, remove_exposure, spare_ids, statuses, take_back, take_part, unmerge,
+  with_key, with_server,
+}
+import ./sample_lab {
+  faces, in_names, in_recall, lab_after_a_merge, names, new_lab, recall, scenes,
 }
 
 with scenarios
 with Keys, keys.KeyChecks = helpers.test_keys()
-
-const faces = 1
-const houses = 2
-const recall = 1
-const names = 2
-const scenes = 3
-
-// Recall and Names need Faces unfamiliar, and Scenes needs Houses. Each has one place in AB and one
-// in BA. Volunteers 1 to 4 have signed up. Returns the researcher.
-fn new_lab() -> TestClient {
-  ann = add_researcher("ann")
-  expect ["Faces", "Houses"].map(name => add_set(name)) == [faces, houses]
-  expect [faces, faces, houses].map(set => add_study(ann, unfamiliar: [set], places: 1))
-    == [recall, names, scenes]
-  expect ["kim", "kit", "lee", "max"].map(name => sign_up(name)) == [1, 2, 3, 4]
-  ann
-}
-
-const in_recall = 1
-const in_names = 2
-
-// Volunteer 1 attends Recall on day 2, and volunteer 2 attends Names on day 9 and is merged into 1.
-fn lab_after_a_merge() -> TestClient {
-  ann = new_lab()
-  expect (take_part(1, recall, day: 2), take_part(2, names, day: 9)) == (in_recall, in_names)
-  expect excluded_by(merge(1, 2)) == [in_names]
-  ann
-}
 
 test "changing or taking back an attendance changes which session was the first viewing" {
   with_server(() => {

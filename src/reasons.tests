@@ -4,32 +4,12 @@ import keys
 import server/scenarios { TestClient }
 import ./helpers {
   add_researcher, add_set, add_study, at_once, attend, book, erase, expose, manager, merge, redate,
-  remove_exposure, sign_up, statuses, take_back, unmerge, with_server,
+  remove_exposure, statuses, take_back, unmerge, with_server,
 }
+import ./sample_lab { faces, houses, mixed, names, new_lab, rating, recall, scenes }
 
 with scenarios
 with Keys, keys.KeyChecks = helpers.test_keys()
-
-const faces = 1
-const houses = 2
-const recall = 1
-const names = 2
-const scenes = 3
-const mixed = 4
-const rating = 5
-
-// Recall and Names need Faces unfamiliar, Scenes needs Houses, and Mixed needs both. Rating only
-// shows Faces. Volunteers 1 to 3 have signed up. Returns the researcher.
-fn new_lab() -> TestClient {
-  ann = add_researcher("ann")
-  expect ["Faces", "Houses"].map(name => add_set(name)) == [faces, houses]
-  expect [faces, faces, houses].map(set => add_study(ann, unfamiliar: [set]))
-    == [recall, names, scenes]
-  expect add_study(ann, unfamiliar: [houses, faces]) == mixed
-  expect add_study(ann, also_shows: [faces]) == rating
-  expect ["kim", "kit", "lee"].map(name => sign_up(name)) == [1, 2, 3]
-  ann
-}
 
 data Booked is Json { id: Int, study_id: Int, code: Text }
 
