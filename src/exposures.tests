@@ -5,6 +5,7 @@ import ./helpers {
   add_researcher, add_set, add_study, at_once, attend, book, erase, excluded_by, expose, ids_in,
   manager, merge, open_places, sign_up, statuses, take_part, with_key, with_server,
 }
+import ./sample_lab
 
 with scenarios
 with Keys, keys.KeyChecks = helpers.test_keys()
@@ -85,6 +86,20 @@ test "an exposure needs a manager, a volunteer, a known set and a time that has 
     }
 
     expect manager().get("/volunteers/{kim}").json_at("exposures") == "[]"
+  })
+}
+
+test "an exposure is removed once, and only under its own volunteer" {
+  with_server(() => {
+    _ = sample_lab.new_lab()
+    seen = expose(1, sample_lab.faces, day: 2).int_at("id")
+    for (volunteer, exposure) in [(2, seen), (99, seen), (1, 99)] {
+      expect helpers.remove_exposure(volunteer, exposure).status() == 404
+    }
+
+    expect ids_in(manager().get("/volunteers/1"), "exposures") == [seen]
+    expect [1, 2].map(_ => helpers.remove_exposure(1, seen).status()) == [200, 404]
+    expect ids_in(manager().get("/volunteers/1"), "exposures") == []
   })
 }
 

@@ -1,9 +1,11 @@
 import keys
 import server/scenarios
 import ./helpers {
-  add_researcher, add_set, add_study, all_at_once, attend, book, excluded_by, manager, merge,
-  open_places, restored_by, sign_up, spare_ids, take_part, with_server,
+  add_researcher, add_set, add_study, all_at_once, at_once, attend, book, excluded_by, expose,
+  manager, merge, open_places, outcome, remove_exposure, restored_by, sign_up, spare_ids, take_back,
+  take_part, with_server,
 }
+import ./sample_lab
 
 with scenarios
 with Keys, keys.KeyChecks = helpers.test_keys()
@@ -70,5 +72,24 @@ test "a restored session takes the place that the same request reopens" {
     reply = attend(second, day: 1)
     expect excluded_by(reply) == [first] and restored_by(reply) == [second]
     expect spare_ids() == [] and open_places(ann, study) == [0]
+  })
+}
+
+test "a session stays excluded until the last thing that spoils it is gone" {
+  with_server(() => {
+    _ = sample_lab.lab_after_a_merge()
+    seen = [3, 4].map(day => expose(1, sample_lab.faces, day).int_at("id"))
+    expect outcome(remove_exposure(1, seen[0])) == ([], [], [])
+    expect outcome(take_back(sample_lab.in_recall)) == ([], [], [])
+    expect outcome(remove_exposure(1, seen[1])) == ([], [sample_lab.in_names], [])
+  })
+}
+
+test "when a session's two causes are corrected at once, one of the corrections restores it" {
+  with_server(() => {
+    _ = sample_lab.lab_after_a_merge()
+    seen = expose(1, sample_lab.faces, day: 3).int_at("id")
+    replies = at_once(() => take_back(sample_lab.in_recall), () => remove_exposure(1, seen))
+    expect outcome(replies[0]).1 + outcome(replies[1]).1 == [sample_lab.in_names]
   })
 }

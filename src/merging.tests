@@ -1,9 +1,11 @@
 import keys
 import server/scenarios { Reply, TestClient }
 import ./helpers {
-  add_researcher, add_set, add_study, all_at_once, at_once, attend, book, excluded_by, ids_in,
-  manager, merge, open_places, sign_up, statuses, take_part, with_key, with_server,
+  add_researcher, add_set, add_study, all_at_once, at_once, attend, book, erase, excluded_by,
+  expose, ids_in, manager, merge, merged_ids, open_places, outcome, refusal_in, sign_up, statuses,
+  take_part, unmerge, with_key, with_server,
 }
+import ./sample_lab { in_names, in_recall, lab_after_a_merge, names, new_lab, recall, scenes }
 
 with scenarios
 with Keys, keys.KeyChecks = helpers.test_keys()
@@ -67,27 +69,15 @@ test "a session that took place waits to see whether an earlier booking did" {
   })
 }
 
-// Kim is booked into Recall on day 2, and under another sign-up into Names on day 9. Both studies
-// need Faces unfamiliar, and have one place in each task order. The two sign-ups are then merged.
-data DoubleBooking {
-  ann: TestClient,
-  kim: Int,
-  faces: Int,
-  recall: Int,
-  names: Int,
-  in_recall: Int,
-  in_names: Int,
-  merged: Reply,
-}
+// Volunteer 1 is booked into Recall on day 2, and volunteer 2 into Names on day 9. Then 2 is merged
+// into 1.
+data DoubleBooking { ann: TestClient, merged: Reply }
 
 fn merge_a_double_booking() -> DoubleBooking {
-  (ann, kim, kimmy, faces) =
-    (add_researcher("ann"), sign_up("kim"), sign_up("kimmy"), add_set("Faces"))
-  recall = add_study(ann, unfamiliar: [faces], places: 1)
-  names = add_study(ann, unfamiliar: [faces], places: 1)
-  in_recall = book(kim, recall, day: 2).int_at("id")
-  in_names = book(kimmy, names, day: 9).int_at("id")
-  DoubleBooking { ann, kim, faces, recall, names, in_recall, in_names, merged: merge(kim, kimmy) }
+  ann = new_lab()
+  expect book(1, recall, day: 2).int_at("id") == in_recall
+  expect book(2, names, day: 9).int_at("id") == in_names
+  DoubleBooking { ann, merged: merge(1, 2) }
 }
 
 fn DoubleBooking.open(self, study: Int) -> Int { open_places(@ann, study).sum() }
@@ -95,46 +85,44 @@ fn DoubleBooking.open(self, study: Int) -> Int { open_places(@ann, study).sum() 
 test "a first viewing counts if the booking before it was missed" {
   with_server(() => {
     lab = merge_a_double_booking()
-    expect excluded_by(lab.merged) == [] and ids_in(lab.merged, "at_risk") == [lab.in_names]
-    expect lab.open(lab.recall) == 1 and lab.open(lab.names) == 1
+    expect excluded_by(lab.merged) == [] and ids_in(lab.merged, "at_risk") == [in_names]
+    expect lab.open(recall) == 1 and lab.open(names) == 1
 
-    expect manager().delete("/sessions/{lab.in_recall}").status() == 204
-    expect excluded_by(attend(lab.in_names, day: 9)) == []
-    expect statuses(lab.ann, lab.names) == ["attended"]
-    expect open_places(lab.ann, lab.names) == [0, 1] and lab.open(lab.recall) == 2
+    expect manager().delete("/sessions/{in_recall}").status() == 204
+    expect excluded_by(attend(in_names, day: 9)) == []
+    expect statuses(lab.ann, names) == ["attended"]
+    expect open_places(lab.ann, names) == [0, 1] and lab.open(recall) == 2
   })
 }
 
 test "a booking is excluded once the one before it takes place, and its place reopens once" {
   with_server(() => {
     lab = merge_a_double_booking()
-    expect excluded_by(attend(lab.in_recall, day: 2)) == [lab.in_names]
-    expect lab.open(lab.names) == 2
+    expect excluded_by(attend(in_recall, day: 2)) == [in_names]
+    expect lab.open(names) == 2
 
-    expect excluded_by(attend(lab.in_names, day: 9)) == []
-    expect lab.open(lab.names) == 2 and lab.open(lab.recall) == 1
+    expect excluded_by(attend(in_names, day: 9)) == []
+    expect lab.open(names) == 2 and lab.open(recall) == 1
   })
 }
 
 test "of two merged bookings, the one that really took place later is excluded" {
   day = each(10, 2)
   with_server(() => {
-    lab = merge_a_double_booking()
-    expect excluded_by(attend(lab.in_names, day: 9)) == []
-    expect excluded_by(attend(lab.in_recall, day))
-      == [if day == 10 { lab.in_recall } else { lab.in_names }]
+    _ = merge_a_double_booking()
+    expect excluded_by(attend(in_names, day: 9)) == []
+    expect excluded_by(attend(in_recall, day)) == [if day == 10 { in_recall } else { in_names }]
   })
 }
 
 test "a new booking is refused for its own clash, and not for one between two others" {
   with_server(() => {
     lab = merge_a_double_booking()
-    scenes = add_study(lab.ann, unfamiliar: [add_set("Houses")], places: 1)
-    pairs = add_study(lab.ann, unfamiliar: [lab.faces], places: 1)
+    pairs = add_study(lab.ann, unfamiliar: [sample_lab.faces], places: 1)
 
-    expect book(lab.kim, scenes, day: 16).status() == 201
+    expect book(1, scenes, day: 16).status() == 201
     for (day, code) in [(16, "already_exposed"), (5, "already_exposed"), (1, "would_spoil")] {
-      refusal = book(lab.kim, pairs, day)
+      refusal = book(1, pairs, day)
       expect refusal.status() == 409 and refusal.text_at("code") == code
     }
   })
@@ -143,11 +131,11 @@ test "a new booking is refused for its own clash, and not for one between two ot
 test "a merge lists every booking at risk as a whole session, in the order that they were booked" {
   with_server(() => {
     lab = merge_a_double_booking()
-    (kimberly, pairs) = (sign_up("kimberly"), add_study(lab.ann, unfamiliar: [lab.faces]))
+    (kimberly, pairs) = (sign_up("kimberly"), add_study(lab.ann, unfamiliar: [sample_lab.faces]))
     in_pairs = book(kimberly, pairs, day: 5)
 
-    merged = merge(kimberly, lab.kim)
-    expect ids_in(merged, "at_risk") == [lab.in_names, in_pairs.int_at("id")]
+    merged = merge(kimberly, 1)
+    expect ids_in(merged, "at_risk") == [in_names, in_pairs.int_at("id")]
     expect merged.json_at("at_risk.1") == in_pairs.body
   })
 }
@@ -229,5 +217,169 @@ test "whatever fails during a merge, a retry leaves one place reopened" {
     _ = simulate(() => merge(kim, kimmy, client))
     expect excluded_by(merge(kim, kimmy, client)) == [repeat]
     expect open_places(ann, study) == [1, 2]
+  })
+}
+
+// ## Undoing a merge
+
+// The ids of the volunteer's sign-ups, sessions and exposures.
+fn belongings(volunteer: Int) -> (List<Int>, List<Int>, List<Int>) {
+  shown = manager().get("/volunteers/{volunteer}")
+  sessions = manager().get("/sessions?volunteer_id={volunteer}")
+  (ids_in(shown, "sign_ups"), ids_in(sessions, "items"), ids_in(shown, "exposures"))
+}
+
+test "an unmerged duplicate has its own record back, which the other's erasure leaves alone" {
+  with_server(() => {
+    ann = lab_after_a_merge()
+    code = ann.get("/studies/{names}/sessions").text_at("items.0.code")
+    expect merged_ids(1) == [2]
+
+    reply = unmerge(1, 2)
+    expect outcome(reply) == ([], [in_names], []) and reply.json_at("restored.0.spare") == "false"
+    expect reply.text_at("restored.0.code") == code and statuses(ann, names) == ["attended"]
+    expect open_places(ann, names) == [0, 1]
+    expect belongings(2) == ([2], [in_names], []) and merged_ids(1) == []
+    expect refusal_in(unmerge(1, 2)) == (409, "not_merged")
+
+    expect erase(1).json_at("reopened") == `[{"study_id":1,"task_order":"AB"}]`
+    expect belongings(2) == ([2], [in_names], []) and statuses(ann, names) == ["attended"]
+  })
+}
+
+// Volunteers 1, 2 and 3 each have one exposure. 3 is merged into 2, and then 2 into 1.
+fn merge_a_chain() {
+  _ = new_lab()
+  expect [1, 2, 3].map(volunteer => expose(volunteer, sample_lab.faces, day: 2).int_at("id"))
+    == [1, 2, 3]
+  expect merge(2, 3).status() == 200 and merge(1, 2).status() == 200
+  expect merged_ids(1) == [2, 3]
+}
+
+test "a duplicate returns with the ids that it brought" {
+  with_server(() => {
+    merge_a_chain()
+    expect outcome(unmerge(1, 2)) == ([], [], [])
+    expect belongings(2) == ([2, 3], [], [2, 3]) and merged_ids(2) == [3]
+    expect refusal_in(erase(3)) == (409, "merged") and erase(3).contains("volunteer 2.")
+  })
+}
+
+test "a merge inside a chain can be undone first, and what left doesn't go with the next" {
+  comes_back = each(false, true)
+  with_server(() => {
+    merge_a_chain()
+    expect outcome(unmerge(1, 3)) == ([], [], [])
+    expect belongings(3) == ([3], [], [3])
+    expect belongings(1) == ([1, 2], [], [1, 2]) and merged_ids(1) == [2]
+
+    if comes_back { expect merge(1, 3).status() == 200 }
+    expect outcome(unmerge(1, 2)) == ([], [], [])
+    expect belongings(2) == ([2], [], [2]) and merged_ids(2) == []
+  })
+}
+
+test "only an id that's merged into a present volunteer can be unmerged from them" {
+  with_server(() => {
+    merge_a_chain()
+    for (kept, duplicate) in [(1, 1), (1, 4), (1, 99), (4, 2)] {
+      expect refusal_in(unmerge(kept, duplicate)) == (409, "not_merged")
+    }
+
+    expect unmerge(2, 3).status() == 404 and unmerge(99, 2).status() == 404
+    expect belongings(1) == ([1, 2, 3], [], [1, 2, 3])
+  })
+}
+
+test "an unmerge with several faults gets the first of 404, 409 and 400" {
+  with_server(() => {
+    _ = new_lab()
+    expect book(1, recall, day: 9).status() == 201
+    expect refusal_in(unmerge(1, 2, sessions: [99])) == (409, "not_merged")
+    expect unmerge(99, 2, sessions: [99]).status() == 404
+  })
+}
+
+test "a session that was entered after the merge goes to the duplicate only if it's named" {
+  is_named = each(true, false)
+  with_server(() => {
+    ann = lab_after_a_merge()
+    (theirs, strangers) = (book(1, scenes, day: 16), book(3, scenes, day: 16).int_at("id"))
+    in_scenes = theirs.int_at("id")
+    for named in [[strangers, strangers], [in_scenes, strangers], [in_scenes, 99]] {
+      expect refusal_in(unmerge(1, 2, named)) == (400, "unknown_session")
+      expect statuses(ann, names) == ["excluded"] and merged_ids(1) == [2]
+    }
+
+    expect outcome(if is_named { unmerge(1, 2, [in_scenes]) } else { unmerge(1, 2) })
+      == ([], [in_names], [])
+    owner = if is_named { 2 } else { 1 }
+    expect manager().get("/sessions?study_id={scenes}").json_at("items.0")
+      == theirs.body.replace(`"volunteer_id":1`, "\"volunteer_id\":{owner}")
+  })
+}
+
+test "an unmerge rechecks each person with the sessions that they end up with" {
+  with_server(() => {
+    _ = lab_after_a_merge()
+    expect outcome(unmerge(1, 2, [in_recall, in_names, in_recall])) == ([], [], [])
+    expect belongings(1) == ([1], [], []) and belongings(2) == ([2], [in_recall, in_names], [])
+  })
+}
+
+test "an unmerge lists both people's bookings at risk, in the order booked" {
+  with_server(() => {
+    _ = new_lab()
+    bookings = [(2, recall, 2), (4, names, 9), (1, recall, 2), (3, names, 9)]
+    for (volunteer, study, day) in bookings { expect book(volunteer, study, day).status() == 201 }
+    expect merge(1, 3).status() == 200 and merge(2, 4).status() == 200
+    expect ids_in(merge(1, 2), "at_risk") == [2, 3, 4]
+    expect outcome(unmerge(1, 2)) == ([], [], [2, 4])
+  })
+}
+
+test "naming a session that the duplicate brought doesn't take it from an id inside the chain" {
+  with_server(() => {
+    _ = new_lab()
+    brought = book(3, recall, day: 2).int_at("id")
+    expect merge(2, 3).status() == 200 and merge(1, 2).status() == 200
+    later = book(1, scenes, day: 9).int_at("id")
+
+    expect unmerge(1, 2, [brought, later]).status() == 200 and unmerge(2, 3).status() == 200
+    expect belongings(2).1 == [later] and belongings(3).1 == [brought]
+  })
+}
+
+test "an erasure that races an unmerge takes the duplicate only if the unmerge is refused" {
+  with_server(() => {
+    ann = lab_after_a_merge()
+    replies = at_once(() => unmerge(1, 2), () => erase(1))
+    expect replies[1].status() == 200
+    if replies[0].status() == 200 {
+      expect belongings(2) == ([2], [in_names], []) and statuses(ann, names) == ["attended"]
+    } else {
+      expect replies[0].status() == 404 and erase(2).status() == 404
+      expect statuses(ann, names) == ["withdrawn"]
+    }
+  })
+}
+
+test "when a merge is undone twice at once, the second is refused" {
+  with_server(() => {
+    _ = lab_after_a_merge()
+    replies = at_once(() => unmerge(1, 2), () => unmerge(1, 2)).sorted_by(reply => reply.status())
+    expect outcome(replies[0]) == ([], [in_names], [])
+    expect refusal_in(replies[1]) == (409, "not_merged")
+  })
+}
+
+test "whatever fails during an unmerge, a retry leaves the duplicate with its own record" {
+  set_time_limit(5m)
+  with_server(() => {
+    ann = lab_after_a_merge()
+    client = with_key("unmerge-kit")
+    _ = simulate(() => unmerge(1, 2, client: client))
+    expect outcome(unmerge(1, 2, client: client)) == ([], [in_names], [])
+    expect belongings(2) == ([2], [in_names], []) and open_places(ann, names) == [0, 1]
   })
 }

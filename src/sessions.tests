@@ -2,8 +2,9 @@ import keys
 import server/scenarios
 import ./helpers {
   add_researcher, add_study, all_at_once, at_once, attend, book, erase, ids_in, manager, merge,
-  sign_up, statuses, unmerge, with_server,
+  open_places, outcome, redate, refusal_in, sign_up, statuses, take_back, unmerge, with_server,
 }
+import ./sample_lab { in_names, in_recall, lab_after_a_merge, names, new_lab, recall, scenes }
 
 with scenarios
 with Keys, keys.KeyChecks = helpers.test_keys()
@@ -129,5 +130,51 @@ test "when a booking is canceled just as its attendance is recorded, only one of
     } else {
       expect results == [404, 204] and statuses(ann, study) == []
     }
+  })
+}
+
+// ## Correcting an attendance
+
+test "changing or taking back an attendance changes which session was the first viewing" {
+  with_server(() => {
+    ann = lab_after_a_merge()
+    expect outcome(redate(in_recall, day: 10)) == ([in_recall], [in_names], [])
+    expect open_places(ann, recall) == [1, 1] and open_places(ann, names) == [0, 1]
+
+    expect outcome(take_back(in_names)) == ([], [in_recall], [])
+    expect statuses(ann, names) == ["booked"] and open_places(ann, names) == [0, 1]
+    expect manager().get("/sessions?study_id={names}").text_at("items.0.starts_at")
+      == "2027-01-09T00:00:00.000Z"
+    expect refusal_in(take_back(in_names)) == (409, "not_attended")
+  })
+}
+
+test "a clash between bookings refuses no correction, and is listed as at risk" {
+  with_server(() => {
+    _ = lab_after_a_merge()
+    expect outcome(take_back(in_names)) == ([], [], [])
+    expect outcome(take_back(in_recall)) == ([], [in_names], [in_names])
+  })
+}
+
+test "correcting an attendance needs a session that took place, and a time that has come" {
+  with_server(() => {
+    _ = lab_after_a_merge()
+    booking = book(3, scenes, day: 9).int_at("id")
+    before = manager().get("/sessions").body
+
+    expect redate(99, day: 1).status() == 404 and take_back(99).status() == 404
+    expect refusal_in(redate(booking, day: 1)) == (409, "not_attended")
+    expect refusal_in(take_back(booking)) == (409, "not_attended")
+    expect refusal_in(redate(in_recall, day: 61)) == (400, "in_the_future")
+    expect manager().get("/sessions").body == before
+  })
+}
+
+test "a booking gets not_attended even for a time that hasn't come" {
+  with_server(() => {
+    _ = new_lab()
+    booking = book(1, recall, day: 9).int_at("id")
+    expect refusal_in(redate(booking, day: 61)) == (409, "not_attended")
   })
 }
