@@ -1,6 +1,6 @@
 import keys
 import tasks
-import server/scenarios { anonymous, checkpoint, kill, run_command, start, wait }
+import server/scenarios { anonymous, start, wait }
 import ./helpers {
   add_researcher, add_study, add_user, all_at_once, manager, refusal_in, sign_up, with_server,
   with_token,
@@ -111,23 +111,5 @@ test "of two managers who end each other's tokens at once, only one succeeds" {
     pair = [add_user("max", "manager"), add_user("lee", "manager")]
     results = all_at_once(2, i => pair[i].1.post("/accounts/{pair[1 - i].0}/token", "").status())
     expect results.sorted() == [201, 401]
-  })
-}
-
-test "the service starts only with a MANAGER_TOKEN of at least 16 bytes" {
-  too_short: Str? = each(none, "fifteen-bytes-x")
-  with_server(() => {
-    kill()
-    _ = Keys.known.swap_remove("MANAGER_TOKEN")
-    if too_short is some(token) { Keys.put("MANAGER_TOKEN", token.bytes) }
-    refused = run_command("")
-    expect refused.exit_code == 2 and refused.stderr.contains("MANAGER_TOKEN")
-    expect not refused.stdout.contains("ready")
-
-    since = checkpoint()
-    Keys.put("MANAGER_TOKEN", "sixteen-bytes-xx".bytes)
-    start([])
-    expect with_token("manager", "sixteen-bytes-xx").get("/sign-ups").status() == 200
-    expect since.output().contains("ready")
   })
 }

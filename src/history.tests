@@ -2,8 +2,8 @@ import keys
 import server/scenarios
 import ./helpers {
   add_researcher, add_set, add_study, all_at_once, at_once, attend, book, excluded_by, expose,
-  manager, merge, open_places, outcome, remove_exposure, restored_by, sign_up, spare_ids, take_back,
-  take_part, with_server,
+  manager, merge, open_places, outcome, remove_exposure, restored_by, sign_up, take_back, take_part,
+  with_server,
 }
 import ./sample_lab
 
@@ -58,20 +58,6 @@ test "an excluded booking that really started before what spoiled it is restored
     expect excluded_by(reply) == [in_recall] and restored_by(reply) == [in_names]
     expect reply.json_at("restored") == manager().get("/sessions?study_id={names}").json_at("items")
     expect open_places(ann, recall) == [1, 1] and open_places(ann, names) == [0, 1]
-  })
-}
-
-test "a restored session takes the place that the same request reopens" {
-  with_server(() => {
-    (ann, kim, kimmy) = (add_researcher("ann"), sign_up("kim"), sign_up("kimmy"))
-    study = add_study(ann, unfamiliar: [add_set("Faces")], orders: ["AB"])
-    (first, second) = (take_part(kim, study, day: 2), book(kimmy, study, day: 9).int_at("id"))
-    expect excluded_by(merge(kim, kimmy)) == [second]
-    expect book(sign_up("lee"), study, day: 9).status() == 201
-
-    reply = attend(second, day: 1)
-    expect excluded_by(reply) == [first] and restored_by(reply) == [second]
-    expect spare_ids() == [] and open_places(ann, study) == [0]
   })
 }
 

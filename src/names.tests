@@ -4,8 +4,8 @@ import random { Rng }
 import unicode
 import server/scenarios { start }
 import ./helpers {
-  add_researcher, add_set, add_sign_up, all_at_once, is_taken, manager, run_sql, search, study_json,
-  try_add_set, with_server,
+  add_researcher, add_set, add_sign_up, all_at_once, is_taken, manager, run_sql, search, sign_up,
+  study_json, try_add_set, with_server,
 }
 
 with scenarios
@@ -30,6 +30,14 @@ test "the catalog refuses a name that differs only in its i or its spaces" {
     _ = (add_set("Faces A"), add_set("Işık"))
     for name in ["Faces  A", "Faces\tA", "Faces\u{a0}A", "IŞIK"] { expect is_taken(name) }
     expect try_add_set("FacesA").status() == 201
+  })
+}
+
+test "a sign-up from before names had keys is still found by its name" {
+  with_server(() => {
+    kim = sign_up("kim")
+    run_sql(["update sign_up set name_key = null, spelling_key = null"])
+    expect search("KIM park") == [kim] and search("lee") == []
   })
 }
 

@@ -2,8 +2,8 @@ import keys
 import server/scenarios { TestClient }
 import ./helpers {
   add_researcher, add_set, add_study, at_once, attend, book, erase, excluded_by, expose, manager,
-  open_places, outcome, redate, refusal_in, remove_exposure, run_sql, sign_up, spare_ids, start_of,
-  statuses, take_part, unmerge, with_server,
+  merge, open_places, outcome, redate, refusal_in, remove_exposure, restored_by, run_sql, sign_up,
+  spare_ids, start_of, statuses, take_part, unmerge, with_server,
 }
 import ./sample_lab { faces, in_names, in_recall, lab_after_a_merge, names, new_lab, recall }
 
@@ -95,6 +95,20 @@ test "a new booking is refused for a spare booking, as for one that counts" {
 }
 
 // ## Restored sessions
+
+test "a restored session takes the place that the same request reopens" {
+  with_server(() => {
+    (ann, kim, kimmy) = (add_researcher("ann"), sign_up("kim"), sign_up("kimmy"))
+    study = add_study(ann, unfamiliar: [add_set("Faces")], orders: ["AB"])
+    (first, second) = (take_part(kim, study, day: 2), book(kimmy, study, day: 9).int_at("id"))
+    expect excluded_by(merge(kim, kimmy)) == [second]
+    expect book(sign_up("lee"), study, day: 9).status() == 201
+
+    reply = attend(second, day: 1)
+    expect excluded_by(reply) == [first] and restored_by(reply) == [second]
+    expect spare_ids() == [] and open_places(ann, study) == [0]
+  })
+}
 
 test "restored sessions wait in their own task order, and an attended one goes first" {
   with_server(() => {

@@ -3,7 +3,7 @@ import unicode
 import server/scenarios
 import ./helpers {
   add_researcher, add_set, add_sign_up, add_study, book, erase, expose, manager, merge,
-  remove_exposure, run_sql, search, sign_up, unmerge, with_server,
+  remove_exposure, search, sign_up, unmerge, with_server,
 }
 
 with scenarios
@@ -85,14 +85,6 @@ test "however a name or an address was typed, any spelling of it finds just that
         expect search(spelling) == [by_name, by_address]
       }
     }
-  })
-}
-
-test "a sign-up from before names had keys is still found by its name" {
-  with_server(() => {
-    kim = sign_up("kim")
-    run_sql(["update sign_up set name_key = null, spelling_key = null"])
-    expect search("KIM park") == [kim] and search("lee") == []
   })
 }
 
