@@ -1,12 +1,16 @@
 # The Returning Volunteer
 
-A research lab's volunteer register, as an HTTP service on Postgres, written in Stet.
+This is a research lab's volunteer register. It's an HTTP service that keeps its data in Postgres, and it's written in Stet.
 
-Researchers describe their studies: the picture sets shown, which of those must be unfamiliar, and the task orders to fill. The lab manager books volunteers into them. When two sign-ups turn out to be one person, the manager merges them, and the service excludes the sessions spoiled by earlier exposure and reopens their places. A booking spoils nothing until it has taken place, so the merge only warns of two that clash. Pictures that were seen in some other way can be recorded as an exposure, which spoils later sessions too. Erasing a volunteer reopens every place that they held. Researchers know volunteers only by random codes, which differ from study to study. Each excluded code comes with a reason.
+A memory experiment needs volunteers who have never seen its test pictures, spread evenly over its task orders. But a student may sign up twice under different addresses, and so see the same pictures twice. This service finds the sessions that were spoiled in that way, excludes them, and reopens their places.
 
-The manager can put a mistake right: change or take back an attendance, remove an exposure, or undo a merge. A session that nothing spoils any more is then restored. If its task order has filled in the meantime it's a spare, and waits for a place there to reopen.
+- **A researcher** describes a study: the picture sets that it shows, which of those must be unfamiliar, and the task orders to fill. They see the places that are still open, and know volunteers only by random codes, which differ from study to study. Each excluded code comes with a reason.
+- **The lab manager** registers volunteers, books their sessions and records when they attended. If someone saw pictures outside any session, the manager records that as an *exposure*. The manager also merges two sign-ups that turn out to be one person, and erases a volunteer who withdraws.
+- **The service** rechecks a volunteer whenever what they've seen changes. A session is *spoiled* if an earlier attendance or exposure showed its test pictures. A booking spoils nothing until it has taken place, so a merge only warns of two that clash.
 
-NOTES.md has the rules.
+The manager can also make a *correction*, by changing or taking back an attendance, removing an exposure, or undoing a merge. A session that nothing spoils any more is then restored. If its task order has filled in the meantime it's a *spare*, and waits for a place there to reopen.
+
+NOTES.md has the rules that must always hold, and the finer points that this page leaves out.
 
 ## Running it
 
@@ -18,7 +22,7 @@ export MANAGER_TOKEN=$(openssl rand -hex 16)
 kit/bin/with-database tmp/main &
 ```
 
-That starts a development database. To use your own, set `DATABASE_URL`; the service creates its tables, and several copies can share them. It listens on `HOST` and `PORT`, which are 127.0.0.1 and 8080 by default. If it's called by a domain name, list that in `HOSTS`.
+`MANAGER_TOKEN` is the first manager's token, and the service doesn't start unless it has at least 16 bytes. The last line also starts a development database. To use your own, set `DATABASE_URL`; the service creates its tables, and several copies can share them. It listens on `HOST` and `PORT`, which are 127.0.0.1 and 8080 by default. If it's called by a domain name, list that in `HOSTS`.
 
 Once it prints `ready`, try a student who takes part under two addresses:
 
@@ -46,17 +50,9 @@ api $M POST /volunteers/1/unmerge '{"duplicate_id": 2}'  # Session 2 is restored
 api $M DELETE /volunteers/1                              # AB's place reopens, and volunteer 2 stays.
 ```
 
-## When a manager leaves
-
-Account 1 signs in by `MANAGER_TOKEN` alone, and a token that an earlier version issued for it gets 401. Any other token works until it's replaced, whoever issued it. So end all of these:
-
-1. **`MANAGER_TOKEN`,** if they could have known it. Change it, and restart every copy of the service.
-2. **Their own token,** by `POST /accounts/:id/token`. Give the new one to nobody.
-3. **Every token that they issued or saw,** in the same way, managers' first. That includes researchers' tokens, and those of accounts that they added. `GET /accounts` doesn't say who issued what, so if in doubt, replace them all.
-
-Until the last manager's token that they hold is ended, they can issue more. So afterward, check that each new token still works, and that no account has been added. If either check fails, go round again.
-
 ## Routes
+
+Every request but the health check needs a token, in the header `Authorization: Bearer …`.
 
 | Route | Who | What it does |
 |-|-|-|
@@ -83,29 +79,84 @@ Until the last manager's token that they hold is ended, they can issue more. So 
 | `DELETE /sessions/:id` | manager | Cancels a booking |
 | `GET /healthz` | anyone | Says that the server is up |
 
-A list has up to 100 `items`; pass its `next` as `?after=` for more. A refusal is `{"error": …}`, often with a `code`. A booking's are `already_in_study`, `study_full`, `already_exposed` and `would_spoil`, each with status 409. An exposure's are `unknown_picture_set` and `in_the_future`, with 400.
+### Lists and refusals
 
-One rule compares names, both in a search and when a new picture set gets 409 `name_taken`. It ignores case, white space at the ends, and whether an accented letter was typed as one character or two. `I`, `i`, `İ` and `ı` are one letter, and any run of white space, including tabs and no-break spaces, is one space. Other accents count, so `jose` doesn't find José. The rule covers names that earlier versions saved, and a name is always shown as it was typed.
+A list has up to 100 `items`, or fewer if you pass a `?limit=` from 1 to 100. If it has a `next`, pass that as `?after=` for more.
 
-**Any other spelling makes a different set,** such as `FacesA` or `Faces-A` beside `Faces A`, and someone who has seen one counts as new to the other. Two sets that an earlier version took also stay two sets, even if the rule calls their names the same.
+A refusal is `{"error": …}`, often with a `code`.
 
-A `starts_at`, `started_at` or `seen_at` is an RFC 3339 time. It gets 400 if it can't be read, or if its year in UTC is outside 0000 to 9999. One that an earlier version took is listed with a signed year, as in `+010000-01-01T04:00:00.000Z`, and can be put right like any other.
+| Request | Codes with 409 | Codes with 400 |
+|-|-|-|
+| A sign-up | `address_taken` | |
+| A picture set | `name_taken` | |
+| A study | | `unknown_picture_set` |
+| A booking | `already_in_study`, `study_full`, `already_exposed`, `would_spoil` | |
+| An attendance | `already_attended` | `in_the_future` |
+| A cancellation | `already_attended` | |
+| An exposure | | `unknown_picture_set`, `in_the_future` |
+| A merge | | `same_volunteer` |
+| A correction | `not_attended`, `not_merged` | `in_the_future`, `unknown_session` |
+| An erasure | `merged` | |
+
+### Reasons
 
 A `reason` is null unless the session is excluded. Then its `picture_set_id` is the lowest of the sets that had to be unfamiliar but had been seen, and its `code` is that of the earliest attended session that showed that set. The `code` is null if only an exposure records the viewing. **For a researcher it's also null if that session is in someone else's study,** since they never learn those codes. A manager gets it.
 
-A correction lists the sessions newly `excluded` and `restored`, and the bookings `at_risk`, in the order booked. Its refusals are `not_attended` and `not_merged`, with 409, and `in_the_future` and `unknown_session`, with 400.
+### Corrections and erasure
 
-**A merge from before the migration `add_former_id_can_unmerge` can't be undone.** Its id isn't in `merged_ids`, and gets `not_merged`. That upgrade also restores each session that an earlier version left excluded without a cause. No reply lists those, so look over the bookings afterward. Stop the earlier version before you upgrade, since it doesn't keep the database's new rules.
+A correction lists the sessions newly `excluded` and `restored`, and the bookings `at_risk`, in the order booked.
 
-Erasing an id that was merged changes nothing, and gets 409 `merged`, whose `error` gives the volunteer's present id. **An id that was merged before the migration `create_former_id` still gets 404,** as if it had been erased, so after a 404 for an old id, search for the address.
+Erasing an id that was merged changes nothing, and gets 409 `merged`. Its `error` gives the volunteer's present id, however many merges ago that was. Once that volunteer is erased, all of their ids get 404.
 
-A write that's sent again with the same `Idempotency-Key` header gets its first reply, for a day. Three ignore that header: a repeated sign-up gets 409, a repeated erasure gets 404, and a repeated request for a token gets a new one. The kept reply is deleted within ten minutes of expiring, even if no request arrives, or within ten minutes of the start if the service was stopped.
+### Names and times
 
-## What's proved, and what isn't
+One rule compares names, both in a search and when a new picture set gets `name_taken`. It ignores case, white space at the ends, and whether an accented letter was typed as one character or two. `I`, `i`, `İ` and `ı` are one letter, and any run of white space, including tabs and no-break spaces, is one space. Other accents count, so `jose` doesn't find José. A name is always shown as it was typed.
 
-The decisions are proved, the database checks what's saved, and tests cover the SQL in between. A proof can't see what SQL does. So each rule below takes it that the right rows were loaded or counted, and stops at the decision. **Loading the rows, saving the decision and putting it in the reply are only tested,** apart from the database's checks further down.
+**Any other spelling makes a different set,** such as `FacesA` or `Faces-A` beside `Faces A`, and someone who has seen one counts as new to the other.
 
-**Proved, for every input:**
+A `starts_at`, `started_at` or `seen_at` is an RFC 3339 time in any zone, and is shown in UTC. It gets 400 if it can't be read, or if its year in UTC is outside 0000 to 9999.
+
+### Retries
+
+To make a write safe to retry, send it with a random `Idempotency-Key` header. For a day, the same request with the same key gets its first reply, and changes nothing more. It gets 409 instead if a session or an exposure in that reply has since been deleted. A different request with that key gets 409 `key_reused`, and isn't carried out.
+
+Three writes ignore the header. A repeated sign-up gets 409 `address_taken`, a repeated erasure gets 404, and a repeated request for a token gets a new token, which ends the first.
+
+A kept reply is deleted within ten minutes of expiring, even if no request arrives. If the service was stopped, it's deleted within ten minutes of the next start.
+
+## Looking after it
+
+### When a manager leaves
+
+Account 1 signs in by `MANAGER_TOKEN` alone. Any other token works until it's replaced, whoever issued it. So when a manager leaves, end all of these:
+
+1. **`MANAGER_TOKEN`,** if they could have known it. Change it, and restart every copy of the service.
+2. **Their own token,** by `POST /accounts/:id/token`. Give the new one to nobody.
+3. **Every token that they issued or saw,** in the same way, managers' first. That includes researchers' tokens, and those of accounts that they added. `GET /accounts` doesn't say who issued what, so if in doubt, replace them all.
+
+Until the last manager's token that they hold is ended, they can issue more. So afterward, check that each new token still works, and that no account has been added. If either check fails, go round again.
+
+### Upgrading from an earlier version
+
+The service upgrades its database when it starts. **Stop the earlier version first,** since it may not keep the database's new rules. Each warning below applies only to a database from before the migration that it names. src/database.stet lists those in order.
+
+- **`keep_no_samples_of_session_times`:** The database keeps a sample of its sessions' times in `pg_stats`, even after an erasure. It's tied to no volunteer or study.
+- **`create_former_id`:** An id that was merged before it gets 404 in an erasure, as if it had been erased already. So after a 404 for an old id, search for the address.
+- **`restore_sessions_that_nothing_spoils`:** The upgrade restores each session that was left excluded without a cause. No reply lists those, so look over the bookings afterward.
+- **`add_former_id_can_unmerge`:** A merge from before it can't be undone. Its id isn't in `merged_ids`, and gets `not_merged`.
+- **`end_token_issued_for_account_1`:** A token that was issued for account 1 now gets 401.
+- **`add_picture_set_spelling_key`:** The rule for names covers the names that were saved before it. But two sets that were both taken stay two sets, even if the rule calls their names the same.
+
+An earlier version may also have taken a time outside the years 0000 to 9999. That's listed with a signed year, as in `+010000-01-01T04:00:00.000Z`, and can be put right like any other.
+
+## What's proved, and what's only tested
+
+`stet prove` runs the proofs, and `stet test --scripts` runs the tests.
+
+The decisions are proved, the database checks what's saved, and tests cover the SQL in between. A proof can't see what SQL does. So each proof below takes it that the right rows were loaded or counted, and stops at the decision. **Loading the rows, saving the decision and putting it in the reply are only tested,** apart from the database's checks further down.
+
+### Proved for every input
+
 - Rechecking a volunteer finds a session spoiled exactly if they had seen its test pictures before it, whether it's booked or attended. It picks the spoiled sessions that still count to be excluded, and the excluded ones that aren't spoiled to be restored, and no others.
 - A merge, an attendance, an exposure or a correction succeeds only once its volunteer has been rechecked, and an unmerge once both have. That all of its changes come before the recheck is only tested.
 - A new booking is found to be `already_exposed` or `would_spoil` exactly as NOTES.md says, and it's only taken if it's neither. That a booking with no clash is taken is only tested.
@@ -119,7 +170,12 @@ The decisions are proved, the database checks what's saved, and tests cover the 
 
 **It isn't proved that a researcher never learns who a volunteer is, or their code in someone else's study.** That depends on the SQL behind each of their routes, including the counts in `/needs`, and is only tested.
 
-**Checked by the database before each commit,** whichever route made the change:
+### Checked as it runs
+
+A listed session has a reason exactly if it's excluded. That's checked on every call, and otherwise the request fails.
+
+The database checks these before each commit, whichever route made the change:
+
 - A session is excluded exactly if an earlier attendance or exposure of its volunteer's showed its test pictures.
 - An exposure keeps its set and its time, and a merge doesn't delete one. No exposure or former id outlasts its volunteer.
 - A sign-up, session, exposure or former id is with whoever now has the id that it was entered under. The exception is a session that the same request first marks for someone else, as an unmerge does with `session_ids`. That the right ids and sessions leave in an unmerge is only tested.
@@ -128,17 +184,13 @@ The decisions are proved, the database checks what's saved, and tests cover the 
 - No task order is overfull, or has an open place while one of its spares waits. A session that holds a place doesn't become a spare.
 - A study's researcher and number of places never change, and none of its picture sets is changed or removed.
 
-**Checked on every call:** a listed session has a reason exactly if it's excluded. Otherwise the request fails.
+### Only tested
 
-**Only tested:**
-- A reason has the right set and the right code. It's worked out from the record each time it's read, and isn't stored.
-- The whole service agrees with a plain model of the lab, in random runs of two labs, one with two researchers and one that's short of places. That compares every open place, code, status and reason after each step, both a researcher's and the manager's, and whose each address, code, exposure and merged id is after a merge, an unmerge or an erasure. It then also tries to erase, and to list sessions, by every id that has left the register.
-- Researchers see no identity and no code from someone else's study. One test tries the routes for that, and a scene does the same for canceling, and for recording or correcting attendance.
-- A researcher's replies, including each page's `next`, are the same in two labs that differ only in a booking, a cancellation, an attendance, an exposure, a merge, an unmerge or an erasure that concerns someone else's study, and changes no status or reason in theirs. With the same exception, so they are if the labs differ in who took part, when, or which codes are one person's. They can't tell which correction restored a session. For a set that no earlier session of their own showed, they can't tell whose study did, or whether it was an exposure. How long a reply takes isn't compared.
-- A merge loses no address or exposure, and an erasure leaves only codes with their task orders, apart from what NOTES.md lists. The test searches every table, and Postgres's samples of them.
-- An upgrade restores the sessions that nothing spoils, and gives them the open places in the right order.
-- A search finds a name in every spelling that the rule calls the same, and the catalog refuses a new set in each, whichever version saved the name. Spellings are drawn from a table of letters and spaces.
-- A retry gets its first reply and changes nothing until its key expires, and the reply is then deleted on time, across restarts and outages of the database.
-- Each route that takes a time refuses one outside the years 0000 to 9999, in any time zone.
-- A token that's ended while its request is arriving, or racing with the ending, gives no access afterward.
-- Bookings, attendances, cancellations, exposures, merges, corrections and erasures that race, and a merge or an unmerge that's cut off by a crash or a lost reply.
+Everything else is only tested. These are the main things that the tests show.
+
+- **The service agrees with a plain model of the lab.** Random runs compare every open place, code, status and reason after each step. Whether a reason has the right set and the right code is only tested, by these runs and by examples.
+- **A researcher sees no identity, and no code from someone else's study.** One test tries every route. Others run two labs that differ in one secret, such as who took part or when, and check that the researcher's replies are the same in both. They don't compare how long a reply takes.
+- **A merge loses nothing, and an erasure leaves only codes with their task orders,** apart from what NOTES.md lists. The test of erasure searches every table, and Postgres's samples of them.
+- **The rules hold when requests race,** and when a merge or an unmerge is cut off by a crash or a lost reply.
+- **An ended token gives no access,** even to a request that had begun to arrive.
+- **Names, times, retries and upgrades work as this page says.** Retries are also tried across restarts, and outages of the database.
