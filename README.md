@@ -5,7 +5,7 @@ This is a research lab's volunteer register. It's an HTTP service that keeps its
 A memory experiment needs volunteers who have never seen its test pictures, spread evenly over its task orders. But a student may sign up twice under different addresses, and so see the same pictures twice. This service finds the sessions that were spoiled in that way, excludes them, and reopens their places.
 
 - **A researcher** describes a study: the picture sets that it shows, which of those must be unfamiliar, and the task orders to fill. They see the places that are still open, and know volunteers only by random codes, which differ from study to study. Each excluded code comes with a reason.
-- **The lab manager** registers volunteers, books their sessions and records when they attended. If someone saw pictures outside any session, the manager records that as an *exposure*. The manager also merges two sign-ups that turn out to be one person, and erases a volunteer who withdraws.
+- **The lab manager** registers volunteers, who never call the service themselves. The manager books their sessions, and records when they attended. If someone saw pictures outside any session, that's recorded as an *exposure*. The manager also merges two sign-ups that turn out to be one person, and erases a volunteer who withdraws.
 - **The service** rechecks a volunteer whenever what they've seen changes. A session is *spoiled* if an earlier attendance or exposure showed its test pictures. A booking spoils nothing until it has taken place, so a merge only warns of two that clash.
 
 The manager can also make a *correction*, by changing or taking back an attendance, removing an exposure, or undoing a merge. A session that nothing spoils any more is then restored. If its task order has filled in the meantime it's a *spare*, and waits for a place there to reopen.
@@ -190,7 +190,7 @@ Everything else is only tested. These are the main things that the tests show.
 
 - **The service agrees with a plain model of the lab.** Random runs compare every open place, code, status and reason after each step. Whether a reason has the right set and the right code is only tested, by these runs and by examples.
 - **A researcher sees no identity, and no code from someone else's study.** One test tries every route. Others run two labs that differ in one secret, such as who took part or when, and check that the researcher's replies are the same in both. They don't compare how long a reply takes.
-- **A merge loses nothing, and an erasure leaves only codes with their task orders,** apart from what NOTES.md lists. The test of erasure searches every table, and Postgres's samples of them.
+- **A merge loses nothing, and an erasure leaves only codes with their task orders,** apart from what this page and NOTES.md list. The test of erasure searches every table, and Postgres's samples of them.
 - **The rules hold when requests race,** and when a merge or an unmerge is cut off by a crash or a lost reply.
 - **An ended token gives no access,** even to a request that had begun to arrive.
 - **Names, times, retries and upgrades work as this page says.** Retries are also tried across restarts, and outages of the database.

@@ -1,6 +1,6 @@
 // Runs a small, busy lab on the server and on a plain model, and compares them after each step. The
-// model follows the words of SPEC.md and NOTES.md. Unlike the server, it compares every pair of
-// sessions, and keeps a tally of each task order's open places.
+// model follows the words of SPEC.md, README.md and NOTES.md. Unlike the server, it compares every
+// pair of sessions, and keeps a tally of each task order's open places.
 import json { Json }
 import keys
 import random { Rng }
