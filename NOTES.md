@@ -19,19 +19,20 @@ None.
 ## Other rules
 Spoiled sessions:
 - An attended session spoils later ones even if it's excluded itself, or its own study didn't mind familiar pictures.
-- The later session's own study decides what must be unfamiliar. So two sessions in a study that needs nothing unfamiliar both count.
+- The later session's own study decides what must be unfamiliar. So after a merge, one person can fill two places in a study that needs nothing unfamiliar, and the reply gives no warning.
 - "Later" goes by when sessions start, and not by when they were entered. Of two at one moment, the one booked first comes first. An exposure spoils only what starts strictly after its `seen_at`.
 - An exposure takes no place and has no code, and a researcher sees only the exclusions that it causes. It can be removed but not changed. A set may be recorded more than once.
 - Two bookings that clash both keep their places, until one takes place and spoils the other.
 - `at_risk` has each of the volunteer's bookings that still counts, and needs a set unfamiliar that an earlier booking of theirs, which also still counts, shows. They're in the order booked, whether or not that request brought the two together.
-- Picture sets are taken not to share pictures.
+- Picture sets are taken not to share pictures. A set can't be renamed, or merged with another.
 
 Sessions:
-- A booking holds its place until it's canceled or excluded, even after its time has passed. It may be for a time in the past.
+- A booking holds its place until it's canceled or excluded, even after its time has passed. So one that was missed can still get a later booking refused. A booking may be for a time in the past.
 - A volunteer can't be booked into a study that they've attended, or in which they have a booking that counts.
 - A new booking gets `already_exposed` if it would be spoiled, or if an earlier booking that counts shows its test pictures. Otherwise it gets `would_spoil` if it shows the test pictures of a later booking that counts. A clash between two other bookings doesn't refuse it.
+- A booking is taken without warning if it shows the test pictures of a later session that's already attended. Recording its attendance then excludes that session.
 - Attendance is recorded for a time that has come, even for an excluded booking. A session that's recorded as attended can't be canceled, or attended again, unless that's taken back first.
-- Canceling a booking deletes it and its code.
+- Canceling a booking deletes it and its code, even if its attendance was taken back. So a code that a researcher saw as `attended` can vanish, and a later erasure won't mark it `withdrawn`.
 - A code belongs to a session, so someone who was in a study under two sign-ups keeps both codes. Beyond what a `reason` shows, a researcher isn't told which codes are one person's, when a session was, or why its status changed.
 
 Reasons:
@@ -51,7 +52,7 @@ Corrections:
 - No clash between bookings refuses a correction. So a restored booking can leave a volunteer with two in one study.
 - A request with several faults gets the first of 404, 409 and 400, once its body has been read. A refusal changes nothing.
 - An unmerged duplicate returns under its old id, with the sign-ups, sessions, exposures and merged ids that it brought, apart from any that have left since. That includes any that left and then came back in another merge. Merges can be undone in any order, even one inside a chain.
-- What was entered after the merge stays, except for the sessions in `session_ids`. To pass on such an exposure, remove it and record it again.
+- What was entered after the merge stays, except for the sessions in `session_ids`. The reply doesn't say what stayed, and the duplicate counts as new to those pictures. To pass on such an exposure, remove it and record it again.
 - `session_ids` may name any of the volunteer's sessions, even twice. One that the duplicate brought goes as it would have anyway. Any other becomes the duplicate's own.
 
 The register:
@@ -63,13 +64,13 @@ Erasure:
 - An erasure withdraws every session, spoiled or not. Each place that the volunteer held is listed as `reopened`, even if a spare takes it. Each study keeps only the code and its task order, marked `withdrawn`.
 - Someone who was erased and returns starts afresh, as if they had seen no pictures.
 - Whoever runs the database is trusted. They can tell which withdrawn codes were one person's by Postgres's `xmin`, and read deleted rows in its files and its write-ahead log until the space is reused.
-- Erasure doesn't reach backups.
 - A reply that was kept for a retry stays in the database for its day, with a hash of its request. It has codes and ids but no name or address. It's encrypted only under its key and its request, which is why keys have to be random.
 
 Studies and accounts:
 - A study's design can't be changed. It has up to 100 picture sets, 720 task orders and 100,000 places in each. A name has up to 100 characters.
 - Someone else's study gets 404 for a researcher.
 - A researcher sees each change at once. So one who keeps looking can tell roughly when a session was recorded, and that two of their own codes were withdrawn together.
+- A list that has an excluded code takes slightly longer if that volunteer attended other studies. So timing many calls can hint at those.
 - A researcher has no quota of studies, and none can be deleted.
 - A manager can't have a study, since they see every code.
 - An ended token gets 401, even in a request that had begun to arrive. One whose work had already started counts as coming first.

@@ -120,6 +120,8 @@ A `starts_at`, `started_at` or `seen_at` is an RFC 3339 time in any zone, and is
 
 To make a write safe to retry, send it with a random `Idempotency-Key` header. For a day, the same request with the same key gets its first reply, and changes nothing more. It gets 409 instead if a session or an exposure in that reply has since been deleted. A different request with that key gets 409 `key_reused`, and isn't carried out.
 
+If many requests change the same volunteers at once, some can take several seconds, and a few get 503. Send those again.
+
 Three writes ignore the header. A repeated sign-up gets 409 `address_taken`, a repeated erasure gets 404, and a repeated request for a token gets a new token, which ends the first.
 
 A kept reply is deleted within ten minutes of expiring, even if no request arrives. If the service was stopped, it's deleted within ten minutes of the next start.
@@ -136,14 +138,20 @@ Account 1 signs in by `MANAGER_TOKEN` alone. Any other token works until it's re
 
 Until the last manager's token that they hold is ended, they can issue more. So afterward, check that each new token still works, and that no account has been added. If either check fails, go round again.
 
+### Backups
+
+An erasure doesn't reach backups. **Restoring one brings back the volunteers who were erased since, and the tokens that were ended,** so erase and end those again. An id that was given out since the backup can also go to someone else.
+
 ### Upgrading from an earlier version
 
-The service upgrades its database when it starts. **Stop the earlier version first,** since it may not keep the database's new rules. Each warning below applies only to a database from before the migration that it names. src/database.stet lists those in order.
+The service upgrades its database when it starts. **Stop the earlier version first, and don't start it again.** Nothing keeps it from running on the upgraded database, where it can give wrong answers, such as showing a spare as `attended`, or fail with 500.
+
+Each warning below applies only to a database from before the migration that it names. src/database.stet lists those in order.
 
 - **`keep_no_samples_of_session_times`:** The database keeps a sample of its sessions' times in `pg_stats`, even after an erasure. It's tied to no volunteer or study.
 - **`create_former_id`:** An id that was merged before it gets 404 in an erasure, as if it had been erased already. So after a 404 for an old id, search for the address.
 - **`restore_sessions_that_nothing_spoils`:** The upgrade restores each session that was left excluded without a cause. No reply lists those, so look over the bookings afterward.
-- **`add_former_id_can_unmerge`:** A merge from before it can't be undone. Its id isn't in `merged_ids`, and gets `not_merged`.
+- **`add_former_id_can_unmerge`:** A merge from before it can't be undone. Its id isn't in `merged_ids`, and gets `not_merged`. Two people who were merged by mistake back then can only be erased together.
 - **`end_token_issued_for_account_1`:** A token that was issued for account 1 now gets 401.
 - **`add_picture_set_spelling_key`:** The rule for names covers the names that were saved before it. But two sets that were both taken stay two sets, even if the rule calls their names the same.
 
