@@ -6,10 +6,21 @@ import ./helpers {
   add_researcher, add_set, add_study, at_once, attend, book, erase, expose, manager, merge, redate,
   remove_exposure, statuses, take_back, unmerge, with_server,
 }
-import ./sample_lab { faces, houses, mixed, names, new_lab, rating, recall, scenes }
+import ./sample_lab { faces, houses, names, new_lab, recall, scenes }
 
 with scenarios
 with Keys, keys.KeyChecks = helpers.test_keys()
+
+const mixed = 4
+const rating = 5
+
+// Adds Mixed, which needs both sets unfamiliar, and Rating, which only shows Faces.
+fn lab_with_five_studies() -> TestClient {
+  ann = new_lab()
+  expect add_study(ann, unfamiliar: [houses, faces]) == mixed
+  expect add_study(ann, also_shows: [faces]) == rating
+  ann
+}
 
 data Booked is Json { id: Int, study_id: Int, code: Text }
 
@@ -36,7 +47,7 @@ fn saw(set: Int, source: Booked? = none) -> Text {
 
 test "a merge gives the later session a reason that points to the earlier one, until it's undone" {
   with_server(() => {
-    ann = new_lab()
+    ann = lab_with_five_studies()
     (earlier, later) = (attended(1, recall, day: 2), attended(2, recall, day: 9))
     expect reason(ann, earlier) == "null" and reason(ann, later) == "null"
 
@@ -52,7 +63,7 @@ test "a merge gives the later session a reason that points to the earlier one, u
 
 test "an excluded booking has a reason, until its exposure is removed" {
   with_server(() => {
-    ann = new_lab()
+    ann = lab_with_five_studies()
     booking = booked(1, recall, day: 9)
     seen = expose(1, faces, day: 2).int_at("id")
     expect reason(ann, booking) == `{"picture_set_id":1,"code":null}`
@@ -64,7 +75,7 @@ test "an excluded booking has a reason, until its exposure is removed" {
 
 test "a reason has the lowest set that had been seen, and not the one that was seen first" {
   with_server(() => {
-    ann = new_lab()
+    ann = lab_with_five_studies()
     (earlier, later) = (attended(1, scenes, day: 2), attended(2, mixed, day: 16))
     expect merge(1, 2).status() == 200
     expect reason(ann, later) == saw(houses, earlier)
@@ -76,7 +87,7 @@ test "a reason has the lowest set that had been seen, and not the one that was s
 
 test "a reason passes over a lower set that didn't spoil the session" {
   with_server(() => {
-    ann = new_lab()
+    ann = lab_with_five_studies()
     session = attended(1, mixed, day: 9)
     lenient =
       attended(1, add_study(ann, unfamiliar: [add_set("Cars")], also_shows: [faces]), day: 20)
@@ -93,7 +104,7 @@ test "a reason passes over a lower set that didn't spoil the session" {
 
 test "a reason follows a change of time, while its session stays excluded" {
   with_server(() => {
-    ann = new_lab()
+    ann = lab_with_five_studies()
     (in_recall, in_names) = (attended(1, recall, day: 2), attended(2, names, day: 9))
     in_mixed = attended(3, mixed, day: 16)
     expect merge(1, 2).status() == 200 and merge(1, 3).status() == 200
@@ -107,7 +118,7 @@ test "a reason follows a change of time, while its session stays excluded" {
 
 test "of two sessions at one moment, a reason points to the one that was booked first" {
   with_server(() => {
-    ann = new_lab()
+    ann = lab_with_five_studies()
     (in_rating, in_recall) = (booked(2, rating, day: 2), booked(1, recall, day: 2))
     for session in [in_recall, in_rating] { expect attend(session.id, day: 2).status() == 200 }
     in_names = booked(3, names, day: 9)
@@ -120,7 +131,7 @@ test "of two sessions at one moment, a reason points to the one that was booked 
 
 test "a reason points to an attended session even if it's excluded, and an exposure came first" {
   with_server(() => {
-    ann = new_lab()
+    ann = lab_with_five_studies()
     (in_recall, in_names) = (attended(1, recall, day: 2), booked(2, names, day: 9))
     expect merge(1, 2).status() == 200 and expose(1, faces, day: 1).status() == 201
     expect reason(ann, in_recall) == saw(faces) and reason(ann, in_names) == saw(faces, in_recall)
@@ -134,7 +145,7 @@ test "a reason points to an attended session even if it's excluded, and an expos
 
 test "only a manager gets a reason's code if that's in someone else's study" {
   with_server(() => {
-    (ann, bo) = (new_lab(), add_researcher("bo"))
+    (ann, bo) = (lab_with_five_studies(), add_researcher("bo"))
     (in_recall, in_rating) = (attended(1, recall, day: 9), attended(2, rating, day: 5))
     bos = attended(3, add_study(bo, also_shows: [faces]), day: 2)
     expect merge(1, 3).status() == 200
@@ -151,7 +162,7 @@ test "only a manager gets a reason's code if that's in someone else's study" {
 
 test "an erasure leaves no reason to link the codes that it withdraws" {
   with_server(() => {
-    ann = new_lab()
+    ann = lab_with_five_studies()
     (earlier, later) = (attended(1, recall, day: 2), attended(2, names, day: 9))
     expect merge(1, 2).status() == 200 and reason(ann, later) == saw(faces, earlier)
 
@@ -162,7 +173,7 @@ test "an erasure leaves no reason to link the codes that it withdraws" {
 
 test "a list that races a correction has the reason from before it, or from after it" {
   with_server(() => {
-    ann = new_lab()
+    ann = lab_with_five_studies()
     (in_scenes, in_mixed) = (attended(1, scenes, day: 2), attended(2, mixed, day: 16))
     in_recall = attended(3, recall, day: 9)
     expect merge(1, 2).status() == 200 and merge(1, 3).status() == 200

@@ -10,19 +10,15 @@ pub const houses = 2
 pub const recall = 1
 pub const names = 2
 pub const scenes = 3
-pub const mixed = 4
-pub const rating = 5
 
-// Recall and Names need Faces unfamiliar, Scenes needs Houses, and Mixed needs both. Rating only
-// shows Faces. Each has one place in AB and one in BA. Volunteers 1 to 4 have signed up. Returns
-// the researcher.
+// Recall and Names need Faces unfamiliar, and Scenes needs Houses. Each has one place in AB and one
+// in BA. Volunteers 1 to 4 have signed up. Returns the researcher. Every race that starts here is
+// tried in fewer orders if this does more.
 pub fn new_lab() -> TestClient {
   ann = add_researcher("ann")
   expect ["Faces", "Houses"].map(name => add_set(name)) == [faces, houses]
   expect [faces, faces, houses].map(set => add_study(ann, unfamiliar: [set], places: 1))
     == [recall, names, scenes]
-  expect add_study(ann, unfamiliar: [houses, faces], places: 1) == mixed
-  expect add_study(ann, also_shows: [faces], places: 1) == rating
   expect ["kim", "kit", "lee", "max"].map(name => sign_up(name)) == [1, 2, 3, 4]
   ann
 }
